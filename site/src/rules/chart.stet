@@ -1,0 +1,67 @@
+// A chart says what's in each square, and whether its winds keep the smoothness rule.
+import ./compass { Direction }
+import ./square { Square, max_side }
+
+// Only the sea has winds. Whatever lies past the edge of a smaller chart counts as land.
+pub type Cell = land | blank | wind(Direction)
+
+pub type Chart { cells: [Cell; max_side * max_side] }
+
+// A chart that has no sea yet.
+pub fn Chart.new() -> Chart { Chart { cells: [:land; max_side * max_side] } }
+
+pub fn Chart.at(self, square: Square) -> Cell { @cells[square.row * max_side + square.column] }
+
+pub fn Chart.set(edit self, square: Square, cell: Cell) {
+  claim @at(square) == cell
+  claim every other: Square { other == square or @at(other) == old @at(other) }
+
+  @cells[square.row * max_side + square.column] = cell
+}
+
+pub fn Chart.wind_at(self, square: Square) -> Direction? {
+  if @at(square) is :wind(wind) { wind } else { none }
+}
+
+pub fn Chart.sea(self) -> List<Square> {
+  claim every square: Square { result.has(square) == (@at(square) != :land) }
+
+  Square.all().filter(square => @at(square) != :land)
+}
+
+pub fn Chart.blanks(self) -> List<Square> {
+  claim every square: Square { result.has(square) == (@at(square) == :blank) }
+
+  Square.all().filter(square => @at(square) == :blank)
+}
+
+// The smoothness rule, as the brief gives it.
+pub spec fn is_smooth(chart: Chart) -> Bool {
+  every a: Square {
+    every b: Square {
+      if a.touches(b) and chart.at(a) is :wind(first) and chart.at(b) is :wind(second) {
+        first.is_near(second)
+      }
+    }
+  }
+}
+
+// Whether this wind, in this square, would be within an eighth of a turn of all its neighbors.
+pub fn Chart.allows(self, square: Square, wind: Direction) -> Bool {
+  claim result == every other: Square {
+    if square.touches(other) and @at(other) is :wind(beside) { wind.is_near(beside) }
+  }
+
+  Direction.all.all(side => not @clashes(square, wind, side))
+}
+
+// Whether this wind, in this square, would be too far from its neighbor on one side.
+pub fn Chart.clashes(self, square: Square, wind: Direction, side: Direction) -> Bool {
+  square.step(side) is some(other) and @at(other) is :wind(beside) and not wind.is_near(beside)
+}
+
+pub fn Chart.keeps_smoothness(self) -> Bool {
+  claim result == is_smooth(self)
+
+  Square.all().all(square => @at(square) is not :wind(wind) or @allows(square, wind))
+}

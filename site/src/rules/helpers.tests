@@ -1,0 +1,27 @@
+// Charts and squares written as text, for the tests.
+import ./chart { Cell, Chart }
+import ./compass { Direction }
+import ./square { Square }
+
+// The square with a name such as "C4".
+pub fn named(name: Str) -> Square {
+  Square.all().first_where(square => square.name() == name) else panic("no square is {name}")
+}
+
+// Reads a row from each line, where "#" is land, "." is blank and "NE" is a wind.
+pub fn chart_of(picture: Str) -> Chart {
+  var chart = Chart()
+  for row, line in picture.lines() {
+    for column, word in line.words().list() { chart.set(Square { column, row }, cell_of(word)) }
+  }
+
+  chart
+}
+
+fn cell_of(word: Str) -> Cell {
+  match word {
+    "#" => :land
+    "." => :blank
+    else => :wind(Direction.all.first_where(it => it.initials == word) else panic("not a wind"))
+  }
+}
