@@ -1,6 +1,7 @@
 // Charts and squares written as text, for the tests.
 import ./chart { Cell, Chart }
 import ./compass { Direction }
+import ./flight { Fix, Flight }
 import ./square { Square }
 
 // The square with a name such as "C4".
@@ -24,4 +25,14 @@ fn cell_of(word: Str) -> Cell {
     "." => :blank
     else => :wind(Direction.all.first_where(it => it.initials == word) else panic("not a wind"))
   }
+}
+
+// Reads fixes such as "A1 0, C1 1", each of which is a square and a day.
+pub fn flight_of(heading: Direction, fixes: Str) -> Flight {
+  Flight { heading, fixes: fixes.split_text(", ").map(fix => fix_of(fix)) }
+}
+
+fn fix_of(text: Str) -> Fix {
+  (name, day) = text.cut(' ')
+  Fix { square: named(name), day: (day else "").to_int() else panic("{text} has no day") }
 }

@@ -1,0 +1,58 @@
+// Where the winds on a chart take a bird, which is what the page draws.
+import ./chart { Chart }
+import ./compass { Direction }
+import ./flight { Flight, Leg, carries, days_move, explains, explains_leg, legs_explain_flight }
+import ./square { Square }
+
+// One day of a track: the square that the bird began in, and the wind there.
+pub data Hop { from: Square, wind: Direction }
+
+pub type Ending =
+  // The bird is at its fix, on the right day.
+  | arrived
+  // It has days left, and begins the next in a square that's still blank.
+  | waiting(Square)
+  // It's somewhere else on the day of its fix.
+  | missed(Square)
+  // It has left the sea before that day.
+  | lost
+
+pub data Track { hops: List<Hop>, ending: Ending }
+
+// Flies a leg for as long as there are winds to fly on.
+pub fn follow(chart: Chart, leg: Leg) -> Track {
+  claim (result.ending == :arrived) == explains_leg(chart, leg)
+  claim if result.ending is :waiting(square) { chart.at(square) == :blank }
+
+  // Each hop uses the wind of its own square, and starts where the one before it ended.
+  claim every hop in result.hops { chart.at(hop.from) == :wind(hop.wind) }
+  claim if result.hops.first() is some(hop) { hop.from == leg.from.square }
+  claim every i in 1..result.hops.size {
+    days_move(result.hops[i - 1].from, leg.heading, result.hops[i - 1].wind) == result.hops[i].from
+  }
+
+  var hops = List<Hop>(), square = leg.from.square
+  for day in leg.from.day..leg.to.day {
+    invariant explains_leg(chart, leg)
+      == carries(chart, leg.heading, square, leg.to.day - day, leg.to.square)
+
+    wind = match chart.at(square) {
+      :wind(wind) => wind
+      :blank => return Track { hops, ending: :waiting(square) }
+      :land => return Track { hops, ending: :lost }
+    }
+
+    hops.push(Hop { from: square, wind })
+    square = days_move(square, leg.heading, wind) else return Track { hops, ending: :lost }
+  }
+
+  Track { hops, ending: if square == leg.to.square { :arrived } else { :missed(square) } }
+}
+
+// Whether the chart's winds fly this bird past all its sightings to its landfall.
+pub fn is_recovered(chart: Chart, flight: Flight) -> Bool {
+  claim result == explains(chart, flight)
+
+  proof legs_explain_flight(chart, flight)
+  flight.legs().all(leg => follow(chart, leg).ending == :arrived)
+}
