@@ -65,3 +65,20 @@ pub fn Chart.keeps_smoothness(self) -> Bool {
 
   Square.all().all(square => @at(square) is not :wind(wind) or @allows(square, wind))
 }
+
+// Whether `full` is this chart with a wind in each of its blank squares.
+pub spec fn completes(full: Chart, chart: Chart) -> Bool {
+  every square: Square {
+    if chart.at(square) == :blank {
+      full.at(square) is :wind(_)
+    } else {
+      full.at(square) == chart.at(square)
+    }
+  }
+}
+
+pub fn Chart.with_wind(self, square: Square, wind: Direction) -> Chart {
+  var changed = copy self
+  changed.set(square, :wind(wind))
+  changed
+}
