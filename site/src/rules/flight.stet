@@ -63,11 +63,16 @@ pub fn Flight.legs(self) -> List<Leg> {
   })
 }
 
+// The flight as one leg, without its sightings.
+pub fn Flight.whole(self) -> Leg {
+  Leg { heading: @heading, from: @departure(), to: @landfall() }
+}
+
 pub fn Leg.days(self) -> Int { @to.day - @from.day }
 
 // A bird that passes through `middle` reaches `to` just if one that starts from there does. So
 // each leg of a flight can be worked out by itself.
-proof fn carries_on(
+pub proof fn carries_on(
   chart: Chart,
   heading: Direction,
   from: Square,

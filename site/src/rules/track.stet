@@ -1,7 +1,9 @@
 // Where the winds on a chart take a bird, which is what the page draws.
 import ./chart { Chart }
 import ./compass { Direction }
-import ./flight { Flight, Leg, carries, days_move, explains, explains_leg, legs_explain_flight }
+import ./flight {
+  Flight, Leg, carries, carries_on, days_move, explains, explains_leg, legs_explain_flight,
+}
 import ./square { Square }
 
 // One day of a track: the square that the bird began in, and the wind there.
@@ -24,17 +26,24 @@ pub fn follow(chart: Chart, leg: Leg) -> Track {
   claim (result.ending == :arrived) == explains_leg(chart, leg)
   claim if result.ending is :waiting(square) { chart.at(square) == :blank }
 
-  // Each hop uses the wind of its own square, and starts where the one before it ended.
-  claim every hop in result.hops { chart.at(hop.from) == :wind(hop.wind) }
-  claim if result.hops.first() is some(hop) { hop.from == leg.from.square }
-  claim every i in 1..result.hops.size {
-    days_move(result.hops[i - 1].from, leg.heading, result.hops[i - 1].wind) == result.hops[i].from
+  // Each hop starts where the rules put the bird on that day, and has the wind of that square.
+  claim result.hops.size <= leg.days()
+  claim every day, hop in result.hops {
+    carries(chart, leg.heading, leg.from.square, day, hop.from)
+      and chart.at(hop.from) == :wind(hop.wind)
   }
 
   var hops = List<Hop>(), square = leg.from.square
   for day in leg.from.day..leg.to.day {
     invariant explains_leg(chart, leg)
       == carries(chart, leg.heading, square, leg.to.day - day, leg.to.square)
+
+    invariant hops.size == day - leg.from.day
+    invariant carries(chart, leg.heading, leg.from.square, hops.size, square)
+    invariant every i, hop in hops {
+      carries(chart, leg.heading, leg.from.square, i, hop.from)
+        and chart.at(hop.from) == :wind(hop.wind)
+    }
 
     wind = match chart.at(square) {
       :wind(wind) => wind
@@ -43,7 +52,9 @@ pub fn follow(chart: Chart, leg: Leg) -> Track {
     }
 
     hops.push(Hop { from: square, wind })
-    square = days_move(square, leg.heading, wind) else return Track { hops, ending: :lost }
+    next = days_move(square, leg.heading, wind) else return Track { hops, ending: :lost }
+    proof carries_on(chart, leg.heading, leg.from.square, hops.size - 1, square, 1, next)
+    square = next
   }
 
   Track { hops, ending: if square == leg.to.square { :arrived } else { :missed(square) } }

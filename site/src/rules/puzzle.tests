@@ -1,0 +1,26 @@
+import ./helpers { chart_of, flight_of }
+
+// Two birds leave A1. One fixes the wind there, and the other goes on to fix that of B3.
+const flights = [flight_of(:east, "A1 0, C2 1"), flight_of(:south, "A1 0, B5 2")]
+
+test "a puzzle works out its own answer" {
+  puzzle = Puzzle.of(chart_of(". #\n# #\nS ."), flights) else panic("refused")
+  expect puzzle.answer == chart_of("SE #\n# #\nS S")
+}
+
+test "a wind that nothing fixes has to be given" {
+  expect Puzzle.of(chart_of(". #\n# #\n. ."), flights) is none
+}
+
+test "clues that contradict each other are refused" {
+  expect Puzzle.of(chart_of(". #\n# #\nN ."), flights) is none
+  expect Puzzle.of(chart_of(". # N S\n# #\nS ."), flights) is none
+}
+
+test "flights have to cross in a square that's unknown" {
+  expect Puzzle.of(chart_of("SE #\n# #\nS ."), flights) is none
+}
+
+test "a flight has to end on land" {
+  expect Puzzle.of(chart_of(". #\n# # S\nS ."), flights) is none
+}
