@@ -1,0 +1,84 @@
+// Chooses the birds of a puzzle, from all that could cross a sea in its winds.
+import random { Rng }
+import ../rules/chart { Chart }
+import ../rules/compass { Direction }
+import ../rules/flight { Fix, Flight, days_move }
+import ../rules/square { Square }
+import ./seas { Sea }
+
+const fewest_days = 3
+const most_days = 9
+
+// More birds than this wouldn't leave room to draw their marks.
+pub const most_landfalls_in_a_square = 2
+
+// A whole flight, with the square where each day begins. A player is only told parts of it.
+pub data Passage { heading: Direction, starts: List<Square>, landfall: Square }
+
+// Each bird after the first crosses an earlier one, and flies over as much new water as it can.
+pub fn choose(sea: Sea, winds: Chart, edit rng: Rng) -> List<Passage>? {
+  var candidates = passages(sea, winds), flock = List<Passage>(), flown = Set<Square>()
+  rng.shuffle(edit candidates)
+  for _ in 0..sea.birds {
+    best = try candidates
+      .filter(passage => can_join(flock, flown, passage))
+      .max_by(passage => passage.starts.count(square => not flown.has(square)))
+    for square in best.starts { flown.add(square) }
+    flock.push(best)
+  }
+
+  flock
+}
+
+fn can_join(flock: [Passage], flown: Set<Square>, passage: Passage) -> Bool {
+  crosses = passage.starts.any(square => flown.has(square))
+  adds_water = passage.starts.any(square => not flown.has(square))
+  (crosses or flock.is_empty())
+    and adds_water
+    and flock.all(other => other.starts[0] != passage.starts[0])
+    and flock.count(other => other.landfall == passage.landfall) < most_landfalls_in_a_square
+}
+
+// Every flight that sets out from beside a coast, and ends on some other land.
+fn passages(sea: Sea, winds: Chart) -> List<Passage> {
+  var found = List<Passage>()
+  for square in winds.sea() {
+    coasts = Direction.all.filter_map(side => sea.place_at(try square.step(side)))
+    if coasts.is_empty() { continue }
+    for heading in Direction.all {
+      passage = fly(winds, square, heading) else continue
+      place = sea.place_at(passage.landfall) else continue
+      if passage.starts.size >= fewest_days and not coasts.has(place) { found.push(passage) }
+    }
+  }
+
+  found
+}
+
+// It's none for a bird that's blown off every chart, or is still at sea after the longest flight.
+fn fly(winds: Chart, departure: Square, heading: Direction) -> Passage? {
+  var starts = List<Square>(), square = departure
+  while winds.wind_at(square) is some(wind) {
+    if starts.size == most_days { return none }
+    starts.push(square)
+    square = try days_move(square, heading, wind)
+  }
+
+  Passage { heading, starts, landfall: square }
+}
+
+// What's known of a passage: its two ends, and as few sightings as keep each leg short enough.
+pub fn Passage.report(self, longest_leg: Int, edit rng: Rng) -> Flight {
+  days = @starts.size
+  leg_count = days.ceil_div(longest_leg)
+
+  // The days are shared out as evenly as they can be, and the offset says who gets the spare ones.
+  offset = rng.below(leg_count)
+  var fixes = List.filled_by(leg_count, leg => {
+    day = (leg * days + offset) / leg_count
+    Fix { day, square: @starts[day] }
+  })
+
+  fixes.push(Fix { day: days, square: @landfall })
+  Flight { heading: @heading, fixes }
+}

@@ -1,0 +1,62 @@
+// Sets puzzles. It only proposes clues, and `Puzzle.of` decides whether they keep the rules.
+import random { Rng }
+import ../rules/chart { Chart }
+import ../rules/deduction { deduce }
+import ../rules/flight { Leg }
+import ../rules/puzzle { Puzzle, legs_of }
+import ../rules/square { Square }
+import ./flock { Passage }
+import ./seas { Sea }
+import ./weather
+
+pub const charts_in_a_sea = 100
+
+pub type ChartNumber = Int where 1 <= it <= charts_in_a_sea
+
+// A flock is cheap to choose, so the setter looks at several and keeps the one that flies widest.
+const drafts_to_compare = 8
+
+// A chart that's mostly given would be dull.
+const least_percent_blank = 60
+
+data Draft { winds: Chart, flock: List<Passage> }
+
+// A sea and a number always give the same puzzle.
+pub fn set_puzzle(sea: Sea, number: ChartNumber) -> Puzzle {
+  var rng = random.stream(number, Int(sea))
+  loop {
+    drafts = List.filled_by(drafts_to_compare, _ => draft(sea, edit rng))
+    best = drafts.max_by(it => it.flown().size) else panic("there's always a draft")
+    flights = best.flock.map(passage => passage.report(sea.longest_leg, edit rng))
+    givens = hide_winds(best.winds, legs_of(flights), hiding_order(best, edit rng))
+    if givens.blanks().size * 100 < givens.sea().size * least_percent_blank { continue }
+    if Puzzle.of(givens, flights) is some(puzzle) { return puzzle }
+  }
+}
+
+fn draft(sea: Sea, edit rng: Rng) -> Draft {
+  loop {
+    winds = weather.blow(sea.blank_chart(), edit rng)
+    if flock.choose(sea, winds, edit rng) is some(birds) { return Draft { winds, flock: birds } }
+  }
+}
+
+fn Draft.flown(self) -> Set<Square> { Set.of(@flock.flat_map(passage => passage.starts)) }
+
+// The busiest squares are hidden first, so that the flights cross where the wind is unknown.
+fn hiding_order(draft: Draft, edit rng: Rng) -> List<Square> {
+  var squares = draft.winds.sea()
+  rng.shuffle(edit squares)
+  squares.sorted_by(square => -draft.flock.count(passage => passage.starts.has(square)))
+}
+
+// Blanks each square in turn, unless its wind could then no longer be worked out.
+fn hide_winds(winds: Chart, legs: [Leg], order: [Square]) -> Chart {
+  var givens = copy winds
+  for square in order {
+    givens.set(square, :blank)
+    if deduce(givens, legs).at(square) == :blank { givens.set(square, winds.at(square)) }
+  }
+
+  givens
+}
