@@ -44,7 +44,7 @@ table map_of(sea: Sea) -> Str {
     AAAA.....f
     """
   :yellow  => """
-    XXX..XXXKK
+    XXXX.XXXKK
     X....X..KK
     X.......KK
     XXXX.....K
@@ -69,9 +69,9 @@ table map_of(sea: Sea) -> Str {
     """
   :pacific => """
     RRRRR.LLLLLL
-    RR.k....U.MM
+    RR.k...U..MM
     X..........M
-    X.J........M
+    ..J........M
     .J..........
     .......H....
     P...m.......

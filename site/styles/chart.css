@@ -1,0 +1,66 @@
+/* The chart. Inside its drawings, a square is 100 units across. */
+
+.board {
+  --ruler: 1.25rem;
+  display: grid;
+  grid-template: var(--ruler) auto / var(--ruler) 1fr;
+  width: min(100%, max(26rem, (100dvh - 7.25rem) * var(--columns) / var(--rows)));
+  margin: 0 auto;
+  user-select: none;
+}
+
+.ruler {
+  display: grid;
+  grid-auto-columns: 1fr;
+  grid-auto-rows: 1fr;
+  place-items: center;
+  color: var(--mist);
+  font-size: 0.7rem;
+}
+
+.ruler.across { grid-area: 1 / 2; grid-auto-flow: column }
+.ruler.down { grid-area: 2 / 1 }
+
+.layers {
+  position: relative;
+  grid-area: 2 / 2;
+  aspect-ratio: var(--columns) / var(--rows);
+  overflow: hidden;
+  border-radius: 6px;
+  background: #10293f;
+  box-shadow: 0 0 0 1px var(--rule), 0 1rem 3rem #0008;
+}
+
+.layers > * {
+  position: absolute;
+  inset: 0;
+  width: 100%;
+  height: 100%;
+}
+
+.water rect { shape-rendering: crispEdges; transition: fill 0.5s }
+.calm { fill: #0e2438 }
+.blows-north { fill: oklch(0.46 0.085 235) }
+.blows-northeast { fill: oklch(0.46 0.08 215) }
+.blows-east { fill: oklch(0.44 0.075 198) }
+.blows-southeast { fill: oklch(0.41 0.07 212) }
+.blows-south { fill: oklch(0.38 0.08 238) }
+.blows-southwest { fill: oklch(0.38 0.095 260) }
+.blows-west { fill: oklch(0.41 0.105 272) }
+.blows-northwest { fill: oklch(0.44 0.1 256) }
+
+.shallows { fill: none; stroke: #9fe3e018; stroke-linejoin: round }
+.ground { fill: #c4b88f; stroke: #efe5c6; stroke-width: 2.5; stroke-linejoin: round }
+.graticule { stroke: #7f9bb04d; stroke-width: 1.2; transition: opacity 2s }
+
+.land text {
+  fill: #54482a;
+  font: 19px var(--font-heading);
+  letter-spacing: 5px;
+  text-anchor: middle;
+  text-transform: uppercase;
+}
+
+.arrow { fill: #fff }
+.given .arrow { fill: #9dc0d6 }
+.blank { fill: #55758f }

@@ -1,0 +1,39 @@
+/* The page's colors and its frame. */
+
+:root {
+  --font-heading: "Iowan Old Style", "Palatino Linotype", Palatino, Georgia, "Liberation Serif", serif;
+  --night: #081521;
+  --panel: #0f2233;
+  --rule: #24405a;
+  --cream: #f6efdf;
+  --mist: #a3b8c9;
+  --gold: #f0c36d;
+}
+
+html,
+body {
+  background: var(--night);
+}
+
+.page {
+  max-width: 88rem;
+  margin: 0 auto;
+  padding: 0 1.5rem 1rem;
+  background: none;
+  color: var(--cream);
+}
+
+.masthead {
+  display: flex;
+  flex-wrap: wrap;
+  align-items: center;
+  gap: 0.5rem 1.5rem;
+  padding: 0.9rem 0;
+}
+
+.masthead h1 {
+  font-size: 1.6rem;
+  font-style: italic;
+  font-weight: 400;
+  letter-spacing: 0;
+}
