@@ -82,3 +82,16 @@ pub fn Chart.with_wind(self, square: Square, wind: Direction) -> Chart {
   changed.set(square, :wind(wind))
   changed
 }
+
+pub proof fn same_squares_make_same_chart(a: Chart, b: Chart) {
+  claim if every square: Square { a.at(square) == b.at(square) } { a == b }
+
+  if every square: Square { a.at(square) == b.at(square) } {
+    prove every i in 0..max_side * max_side { a.cells[i] == b.cells[i] } by {
+      square = Square { column: i % max_side, row: i / max_side }
+      prove a.at(square) == b.at(square)
+    }
+
+    prove a.cells == b.cells
+  }
+}

@@ -2,6 +2,7 @@
 import ./chart { Cell, Chart }
 import ./compass { Direction }
 import ./flight { Fix, Flight }
+import ./puzzle { Puzzle }
 import ./square { Square }
 
 // The square with a name such as "C4".
@@ -35,4 +36,10 @@ pub fn flight_of(heading: Direction, fixes: Str) -> Flight {
 fn fix_of(text: Str) -> Fix {
   (name, day) = text.cut(' ')
   Fix { square: named(name), day: (day else "").to_int() else panic("{text} has no day") }
+}
+
+// Two birds leave A1. One fixes the wind there, as southeast, and the other that of B3, as south.
+pub fn small_puzzle() -> Puzzle {
+  flights = [flight_of(:east, "A1 0, C2 1"), flight_of(:south, "A1 0, B5 2")]
+  Puzzle.of(chart_of(". #\n# #\nS ."), flights) else panic("the puzzle was refused")
 }
