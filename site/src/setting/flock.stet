@@ -68,14 +68,13 @@ fn fly(winds: Chart, departure: Square, heading: Direction) -> Passage? {
 }
 
 // What's known of a passage: its two ends, and as few sightings as keep each leg short enough.
-pub fn Passage.report(self, longest_leg: Int, edit rng: Rng) -> Flight {
+pub fn Passage.report(self, longest_leg: Int) -> Flight {
   days = @starts.size
   leg_count = days.ceil_div(longest_leg)
 
-  // The days are shared out as evenly as they can be, and the offset says who gets the spare ones.
-  offset = rng.below(leg_count)
+  // Rounding down makes the first leg the shortest, which gives the player somewhere to start.
   var fixes = List.filled_by(leg_count, leg => {
-    day = (leg * days + offset) / leg_count
+    day = leg * days / leg_count
     Fix { day, square: @starts[day] }
   })
 

@@ -27,7 +27,7 @@ pub fn set_puzzle(sea: Sea, number: ChartNumber) -> Puzzle {
   loop {
     drafts = List.filled_by(drafts_to_compare, _ => draft(sea, edit rng))
     best = drafts.max_by(it => it.flown().size) else panic("there's always a draft")
-    flights = best.flock.map(passage => passage.report(sea.longest_leg, edit rng))
+    flights = best.flock.map(passage => passage.report(sea.longest_leg))
     givens = hide_winds(best.winds, legs_of(flights), hiding_order(best, edit rng))
     if givens.blanks().size * 100 < givens.sea().size * least_percent_blank { continue }
     if Puzzle.of(givens, flights) is some(puzzle) { return puzzle }
