@@ -13,21 +13,28 @@ const most_days = 9
 pub const most_landfalls_in_a_square = 2
 
 // A whole flight, with the square where each day begins. A player is only told parts of it.
-pub data Passage { heading: Direction, starts: List<Square>, landfall: Square }
+// `turns` counts the days whose wind isn't that of the day before.
+pub data Passage { heading: Direction, starts: List<Square>, landfall: Square, turns: Int }
 
-// Each bird after the first crosses an earlier one, and flies over as much new water as it can.
+// Each bird after the first crosses an earlier one, and adds as much to the puzzle as it can.
 pub fn choose(sea: Sea, winds: Chart, edit rng: Rng) -> List<Passage>? {
   var candidates = passages(sea, winds), flock = List<Passage>(), flown = Set<Square>()
   rng.shuffle(edit candidates)
   for _ in 0..sea.birds {
     best = try candidates
       .filter(passage => can_join(flock, flown, passage))
-      .max_by(passage => passage.starts.count(square => not flown.has(square)))
+      .max_by(passage => interest(flock, flown, passage))
     for square in best.starts { flown.add(square) }
     flock.push(best)
   }
 
   flock
+}
+
+// New water matters most. Without the rest, the best birds would crawl in a line into a headwind.
+fn interest(flock: [Passage], flown: Set<Square>, passage: Passage) -> Int {
+  new_water = passage.starts.count(square => not flown.has(square))
+  2 * new_water + passage.turns - flock.count(other => other.heading == passage.heading)
 }
 
 fn can_join(flock: [Passage], flown: Set<Square>, passage: Passage) -> Bool {
@@ -57,14 +64,15 @@ fn passages(sea: Sea, winds: Chart) -> List<Passage> {
 
 // It's none for a bird that's blown off every chart, or is still at sea after the longest flight.
 fn fly(winds: Chart, departure: Square, heading: Direction) -> Passage? {
-  var starts = List<Square>(), square = departure
+  var starts = List<Square>(), square = departure, turns = 0
   while winds.wind_at(square) is some(wind) {
     if starts.size == most_days { return none }
+    if starts.last() is some(before) and winds.wind_at(before) != wind { turns += 1 }
     starts.push(square)
     square = try days_move(square, heading, wind)
   }
 
-  Passage { heading, starts, landfall: square }
+  Passage { heading, starts, landfall: square, turns }
 }
 
 // What's known of a passage: its two ends, and as few sightings as keep each leg short enough.

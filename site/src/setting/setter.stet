@@ -13,7 +13,7 @@ pub const charts_in_a_sea = 100
 
 pub type ChartNumber = Int where 1 <= it <= charts_in_a_sea
 
-// A flock is cheap to choose, so the setter looks at several and keeps the one that flies widest.
+// A flock is cheap to choose, so the setter looks at several and keeps the liveliest.
 const drafts_to_compare = 8
 
 // A chart that's mostly given would be dull.
@@ -26,7 +26,7 @@ pub fn set_puzzle(sea: Sea, number: ChartNumber) -> Puzzle {
   var rng = random.stream(number, Int(sea))
   loop {
     drafts = List.filled_by(drafts_to_compare, _ => draft(sea, edit rng))
-    best = drafts.max_by(it => it.flown().size) else panic("there's always a draft")
+    best = drafts.max_by(it => it.liveliness()) else panic("there's always a draft")
     flights = best.flock.map(passage => passage.report(sea.longest_leg))
     givens = hide_winds(best.winds, legs_of(flights), hiding_order(best, edit rng))
     if givens.blanks().size * 100 < givens.sea().size * least_percent_blank { continue }
@@ -41,7 +41,12 @@ fn draft(sea: Sea, edit rng: Rng) -> Draft {
   }
 }
 
-fn Draft.flown(self) -> Set<Square> { Set.of(@flock.flat_map(passage => passage.starts)) }
+// A good draft has many squares that are flown over, flights that bend, and winds of every kind.
+fn Draft.liveliness(self) -> Int {
+  flown = Set.of(@flock.flat_map(passage => passage.starts))
+  kinds_of_wind = Set.of(@winds.sea().filter_map(square => @winds.wind_at(square)))
+  flown.size + @flock.sum(passage => passage.turns) + 2 * kinds_of_wind.size
+}
 
 // The busiest squares are hidden first, so that the flights cross where the wind is unknown.
 fn hiding_order(draft: Draft, edit rng: Rng) -> List<Square> {
