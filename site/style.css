@@ -1,5 +1,6 @@
 @import "stet/look";
 @import "./styles/page.css";
 @import "./styles/chart.css";
+@import "./styles/panel.css";
 
 @palette { color: #e9b75f; gray: cool }

@@ -1,12 +1,18 @@
 import ./setting/seas { Sea }
-import ./setting/setter { ChartNumber, set_puzzle }
+import ./setting/setter { ChartNumber }
+import ./state/play
 import ./views/board { Board }
+import ./views/panel { Panel }
 
 view Page(sea: Sea = :hauraki, chart: ChartNumber = 1) at "/" {
-  live puzzle = set_puzzle(sea, chart)
+  task open_chart {
+    restart on sea, chart
+
+    play.open(sea, chart)
+  }
 
   <div class="page dark">
     <header class="masthead"><h1>"Winds Across the Pacific"</h1></header>
-    <main><section class="stage"><Board sea={sea} puzzle={@puzzle}/></section></main>
+    <main><Board/><Panel/></main>
   </div>
 }

@@ -64,3 +64,26 @@
 .arrow { fill: #fff }
 .given .arrow { fill: #9dc0d6 }
 .blank { fill: #55758f }
+
+.clash circle { fill: #e5484d; stroke: var(--night); stroke-width: 2 }
+.clash path { stroke: #fff; stroke-width: 3; stroke-linecap: round }
+
+.squares {
+  display: grid;
+  grid-template: repeat(var(--rows), 1fr) / repeat(var(--columns), 1fr);
+}
+
+.squares button {
+  min-width: 0;
+  min-height: 0;
+  padding: 0;
+  border-radius: 5px;
+  outline-offset: -3px;
+  background: none;
+}
+
+.squares button[aria-current] { box-shadow: inset 0 0 0 2px var(--gold), 0 0 14px #f0c36d66 }
+
+@media (hover: hover) {
+  .squares button:hover { background: #ffffff12 }
+}

@@ -37,3 +37,15 @@ body {
   font-weight: 400;
   letter-spacing: 0;
 }
+
+main {
+  display: grid;
+  grid-template-columns: minmax(0, 1fr) 24rem;
+  align-items: start;
+  gap: 1.75rem;
+}
+
+@media (max-width: 56rem) {
+  .page { padding: 0 0.6rem 1.5rem }
+  main { grid-template-columns: minmax(0, 1fr); gap: 0.9rem }
+}

@@ -1,21 +1,25 @@
 // The chart, in its frame.
-import ../rules/puzzle { Puzzle }
-import ../rules/square { Coordinate, column_name }
-import ../setting/seas { Sea }
-import ./layers { Land, Water, Winds }
+import ../rules/square { column_name }
+import ../state/play
+import ./layers { Clashes, Land, Water, Winds }
+import ./squares { Squares }
 
-pub view Board(sea: Sea, puzzle: Puzzle) {
-  <div class="board" style.--columns={sea.columns()} style.--rows={sea.rows()}>
+pub view Board() {
+  live sea = play.sea
+
+  <div class="board" style.--columns={@sea.columns()} style.--rows={@sea.rows()}>
     <div class="ruler across" aria-hidden="true">
-      for column in 0..sea.columns() { <span>{column_name(column)}</span> }
+      for column in 0..@sea.columns() { <span>{column_name(column)}</span> }
     </div>
     <div class="ruler down" aria-hidden="true">
-      for row in 1..=sea.rows() { <span>"{row}"</span> }
+      for row in 1..=@sea.rows() { <span>"{row}"</span> }
     </div>
     <div class="layers">
-      <Water sea={sea} chart={puzzle.givens}/>
-      <Land sea={sea}/>
-      <Winds sea={sea} chart={puzzle.givens} givens={puzzle.givens}/>
+      <Water sea={@sea} chart={play.game.chart}/>
+      <Land sea={@sea}/>
+      <Winds sea={@sea} chart={play.shown} givens={play.game.puzzle.givens}/>
+      <Clashes sea={@sea} clashes={play.game.clashes()}/>
+      <Squares/>
     </div>
   </div>
 }

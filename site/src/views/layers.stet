@@ -4,6 +4,7 @@ import ../drawing/labels { labels }
 import ../drawing/point { Point, center, placed, side }
 import ../rules/chart { Chart }
 import ../rules/compass { Direction }
+import ../rules/game { Clash }
 import ../rules/square { Square }
 import ../setting/seas { Sea }
 
@@ -73,4 +74,15 @@ pub view Winds(sea: Sea, chart: Chart, givens: Chart) {
 // A wind that blows north, around the origin.
 pub view Arrow() {
   <path class="arrow" d="M0-27L14-5L4-9L1.5 26H-1.5L-4-9L-14-5Z"/>
+}
+
+pub view Clashes(sea: Sea, clashes: [Clash]) {
+  <Layer sea={sea} class="clashes">
+    for clash in clashes key clash.first.name() + clash.second.name() {
+      <g class="clash" transform={placed(center(clash.first).toward(center(clash.second), 0.5))}>
+        <circle r="12"/>
+        <path d="M-5-5L5 5M5-5L-5 5"/>
+      </g>
+    }
+  </Layer>
 }

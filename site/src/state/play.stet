@@ -1,0 +1,70 @@
+// The game in progress, and everything that the player can do to it.
+import extra/undo
+import ../rules/chart { Chart }
+import ../rules/compass { Direction }
+import ../rules/game { Game }
+import ../rules/square { Square }
+import ../setting/seas { Sea }
+import ../setting/setter { ChartNumber, set_puzzle }
+
+pub var sea = Sea.hauraki
+pub var game = Game(set_puzzle(:hauraki, 1))
+pub var history = undo.History<Game>.new()
+pub var selected = Square { column: 0, row: 0 }
+
+// A wind that's being tried in the selected square. It's drawn, but it isn't part of the game yet.
+pub var trial: Direction? = none
+
+pub live is_won = @game.is_won()
+pub live can_mark = @game.can_change(@selected) and not @is_won
+
+pub live shown: Chart = if @trial is some(wind) {
+  @game.chart.with_wind(@selected, wind)
+} else {
+  @game.chart
+}
+
+pub fn open(chosen: Sea, number: ChartNumber) {
+  @sea = chosen
+  puzzle = set_puzzle(chosen, number)
+  departure = puzzle.flights[0].departure().square
+  @game = Game(puzzle)
+  @history.clear()
+  select(departure)
+}
+
+pub fn select(square: Square) {
+  @selected = square
+  @trial = none
+}
+
+pub fn move_selection(way: Direction) {
+  if @selected.step(way) is some(next) and @sea.shows(next) { select(next) }
+}
+
+pub fn try_out(wind: Direction?) {
+  if @can_mark { @trial = wind }
+}
+
+// Draws a wind in the selected square, or rubs it out.
+pub fn mark(wind: Direction?) {
+  if not @can_mark { return }
+  square = @selected
+  @history.change(edit @game, it => it.mark(square, wind))
+  after_change()
+}
+
+pub fn start_over() {
+  @history.change(edit @game, it => it.start_over())
+  after_change()
+}
+
+pub fn undo_step() {
+  if @history.undo(edit @game) { after_change() }
+}
+
+pub fn redo_step() {
+  if @history.redo(edit @game) { after_change() }
+}
+
+fn after_change() { @trial = none }

@@ -1,0 +1,38 @@
+// Everything beside the chart.
+import icons { Icon }
+import ../state/play
+import ./rose { Rose, SquareNote }
+
+pub view Panel() {
+  <aside class="panel">
+    <Heading/>
+    <section class="helm"><Rose/><SquareNote/></section>
+    <Tools/>
+  </aside>
+}
+
+view Heading() {
+  live drawn = play.game.winds_drawn()
+  live total = play.game.winds_to_find()
+
+  <header class="heading">
+    <h2>{play.sea.title}</h2>
+    <span class="tally">"{@drawn} of {@total} winds"</span>
+    <progress aria-label="Winds drawn" value={@drawn} max={@total}></progress>
+    <p class="season">{play.sea.season}</p>
+  </header>
+}
+
+view Tools() {
+  <div class="tools">
+    <button class="ghost" disabled={not play.history.can_undo()} on.click={play.undo_step()}>
+      <Icon name={icons.undo_2}/>"Undo"
+    </button>
+    <button class="ghost" disabled={not play.history.can_redo()} on.click={play.redo_step()}>
+      <Icon name={icons.redo_2}/>"Redo"
+    </button>
+    <button class="ghost" disabled={play.game.winds_drawn() == 0} on.click={play.start_over()}>
+      <Icon name={icons.rotate_ccw}/>"Start over"
+    </button>
+  </div>
+}

@@ -1,0 +1,25 @@
+// A button for each square, laid over the drawings of the chart.
+import ../rules/square { Square }
+import ../state/play
+import ../words
+
+pub view Squares() {
+  <div class="squares" role="group" aria-label="Chart">
+    for square in Square.all() if play.sea.shows(square) key square.name() {
+      <SquareButton square={square}/>
+    }
+  </div>
+}
+
+view SquareButton(square: Square) {
+  live is_selected = play.selected == square
+
+  <button
+    id="square-{square.name()}"
+    class="plain"
+    aria-label="{square.name()}: {words.contents(play.sea, play.game, square)}"
+    aria-current={if @is_selected { "true" }}
+    tabindex={if @is_selected { 0 } else { -1 }}
+    on.click={play.select(square)}
+  ></button>
+}

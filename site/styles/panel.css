@@ -1,0 +1,85 @@
+/* Everything beside the chart. */
+
+.panel {
+  display: flex;
+  flex-direction: column;
+  gap: 0.8rem;
+  padding-top: 1rem;
+}
+
+.panel h2,
+.panel h3 {
+  font-family: var(--font-heading);
+  font-weight: 400;
+  letter-spacing: 0;
+}
+
+.panel h2 { font-size: 1.5rem }
+.panel h3 { font-size: 1.15rem }
+.panel p { margin: 0; color: var(--mist) }
+
+.heading {
+  display: grid;
+  grid-template-columns: 1fr auto;
+  align-items: baseline;
+  gap: 0.45rem;
+}
+
+.heading progress,
+.season { grid-column: 1 / -1 }
+.heading progress { width: 100%; height: 4px }
+.tally { color: var(--mist); font-variant-numeric: tabular-nums }
+.season { font: italic 0.95rem/1.3 var(--font-heading) }
+
+.helm {
+  display: flex;
+  align-items: center;
+  gap: 1rem;
+  padding: 0.75rem;
+  border-radius: 12px;
+  background: var(--panel);
+}
+
+.square-note { display: grid; gap: 0.3rem }
+
+.rose {
+  position: relative;
+  flex: none;
+  width: 10rem;
+  height: 10rem;
+  border-radius: 50%;
+  background: var(--night);
+  box-shadow: inset 0 0 0 1px var(--rule);
+}
+
+.rose button {
+  position: absolute;
+  inset: 0;
+  display: grid;
+  place-items: center;
+  width: 2.6rem;
+  height: 2.6rem;
+  min-height: 0;
+  margin: auto;
+  padding: 0;
+  border-radius: 50%;
+}
+
+.rose .petal { transform: rotate(var(--turn)) translateY(-3.45rem); background: #1d3d58 }
+.rose .petal svg { width: 100%; height: 100% }
+.rose .petal.unlikely { background: none }
+.rose .petal.unlikely .arrow { fill: #587389 }
+.rose .petal[aria-pressed="true"] { background: var(--gold) }
+.rose .petal[aria-pressed="true"] .arrow { fill: var(--night) }
+.rose .eraser { color: var(--mist) }
+
+@media (hover: hover) {
+  .rose button:enabled:hover { box-shadow: 0 0 0 2px var(--gold) }
+}
+
+.tools {
+  display: flex;
+  flex-wrap: wrap;
+  justify-content: space-between;
+  gap: 0.25rem;
+}
