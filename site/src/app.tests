@@ -24,14 +24,13 @@ test "a wind is drawn in its own square, pointing the way that it blows" {
 test "the rose says which winds the neighbors allow" {
   tab = open_tab("/")
   tab.click(square("E1"))
-  expect text_of(tab, ".square-note p") == "None of its neighbors has a wind yet."
+  expect text_of(tab, ".advice") == "None of its neighbors has a wind yet."
   tab.click(square("C4"))
-  expect text_of(tab, ".square-note p") == "Its neighbors allow SW or W."
+  expect text_of(tab, ".advice") == "Its neighbors allow SW or W."
   expect tab.count(css(".petal.unlikely")) == 6
   blow(tab, "east", "D3")
   tab.click(square("C4"))
-  expect text_of(tab, ".square-note p")
-    == "No wind suits all its neighbors, so one of them is wrong."
+  expect text_of(tab, ".advice") == "No wind suits all its neighbors, so one of them is wrong."
 }
 
 test "the rose does nothing on land or to a given wind" {
@@ -67,4 +66,58 @@ test "drawing the same wind twice is one step, and starting over can be undone" 
   expect (contents(tab, "C1"), contents(tab, "C2")) == ("south", "blank")
   tab.click("Redo")
   expect contents(tab, "C2") == "south" and not tab.is_disabled("Redo")
+}
+
+test "the log gives a bird's fixes, and what's left for the winds to do" {
+  tab = open_tab("/")
+  expect text_of(tab, ".flight-log h3") == "Aroha heads west"
+  expect text_of(tab, ".flight-log b") == "Day 0 | Day 2 | Day 4"
+  expect text_of(tab, ".flight-log span") == "Sets out from F2 | Seen at E4 | Lands at A5, Auckland"
+  expect tab.texts(css(".flight-log small")) == [
+    "From F2, 2 winds must add up to 2 south and 1 east.",
+    "From E4, 2 winds must add up to 1 south and 2 west.",
+  ]
+  blow(tab, "southeast", "F2")
+  expect tab.texts(css(".flight-log small"))[0] == "It has one day to get here from F3."
+}
+
+test "a track is the heading plus the wind, and the bird waits where it ends" {
+  tab = open_tab("/")
+  blow(tab, "southeast", "F2")
+  expect (tab.attribute(css(".followed .hop"), "d") else "").starts_with("M550 180L550 220")
+  expect tab.attribute(css(".by-heading"), "d") == "M520 150L450 150"
+  expect tab.attribute(css(".by-wind"), "d") == "M450 150L550 250"
+  expect tab.count(css(`.waiting[transform="translate(550 250) rotate(270)"]`)) == 1
+}
+
+test "each fix is pinned in its square, with its day" {
+  tab = open_tab("/")
+  expect tab.count(css(".pin")) == 10 and text_of(tab, ".pin.bird-1 text") == "1 | 3 | 5"
+  expect tab.attribute(css(".pin.bird-0", text: "2"), "transform") == "translate(419 319) rotate(0)"
+  expect tab.attribute(css(".pin.bird-1", text: "1"), "transform") == "translate(481 319) rotate(0)"
+}
+
+test "a bird is astray if any leg misses, and home when all arrive" {
+  tab = open_tab("/")
+  blow(tab, "southeast", "F2 F3")
+  expect tab.is_visible("Aroha, heading west, astray") and tab.count(css(".stray")) == 1
+  expect tab.texts(css(".flight-log small"))[0] == "Your winds blow it off course."
+  blow(tab, "south", "F3")
+  expect tab.is_visible("Aroha, heading west, flying") and tab.count(css(".stray")) == 0
+  blow(tab, "southwest", "E4")
+  blow(tab, "west", "C5")
+  expect tab.is_visible("Aroha, heading west, home")
+}
+
+test "choosing a bird goes to where it waits, and choosing its square follows it" {
+  tab = open_tab("/")
+  tab.click("Comet, heading southwest, flying")
+  expect text_of(tab, ".square-note h3") == "Square E1"
+  tab.click(square("C4"))
+  expect text_of(tab, ".flight-log h3") == "Bering heads north"
+
+  // Aroha is in E4 too, but Bering is already being followed.
+  tab.click(square("E4"))
+  expect text_of(tab, ".flight-log h3") == "Bering heads north"
+  expect text_of(tab, ".visitors") == "Aroha and Bering begin a day here."
 }

@@ -1,5 +1,7 @@
 // The sentences that the page says about a chart.
+import ./rules/bird { Bird, FlownLeg }
 import ./rules/compass { Direction }
+import ./rules/flight { Fix, Leg }
 import ./rules/game { Game }
 import ./rules/square { Square }
 import ./setting/seas { Sea }
@@ -38,4 +40,41 @@ pub fn advice(sea: Sea, game: Game, square: Square) -> Text {
     8 => "None of its neighbors has a wind yet."
     else => "Its neighbors allow {any_of(allowed)}."
   }
+}
+
+// Which birds the chart so far brings to a square.
+pub fn visitors(birds: [Bird], square: Square) -> Text {
+  names = birds.filter(bird => bird.begins_a_day_in(square)).map(bird => bird.name)
+  if names.is_empty() { return "" }
+  "{listed(names, "and")} {if names.size == 1 { "begins" } else { "begin" }} a day here."
+}
+
+pub fn fix_report(sea: Sea, fix: Fix) -> Text {
+  if sea.place_at(fix.square) is some(place) { return "Lands at {fix.square.name()}, {place}" }
+  "Seen at {fix.square.name()}"
+}
+
+// How the player's winds do at bringing a bird to the end of a leg.
+pub fn leg_report(flown: FlownLeg) -> Text {
+  match flown.track.ending {
+    :arrived => "Your winds bring it here on time."
+    :missed(_) | :lost => "Your winds blow it off course."
+    :waiting(square) => work_left(flown.leg, square, flown.leg.days() - flown.track.hops.size)
+  }
+}
+
+// Takes the heading out of the rest of a leg, which saves the player some counting. With one day
+// left that would be the answer, so it isn't told.
+fn work_left(leg: Leg, from: Square, days: Int) -> Text {
+  if days == 1 { return "It has one day to get here from {from.name()}." }
+  across = leg.to.square.column - from.column - days * leg.heading.across
+  down = leg.to.square.row - from.row - days * leg.heading.down
+  pushes = [squares(down, "south", "north"), squares(across, "east", "west")].filter_map(it => it)
+  sum = if pushes.is_empty() { "cancel out" } else { "add up to {listed(pushes, "and")}" }
+  "From {from.name()}, {days} winds must {sum}."
+}
+
+fn squares(count: Int, forward: Str, backward: Str) -> Text? {
+  if count == 0 { return none }
+  "{count.abs()} {if count > 0 { forward } else { backward }}"
 }

@@ -50,11 +50,11 @@
 .blows-northwest { fill: oklch(0.44 0.1 256) }
 
 .shallows { fill: none; stroke: #9fe3e018; stroke-linejoin: round }
-.ground { fill: #c4b88f; stroke: #efe5c6; stroke-width: 2.5; stroke-linejoin: round }
-.graticule { stroke: #7f9bb04d; stroke-width: 1.2; transition: opacity 2s }
+.ground { fill: #55573f; stroke: #d9cda2; stroke-width: 2.5; stroke-linejoin: round }
+.graticule { stroke: #ffffff1f; stroke-width: 1.2; transition: opacity 2s }
 
 .land text {
-  fill: #54482a;
+  fill: #d9cda2;
   font: 19px var(--font-heading);
   letter-spacing: 5px;
   text-anchor: middle;

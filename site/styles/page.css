@@ -8,6 +8,8 @@
   --cream: #f6efdf;
   --mist: #a3b8c9;
   --gold: #f0c36d;
+  --calm: #8ce0b0;
+  --alarm: #ff7078;
 }
 
 html,

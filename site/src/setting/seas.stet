@@ -4,12 +4,12 @@ import ../rules/square { Square }
 
 // A sea gets harder with more birds, and with more days from one fix to the next.
 pub table Sea | title: Str     | birds: Int | longest_leg: Int | season: Str {
-  hauraki     | "Hauraki Gulf" | 3          | 2                | "February. The flock fattens on the mudflats, and tries its wings."
-  tasman      | "Tasman Sea"   | 5          | 2                | "March. One evening they rise, calling, and turn out to sea."
-  coral       | "Coral Sea"    | 7          | 3                | "March. Reefs and islands pass below, and the trade winds wander."
-  yellow      | "Yellow Sea"   | 8          | 3                | "April. The one long rest of the journey lies among these shores."
-  bering      | "Bering Sea"   | 10         | 3                | "May. The tundra is thawing, beyond a sea full of storms."
-  pacific     | "The Pacific"  | 12         | 4                | "September. From Alaska to New Zealand, there's a whole ocean to cross."
+  hauraki     | "Hauraki Gulf" | 3          | 2                | "February. The flock tries its wings close to home."
+  tasman      | "Tasman Sea"   | 5          | 2                | "March. One evening they rise and turn out to sea."
+  coral       | "Coral Sea"    | 7          | 3                | "March. Reefs pass below, and the trade winds wander."
+  yellow      | "Yellow Sea"   | 8          | 3                | "April. These shores are the journey's only rest."
+  bering      | "Bering Sea"   | 10         | 3                | "May. Past a sea full of storms, the tundra is thawing."
+  pacific     | "The Pacific"  | 12         | 4                | "September. Now there's a whole ocean to cross."
 }
 
 // A dot is open water, and a letter is the land that `place_name` gives for it.

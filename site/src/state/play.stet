@@ -1,5 +1,6 @@
 // The game in progress, and everything that the player can do to it.
 import extra/undo
+import ../rules/bird { birds_on }
 import ../rules/chart { Chart }
 import ../rules/compass { Direction }
 import ../rules/game { Game }
@@ -11,6 +12,9 @@ pub var sea = Sea.hauraki
 pub var game = Game(set_puzzle(:hauraki, 1))
 pub var history = undo.History<Game>.new()
 pub var selected = Square { column: 0, row: 0 }
+
+// The number of the bird whose flight is picked out.
+pub var followed = 0
 
 // A wind that's being tried in the selected square. It's drawn, but it isn't part of the game yet.
 pub var trial: Direction? = none
@@ -24,18 +28,31 @@ pub live shown: Chart = if @trial is some(wind) {
   @game.chart
 }
 
+pub live birds = birds_on(@shown, @game.puzzle.flights)
+pub live followed_bird = @birds[@followed]
+
 pub fn open(chosen: Sea, number: ChartNumber) {
   @sea = chosen
-  puzzle = set_puzzle(chosen, number)
-  departure = puzzle.flights[0].departure().square
-  @game = Game(puzzle)
+  @game = Game(set_puzzle(chosen, number))
   @history.clear()
-  select(departure)
+  follow(0)
 }
 
-pub fn select(square: Square) {
-  @selected = square
+// Picks out a bird, and goes to where it needs a wind.
+pub fn follow(number: Int) {
   @trial = none
+  @followed = number
+  @selected = @followed_bird.waits().first() else @followed_bird.flight.departure().square
+}
+
+// Selects a square. If it's another bird's business and not this one's, that bird is followed.
+pub fn select(square: Square) {
+  @trial = none
+  @selected = square
+  if @followed_bird.begins_a_day_in(square) or @followed_bird.has_fix_in(square) { return }
+  if @birds.find_where(bird => bird.waits().has(square) or bird.has_fix_in(square)) is some(other) {
+    @followed = other
+  }
 }
 
 pub fn move_selection(way: Direction) {

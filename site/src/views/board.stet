@@ -3,6 +3,7 @@ import ../rules/square { column_name }
 import ../state/play
 import ./layers { Clashes, Land, Water, Winds }
 import ./squares { Squares }
+import ./tracks { Tracks }
 
 pub view Board() {
   live sea = play.sea
@@ -18,6 +19,7 @@ pub view Board() {
       <Water sea={@sea} chart={play.game.chart}/>
       <Land sea={@sea}/>
       <Winds sea={@sea} chart={play.shown} givens={play.game.puzzle.givens}/>
+      <Tracks/>
       <Clashes sea={@sea} clashes={play.game.clashes()}/>
       <Squares/>
     </div>

@@ -1,6 +1,7 @@
 // Everything beside the chart.
 import icons { Icon }
 import ../state/play
+import ./flock { FlightLog, Flock }
 import ./rose { Rose, SquareNote }
 
 pub view Panel() {
@@ -8,6 +9,8 @@ pub view Panel() {
     <Heading/>
     <section class="helm"><Rose/><SquareNote/></section>
     <Tools/>
+    <Flock/>
+    <FlightLog bird={play.followed_bird}/>
   </aside>
 }
 

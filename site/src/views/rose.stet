@@ -38,6 +38,7 @@ view Petal(wind: Direction) {
 pub view SquareNote() {
   <div class="square-note">
     <h3>"Square {play.selected.name()}"</h3>
-    <p>{words.advice(play.sea, play.game, play.selected)}</p>
+    <p class="advice">{words.advice(play.sea, play.game, play.selected)}</p>
+    <p class="visitors">{words.visitors(play.birds, play.selected)}</p>
   </div>
 }

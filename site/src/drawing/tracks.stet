@@ -1,0 +1,52 @@
+// Where the birds' marks and tracks go on the chart.
+import ../rules/bird { Bird }
+import ../rules/compass { Direction }
+import ../rules/flight { Fix }
+import ../rules/track { Hop }
+import ./point { Point, center, line_through }
+
+// A line stops this far from the middle of a square, to leave the wind's arrow clear.
+const clearance = 30.0
+const barb = 11.0
+
+// The marks in a square go round its edge, in the corners first.
+const berths = [
+  (-31.0, -31.0), (31.0, -31.0), (31.0, 31.0), (-31.0, 31.0),
+  (0.0, -33.0), (33.0, 0.0), (0.0, 33.0), (-33.0, 0.0),
+]
+
+pub data Pin { bird: Int, heading: Direction, fix: Fix, is_landfall: Bool, at: Point }
+
+// A mark for each fix of each bird, placed so that those in one square don't cover each other.
+pub fn pins(birds: [Bird]) -> List<Pin> {
+  var placed = List<Pin>()
+  for bird in birds {
+    for fix in bird.flight.fixes {
+      (x, y) = berths[placed.count(pin => pin.fix.square == fix.square) % berths.size]
+      placed.push(Pin {
+        bird: bird.number,
+        heading: bird.flight.heading,
+        fix,
+        is_landfall: fix == bird.flight.landfall(),
+        at: center(fix.square).moved(x, y),
+      })
+    }
+  }
+
+  placed
+}
+
+// Where a day ends, even if that's past the edge of the chart.
+pub fn end_of(hop: Hop, heading: Direction) -> Point {
+  center(hop.from).step(heading).step(hop.wind)
+}
+
+// An arrow between the middles of two squares. It's empty if they're the same square.
+pub fn arrow_between(from: Point, to: Point) -> Text {
+  length = from.distance_to(to)
+  if length <= 2.0 * clearance { return "" }
+  (tail, tip) = (from.toward(to, clearance / length), to.toward(from, clearance / length))
+  (x, y) = ((from.x - to.x) / length * barb, (from.y - to.y) / length * barb)
+  line_through([tail, tip])
+    + line_through([tip.moved(x - y * 0.6, y + x * 0.6), tip, tip.moved(x + y * 0.6, y - x * 0.6)])
+}

@@ -1,0 +1,93 @@
+// The birds on the chart: what's known of them, and where the player's winds take them.
+import ../drawing/point { Point, center, placed }
+import ../drawing/tracks { Pin, arrow_between, end_of, pins }
+import ../rules/bird { Bird, FlownLeg }
+import ../rules/compass { Direction }
+import ../state/play
+import ./layers { Layer }
+
+pub view Tracks() {
+  <Layer sea={play.sea} class="tracks">
+    for bird in play.birds {
+      <g class="bird-{bird.number}" class.followed={bird.number == play.followed}>
+        for i, flown in bird.legs key i { <LegTrack flown={flown}/> }
+      </g>
+    }
+    <Followed bird={play.followed_bird}/>
+    for i, pin in pins(play.birds) key i { <FixPin pin={pin}/> }
+  </Layer>
+}
+
+view LegTrack(flown: FlownLeg) {
+  heading = flown.leg.heading
+
+  <g class="leg {flown.standing().name}">
+    for i, hop in flown.track.hops key i {
+      <path class="hop" d={arrow_between(center(hop.from), end_of(hop, heading))}/>
+    }
+    if flown.standing() == :astray and flown.track.hops.last() is some(hop) {
+      <circle class="stray" r="33" transform={placed(end_of(hop, heading))}/>
+    }
+  </g>
+}
+
+// The bird that's followed has its fixes ringed, and is shown wherever it waits for a wind.
+view Followed(bird: Bird) {
+  heading = bird.flight.heading
+
+  <g class="spotlight bird-{bird.number}">
+    for fix in bird.flight.fixes key fix.day {
+      <circle class="ring" r="37" transform={placed(center(fix.square))}/>
+    }
+    if bird.begins_a_day_in(play.selected) and not play.is_won {
+      <Working
+        from={center(play.selected)}
+        heading={heading}
+        wind={play.shown.wind_at(play.selected)}
+      />
+    }
+    for i, square in bird.waits() key i {
+      <g class="waiting" transform={placed(center(square), heading)}><Godwit/></g>
+    }
+  </g>
+}
+
+// One day's sum, drawn out: a square on the heading, and then a square with the wind.
+view Working(from: Point, heading: Direction, wind: Direction?) {
+  unblown = from.step(heading)
+
+  <path class="by-heading" d="M{from.toward(unblown, 0.3).written()}L{unblown.written()}"/>
+  if wind is some(blowing) {
+    <path class="by-wind" d="M{unblown.written()}L{unblown.step(blowing).written()}"/>
+  }
+  <circle class="elbow" r="5" transform={placed(unblown)}/>
+}
+
+view FixPin(pin: Pin) {
+  <g
+    class="pin bird-{pin.bird}"
+    class.followed={pin.bird == play.followed}
+    transform={placed(pin.at)}
+  >
+    <g class="pin-face">
+      if pin.is_landfall {
+        <rect x="-14" y="-14" width="28" height="28" rx="4"/>
+      } else {
+        <circle r="15"/>
+      }
+      if pin.fix.day == 0 {
+        <g transform="rotate({Int(pin.heading) * 45}) scale(0.42)"><Godwit/></g>
+      } else {
+        <text y="7">"{pin.fix.day}"</text>
+      }
+    </g>
+  </g>
+}
+
+// A godwit that flies north, around the origin, with its long bill and swept wings.
+pub view Godwit() {
+  <path
+    class="godwit"
+    d="M0-33L1.2-19Q4.5-16 3.6-9Q9-12 15-10Q25-4 32 11Q22 3 14 1Q8 2 4.6 5Q4 12 5.5 21L0 24L-5.5 21Q-4 12-4.6 5Q-8 2-14 1Q-22 3-32 11Q-25-4-15-10Q-9-12-3.6-9Q-4.5-16-1.2-19Z"
+  />
+}
