@@ -1,5 +1,6 @@
 import ./setting/seas { Sea }
 import ./setting/setter { ChartNumber }
+import ./state/keys
 import ./state/play
 import ./views/board { Board }
 import ./views/panel { Panel }
@@ -11,7 +12,7 @@ view Page(sea: Sea = :hauraki, chart: ChartNumber = 1) at "/" {
     play.open(sea, chart)
   }
 
-  <div class="page dark">
+  <div class="page dark" on.keydown={keys.press(event)}>
     <header class="masthead"><h1>"Winds Across the Pacific"</h1></header>
     <main><Board/><Panel/></main>
   </div>

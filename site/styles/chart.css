@@ -71,6 +71,7 @@
 .squares {
   display: grid;
   grid-template: repeat(var(--rows), 1fr) / repeat(var(--columns), 1fr);
+  touch-action: pinch-zoom;
 }
 
 .squares button {

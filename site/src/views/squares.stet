@@ -1,6 +1,7 @@
 // A button for each square, laid over the drawings of the chart.
 import ../rules/square { Square }
 import ../state/play
+import ../state/stroke
 import ../words
 
 pub view Squares() {
@@ -21,5 +22,9 @@ view SquareButton(square: Square) {
     aria-current={if @is_selected { "true" }}
     tabindex={if @is_selected { 0 } else { -1 }}
     on.click={play.select(square)}
+    on.pointerdown={stroke.begin(square, event)}
+    on.pointermove={stroke.extend(event)}
+    on.pointerup={stroke.finish(event)}
+    on.pointercancel={stroke.cancel()}
   ></button>
 }

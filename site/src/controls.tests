@@ -1,0 +1,75 @@
+// Drawing winds with the keyboard, the mouse and a finger.
+import test_tabs { BrowserTab, css, open_blank_tab, open_tab }
+import ./playing { contents, square, text_of }
+
+with test_tabs
+
+test "the keys around S, and those around 5, blow the way that they lie" {
+  tab = open_tab("/")
+  var blown = List<Text>()
+  for key in each("w e d c x z a q s", "8 9 6 3 2 1 4 7 5").words() {
+    tab.press(key)
+    blown.push(contents(tab, "F2"))
+  }
+
+  expect blown.join(" ") == "north northeast east southeast south southwest west northwest blank"
+}
+
+test "the arrow keys move the selection and the focus, and stop at the frame" {
+  tab = open_tab("/")
+  for key in ["up", "up", "right", "right", "down"] { tab.press(key) }
+  expect text_of(tab, ".square-note h3") == "Square G2" and tab.is_focused(square("G2"))
+  tab.press("w")
+  expect contents(tab, "G2") == "south, given" and tab.is_disabled("Undo")
+}
+
+test "the keyboard goes round the birds, and undoes without blowing southwest" {
+  tab = open_tab("/")
+  tab.press("c")
+  tab.press("ctrl+z")
+  expect contents(tab, "F2") == "blank"
+  for name in ["Bering", "Comet", "Aroha"] {
+    tab.press("n")
+    expect text_of(tab, ".flight-log h3").starts_with(name)
+  }
+}
+
+// Presses the mouse in D2, and moves it up and to the right.
+fn begin_stroke() -> BrowserTab {
+  tab = open_tab("/")
+  tab.point_at(square("D2"), 30.0, 30.0)
+  tab.pointer_down()
+  tab.point_at(square("D2"), 130.0, -60.0)
+  tab
+}
+
+test "a stroke draws a wind in the square where it began, when it's let go" {
+  tab = begin_stroke()
+  expect tab.count(css(".winds .blank")) == 16 and contents(tab, "D2") == "blank"
+  tab.pointer_up()
+  expect contents(tab, "D2") == "northeast" and text_of(tab, ".tally") == "1 of 17 winds"
+}
+
+test "a stroke that comes back, or is interrupted by a key, draws nothing" {
+  tab = begin_stroke()
+  match each("back", "escape", "down") {
+    "back" => tab.point_at(square("D2"), 32.0, 31.0)
+    key => tab.press(key)
+  }
+
+  tab.pointer_up()
+  expect tab.count(css(".winds .blank")) == 17 and tab.is_disabled("Undo")
+}
+
+test "a finger draws too, unless the browser takes it or a second one joins" {
+  tab = open_blank_tab()
+  tab.add_touch_screen()
+  tab.visit("/")
+  ending = each("lifted", "taken", "joined")
+  tab.finger_down(square("D2"), 30.0, 30.0)
+  tab.finger_move(square("D2"), 30.0, 70.0)
+  if ending == "joined" { tab.finger_down(square("C4"), 30.0, 30.0, finger: 2) }
+  if ending == "taken" { tab.cancel_touch() } else { tab.finger_up() }
+  expect contents(tab, "D2") == if ending == "lifted" { "south" } else { "blank" }
+  expect tab.count(css(".winds .blank")) == if ending == "lifted" { 16 } else { 17 }
+}
