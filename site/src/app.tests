@@ -9,6 +9,9 @@ test "the first chart opens with its given winds, and the rest of the sea blank"
   expect text_of(tab, ".tally") == "0 of 17 winds"
   expect contents(tab, "G2") == "south, given" and contents(tab, "C1") == "blank"
   expect contents(tab, "G3") == "Coromandel"
+
+  // It starts at an easy step, since Comet is seen a day after leaving E1.
+  expect text_of(tab, ".square-note h3") == "Square E1"
 }
 
 test "a wind is drawn in its own square, pointing the way that it blows" {
@@ -70,6 +73,7 @@ test "drawing the same wind twice is one step, and starting over can be undone" 
 
 test "the log gives a bird's fixes, and what's left for the winds to do" {
   tab = open_tab("/")
+  tab.click("Aroha, heading west, flying")
   expect text_of(tab, ".flight-log h3") == "Aroha heads west"
   expect text_of(tab, ".flight-log b") == "Day 0 | Day 2 | Day 4"
   expect text_of(tab, ".flight-log span") == "Sets out from F2 | Seen at E4 | Lands at A5, Auckland"
@@ -111,8 +115,8 @@ test "a bird is astray if any leg misses, and home when all arrive" {
 
 test "choosing a bird goes to where it waits, and choosing its square follows it" {
   tab = open_tab("/")
-  tab.click("Comet, heading southwest, flying")
-  expect text_of(tab, ".square-note h3") == "Square E1"
+  tab.click("Aroha, heading west, flying")
+  expect text_of(tab, ".square-note h3") == "Square F2"
   tab.click(square("C4"))
   expect text_of(tab, ".flight-log h3") == "Bering heads north"
 

@@ -9,7 +9,7 @@ test "the keys around S, and those around 5, blow the way that they lie" {
   var blown = List<Text>()
   for key in each("w e d c x z a q s", "8 9 6 3 2 1 4 7 5").words() {
     tab.press(key)
-    blown.push(contents(tab, "F2"))
+    blown.push(contents(tab, "E1"))
   }
 
   expect blown.join(" ") == "north northeast east southeast south southwest west northwest blank"
@@ -17,7 +17,7 @@ test "the keys around S, and those around 5, blow the way that they lie" {
 
 test "the arrow keys move the selection and the focus, and stop at the frame" {
   tab = open_tab("/")
-  for key in ["up", "up", "right", "right", "down"] { tab.press(key) }
+  for key in ["up", "right", "right", "right", "down"] { tab.press(key) }
   expect text_of(tab, ".square-note h3") == "Square G2" and tab.is_focused(square("G2"))
   tab.press("w")
   expect contents(tab, "G2") == "south, given" and tab.is_disabled("Undo")
@@ -27,8 +27,8 @@ test "the keyboard goes round the birds, and undoes without blowing southwest" {
   tab = open_tab("/")
   tab.press("c")
   tab.press("ctrl+z")
-  expect contents(tab, "F2") == "blank"
-  for name in ["Bering", "Comet", "Aroha"] {
+  expect contents(tab, "E1") == "blank"
+  for name in ["Aroha", "Bering", "Comet"] {
     tab.press("n")
     expect text_of(tab, ".flight-log h3").starts_with(name)
   }

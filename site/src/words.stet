@@ -1,8 +1,9 @@
 // The sentences that the page says about a chart.
-import ./rules/bird { Bird, FlownLeg }
+import ./rules/bird { Bird, FlownLeg, flier }
 import ./rules/compass { Direction }
 import ./rules/flight { Fix, Leg }
 import ./rules/game { Game }
+import ./rules/hint { Hint }
 import ./rules/square { Square }
 import ./setting/seas { Sea }
 
@@ -77,4 +78,16 @@ fn work_left(leg: Leg, from: Square, days: Int) -> Text {
 fn squares(count: Int, forward: Str, backward: Str) -> Text? {
   if count == 0 { return none }
   "{count.abs()} {if count > 0 { forward } else { backward }}"
+}
+
+// A hint says where to look and why, and keeps the wind itself back.
+pub fn explain(hint: Hint, birds: [Bird]) -> Text {
+  place = hint.square().name()
+  :step(step) = hint else return "The wind in {place} isn't right."
+  if step.legs.is_empty() { return "Only one wind suits all the neighbors of {place}." }
+  goals = step.legs.map(leg => {
+    "{flier(birds, leg).name} reach {leg.to.square.name()} on day {leg.to.day}"
+  })
+
+  "With every wind kept smooth, only one in {place} lets {listed(goals, "and")}."
 }

@@ -84,6 +84,7 @@
 }
 
 .squares button[aria-current] { box-shadow: inset 0 0 0 2px var(--gold), 0 0 14px #f0c36d66 }
+.squares button.hinted { outline: 3px dashed var(--gold) }
 
 @media (hover: hover) {
   .squares button:hover { background: #ffffff12 }

@@ -83,3 +83,19 @@
   justify-content: space-between;
   gap: 0.25rem;
 }
+
+.tools button { padding-inline: 0.6rem }
+
+.hint {
+  display: flex;
+  align-items: center;
+  justify-content: space-between;
+  gap: 0.75rem;
+  margin-top: 0.6rem;
+  padding: 0.6rem 0.75rem;
+  border: 1px dashed var(--gold);
+  border-radius: 10px;
+}
+
+.hint p { color: var(--cream) }
+.hint button { flex: none }

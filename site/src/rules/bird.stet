@@ -50,3 +50,8 @@ pub fn Bird.has_fix_in(self, square: Square) -> Bool {
 pub fn Bird.begins_a_day_in(self, square: Square) -> Bool {
   @waits().has(square) or @legs.any(it => it.track.hops.any(hop => hop.from == square))
 }
+
+// The bird whose flight has this leg.
+pub fn flier(birds: [Bird], leg: Leg) -> read Bird {
+  birds.first_where(bird => bird.legs.any(it => it.leg == leg)) else panic("no bird flies that leg")
+}

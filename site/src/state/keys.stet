@@ -4,7 +4,15 @@ import ../rules/compass { Direction }
 import ./play
 import ./stroke
 
-pub type Action = blow(Direction) | go(Direction) | rub_out | next_bird | undo | redo | cancel
+pub type Action =
+  | blow(Direction)
+  | go(Direction)
+  | rub_out
+  | next_bird
+  | hint
+  | undo
+  | redo
+  | cancel
 
 // The letters ring S, and the digits ring 5 on a number pad, as the winds ring the rose.
 table wind_keys(wind: Direction) -> [Keys; 2] {
@@ -22,6 +30,7 @@ table wind_keys(wind: Direction) -> [Keys; 2] {
 pub const listed_commands: List<Command<Action>> = [
   Command { id: :rub_out, label: "Rub out a wind", keys: "backspace" },
   Command { id: :next_bird, label: "Follow the next bird", keys: "n" },
+  Command { id: :hint, label: "Ask for a hint", keys: "h" },
   Command { id: :undo, label: "Undo", keys: "mod+z" },
   Command { id: :redo, label: "Redo", keys: "mod+shift+z" },
 ]
@@ -52,6 +61,7 @@ pub fn press(event: KeyEvent) {
     :go(way) => play.move_selection(way)
     :rub_out => play.mark(none)
     :next_bird => play.follow((play.followed + 1) % play.birds.size)
+    :hint => play.ask_for_hint()
     :undo => play.undo_step()
     :redo => play.redo_step()
     :cancel => stroke.cancel()

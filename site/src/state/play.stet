@@ -1,9 +1,10 @@
 // The game in progress, and everything that the player can do to it.
 import extra/undo
-import ../rules/bird { birds_on }
+import ../rules/bird { birds_on, flier }
 import ../rules/chart { Chart }
 import ../rules/compass { Direction }
 import ../rules/game { Game }
+import ../rules/hint { Hint, next_hint }
 import ../rules/square { Square }
 import ../setting/seas { Sea }
 import ../setting/setter { ChartNumber, set_puzzle }
@@ -18,6 +19,9 @@ pub var followed = 0
 
 // A wind that's being tried in the selected square. It's drawn, but it isn't part of the game yet.
 pub var trial: Direction? = none
+
+// The hint that was asked for. It lasts until the chart changes.
+pub var hint: Hint? = none
 
 pub live is_won = @game.is_won()
 pub live can_mark = @game.can_change(@selected) and not @is_won
@@ -35,7 +39,11 @@ pub fn open(chosen: Sea, number: ChartNumber) {
   @sea = chosen
   @game = Game(set_puzzle(chosen, number))
   @history.clear()
+  @hint = none
   follow(0)
+
+  // The player starts where the first step is easiest.
+  if next_hint(@game, @selected) is some(first) { look_at(first) }
 }
 
 // Picks out a bird, and goes to where it needs a wind.
@@ -84,4 +92,25 @@ pub fn redo_step() {
   if @history.redo(edit @game) { after_change() }
 }
 
-fn after_change() { @trial = none }
+pub fn ask_for_hint() {
+  @hint = next_hint(@game, @selected)
+  if @hint is some(found) { look_at(copy found) }
+}
+
+pub fn take_hint() {
+  taken = copy @hint else return
+  look_at(taken)
+  mark(if taken is :step(step) { step.wind } else { none })
+}
+
+fn look_at(found: Hint) {
+  select(found.square())
+  if found is :step(step) and step.legs.first() is some(leg) {
+    @followed = flier(@birds, leg).number
+  }
+}
+
+fn after_change() {
+  @trial = none
+  @hint = none
+}

@@ -2,13 +2,14 @@
 import icons { Icon }
 import ../state/play
 import ./flock { FlightLog, Flock }
+import ./hints { HintCard }
 import ./rose { Rose, SquareNote }
 
 pub view Panel() {
   <aside class="panel">
     <Heading/>
     <section class="helm"><Rose/><SquareNote/></section>
-    <Tools/>
+    <div><Tools/><HintCard/></div>
     <Flock/>
     <FlightLog bird={play.followed_bird}/>
   </aside>
@@ -28,6 +29,9 @@ view Heading() {
 
 view Tools() {
   <div class="tools">
+    <button disabled={play.is_won} on.click={play.ask_for_hint()}>
+      <Icon name={icons.lightbulb}/>"Hint"
+    </button>
     <button class="ghost" disabled={not play.history.can_undo()} on.click={play.undo_step()}>
       <Icon name={icons.undo_2}/>"Undo"
     </button>

@@ -18,6 +18,7 @@ view SquareButton(square: Square) {
   <button
     id="square-{square.name()}"
     class="plain"
+    class.hinted={play.hint is some(hint) and hint.square() == square}
     aria-label="{square.name()}: {words.contents(play.sea, play.game, square)}"
     aria-current={if @is_selected { "true" }}
     tabindex={if @is_selected { 0 } else { -1 }}
