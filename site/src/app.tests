@@ -1,5 +1,5 @@
-import test_tabs { css, open_tab }
-import ./playing { blow, contents, square, text_of }
+import test_tabs { css, open_tab, wait }
+import ./playing { all_but_finish, blow, contents, square, text_of }
 
 with test_tabs
 
@@ -124,4 +124,27 @@ test "choosing a bird goes to where it waits, and choosing its square follows it
   tab.click(square("E4"))
   expect text_of(tab, ".flight-log h3") == "Bering heads north"
   expect text_of(tab, ".visitors") == "Aroha and Bering begin a day here."
+}
+
+test "the last right wind finishes the chart, and the birds fly their tracks" {
+  tab = open_tab("/")
+  all_but_finish(tab)
+  blow(tab, "southeast", "C1")
+  expect text_of(tab, ".tally") == "17 of 17 winds" and tab.count(css(".finished")) == 0
+  blow(tab, "south", "C1")
+  expect text_of(tab, ".finished p")
+    == "You recovered 17 winds from 3 flights, and every godwit has made landfall."
+  expect tab.attribute(css(".bird-0 .wake"), "d") == "M550 150L550 250L450 350L250 450L50 450"
+  wait(6s)
+  expect tab.attribute(css(".bird-0 .migrant"), "transform") == "translate(50 450) rotate(270)"
+}
+
+test "a stray key can't spoil a finished chart, but Undo reopens it" {
+  tab = open_tab("/")
+  all_but_finish(tab)
+  blow(tab, "south", "C1")
+  tab.press("w")
+  expect contents(tab, "C1") == "south" and tab.is_disabled("Hint")
+  tab.click("Undo")
+  expect contents(tab, "C1") == "blank" and tab.count(css(".finished")) == 0
 }

@@ -16,8 +16,8 @@
 .godwit { fill: var(--flag) }
 
 .tracks { stroke-linecap: round; stroke-linejoin: round }
-.hop { fill: none; stroke: var(--flag); stroke-width: 2.5; opacity: 0.45 }
-.followed .hop { stroke-width: 5.5; opacity: 1 }
+.hop { fill: none; stroke: var(--flag); stroke-width: 3; stroke-dasharray: 0.1 8; opacity: 0.6 }
+.followed .hop { stroke-width: 5.5; stroke-dasharray: none; opacity: 1 }
 .leg.astray .hop { stroke: var(--alarm) }
 .stray { fill: none; stroke: var(--alarm); stroke-width: 4; stroke-dasharray: 5 10; opacity: 0.5 }
 .followed .stray { opacity: 1 }
@@ -37,22 +37,24 @@
 
 .flock {
   display: grid;
-  grid-template-columns: repeat(3, 1fr);
+  grid-template-columns: repeat(auto-fit, minmax(5.6rem, 1fr));
   gap: 0.3rem;
 }
 
 .flock button {
   display: flex;
   align-items: center;
-  gap: 0.35rem;
-  padding: 0.25rem 0.5rem;
+  gap: 0.25rem;
+  padding: 0.3rem;
+  font-size: 0.8125rem;
   border-radius: 8px;
   background: var(--panel);
 }
 
 .flock button[aria-pressed="true"] { box-shadow: inset 0 0 0 1.5px var(--flag) }
 .flock span { flex: 1; text-align: start }
-.portrait { flex: none; width: 1.6rem; height: 1.6rem }
+.portrait { flex: none; width: 1.4rem; height: 1.4rem }
+.flock :is(.home, .astray) { flex: none; width: 0.8rem; stroke-width: 3.5 }
 .flock .home,
 .flight-log .home small { color: var(--calm) }
 .flock .astray,
@@ -71,3 +73,8 @@
 
 .flight-log b { color: var(--mist); font-weight: 400 }
 .flight-log small { grid-column: 2; color: var(--mist) }
+
+.migration { will-change: transform }
+.wake { fill: none; stroke: var(--flag); stroke-width: 4; stroke-linecap: round; stroke-dasharray: 0.1 11 }
+.followed .wake { stroke-width: 6 }
+.migrant .godwit { stroke: var(--night); stroke-width: 3; paint-order: stroke }

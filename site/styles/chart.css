@@ -49,6 +49,24 @@
 .blows-west { fill: oklch(0.41 0.105 272) }
 .blows-northwest { fill: oklch(0.44 0.1 256) }
 
+/* Each stream is a short dash that slides along its line. Its own layer spares the rest a repaint. */
+.streams { will-change: transform; opacity: 0.4; transition: opacity 2s }
+
+.streams path {
+  fill: none;
+  stroke: #d6f3ff;
+  stroke-width: 2;
+  stroke-linecap: round;
+  stroke-dasharray: 70 270;
+  animation: stream 4s linear calc(var(--phase) * -4s) infinite;
+}
+
+@keyframes stream {
+  from { stroke-dashoffset: 70; stroke-opacity: 0 }
+  25%, 70% { stroke-opacity: 1 }
+  to { stroke-dashoffset: -270; stroke-opacity: 0 }
+}
+
 .shallows { fill: none; stroke: #9fe3e018; stroke-linejoin: round }
 .ground { fill: #55573f; stroke: #d9cda2; stroke-width: 2.5; stroke-linejoin: round }
 .graticule { stroke: #ffffff1f; stroke-width: 1.2; transition: opacity 2s }
@@ -88,4 +106,19 @@
 
 @media (hover: hover) {
   .squares button:hover { background: #ffffff12 }
+}
+
+/* On a finished chart, the grid melts away and leaves the weather. */
+.water,
+.winds { transition: filter 2s, opacity 2s, scale 2s }
+.won .water { filter: blur(1.4rem) saturate(1.25) brightness(1.1); scale: 1.08 }
+.won .winds { opacity: 0.3 }
+.won .graticule { opacity: 0 }
+.won .streams { opacity: 0.95 }
+.won .streams path { stroke-dasharray: 130 210 }
+.won .squares button:not(:focus-visible) { box-shadow: none }
+
+@media (prefers-reduced-motion: reduce) {
+  .streams path,
+  .won .streams path { animation: none; stroke-dasharray: none; stroke-opacity: 0.45 }
 }

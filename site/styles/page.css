@@ -42,7 +42,7 @@ body {
 
 main {
   display: grid;
-  grid-template-columns: minmax(0, 1fr) 24rem;
+  grid-template-columns: minmax(0, 1fr) 25rem;
   align-items: start;
   gap: 1.75rem;
 }

@@ -99,3 +99,16 @@
 
 .hint p { color: var(--cream) }
 .hint button { flex: none }
+
+.finished {
+  display: grid;
+  align-content: center;
+  gap: 0.6rem;
+  min-height: 11.5rem;
+  padding: 1rem 1.25rem;
+  border-radius: 12px;
+  background: linear-gradient(135deg, #14506a, #2c3472);
+}
+
+.finished h3 { color: var(--gold); font-size: 1.4rem; font-style: italic }
+.finished p { color: var(--cream) }

@@ -26,7 +26,7 @@ pub fn Point.toward(self, other: Point, share: F64) -> Point {
 pub fn Point.distance_to(self, other: Point) -> F64 { (other.x - @x).hypot(other.y - @y) }
 
 // The two numbers, as SVG writes them in a path or a transform.
-pub fn Point.written(self) -> Text { "{@x.to_fixed(0)} {@y.to_fixed(0)}" }
+pub fn Point.written(self) -> Text { "{@x.round_to(1)} {@y.round_to(1)}" }
 
 pub fn line_through(points: [Point]) -> Text { "M" + points.map(it => it.written()).join("L") }
 

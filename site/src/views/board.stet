@@ -1,7 +1,8 @@
 // The chart, in its frame.
 import ../rules/square { column_name }
 import ../state/play
-import ./layers { Clashes, Land, Water, Winds }
+import ./finale { Migration }
+import ./layers { Clashes, Land, Streams, Water, Winds }
 import ./squares { Squares }
 import ./tracks { Tracks }
 
@@ -15,11 +16,12 @@ pub view Board() {
     <div class="ruler down" aria-hidden="true">
       for row in 1..=@sea.rows() { <span>"{row}"</span> }
     </div>
-    <div class="layers">
+    <div class="layers" class.won={play.is_won}>
       <Water sea={@sea} chart={play.game.chart}/>
+      <Streams sea={@sea} chart={play.game.chart}/>
       <Land sea={@sea}/>
       <Winds sea={@sea} chart={play.shown} givens={play.game.puzzle.givens}/>
-      <Tracks/>
+      if play.is_won { <Migration/> } else { <Tracks/> }
       <Clashes sea={@sea} clashes={play.game.clashes()}/>
       <Squares/>
     </div>

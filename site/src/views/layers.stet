@@ -1,7 +1,8 @@
 // The chart is a stack of drawings of the same size. These are the ones with the sea and its winds.
 import ../drawing/coast { coast_path }
 import ../drawing/labels { labels }
-import ../drawing/point { Point, center, placed, side }
+import ../drawing/point { center, line_through, placed, side }
+import ../drawing/streams { streams }
 import ../rules/chart { Chart }
 import ../rules/compass { Direction }
 import ../rules/game { Clash }
@@ -34,6 +35,14 @@ fn shore_wind(chart: Chart, square: Square) -> Direction? {
   neighbors = Direction.all.filter_map(way => square.step(way))
   if neighbors.any(it => chart.at(it) == :blank) { return none }
   neighbors.filter_map(it => chart.wind_at(it)).first()
+}
+
+pub view Streams(sea: Sea, chart: Chart) {
+  <Layer sea={sea} class="streams">
+    for stream in streams(chart) {
+      <path d={line_through(stream.points)} style.--phase={stream.phase}/>
+    }
+  </Layer>
 }
 
 pub view Land(sea: Sea) {

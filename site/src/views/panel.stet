@@ -1,6 +1,7 @@
 // Everything beside the chart.
 import icons { Icon }
 import ../state/play
+import ./finale { Congratulations }
 import ./flock { FlightLog, Flock }
 import ./hints { HintCard }
 import ./rose { Rose, SquareNote }
@@ -8,7 +9,13 @@ import ./rose { Rose, SquareNote }
 pub view Panel() {
   <aside class="panel">
     <Heading/>
-    <section class="helm"><Rose/><SquareNote/></section>
+    <div aria-live="polite">
+      if play.is_won {
+        <Congratulations/>
+      } else {
+        <section class="helm"><Rose/><SquareNote/></section>
+      }
+    </div>
     <div><Tools/><HintCard/></div>
     <Flock/>
     <FlightLog bird={play.followed_bird}/>

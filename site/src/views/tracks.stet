@@ -1,6 +1,6 @@
 // The birds on the chart: what's known of them, and where the player's winds take them.
 import ../drawing/point { Point, center, placed }
-import ../drawing/tracks { Pin, arrow_between, end_of, pins }
+import ../drawing/marks { Pin, arrow_between, end_of, pins }
 import ../rules/bird { Bird, FlownLeg }
 import ../rules/compass { Direction }
 import ../state/play
@@ -39,7 +39,7 @@ view Followed(bird: Bird) {
     for fix in bird.flight.fixes key fix.day {
       <circle class="ring" r="37" transform={placed(center(fix.square))}/>
     }
-    if bird.begins_a_day_in(play.selected) and not play.is_won {
+    if bird.begins_a_day_in(play.selected) {
       <Working
         from={center(play.selected)}
         heading={heading}

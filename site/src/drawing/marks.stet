@@ -1,7 +1,9 @@
 // Where the birds' marks and tracks go on the chart.
 import ../rules/bird { Bird }
+import ../rules/chart { Chart }
 import ../rules/compass { Direction }
-import ../rules/flight { Fix }
+import ../rules/flight { Fix, Flight }
+import ../rules/puzzle { route }
 import ../rules/track { Hop }
 import ./point { Point, center, line_through }
 
@@ -49,4 +51,16 @@ pub fn arrow_between(from: Point, to: Point) -> Text {
   (x, y) = ((from.x - to.x) / length * barb, (from.y - to.y) / length * barb)
   line_through([tail, tip])
     + line_through([tip.moved(x - y * 0.6, y + x * 0.6), tip, tip.moved(x + y * 0.6, y - x * 0.6)])
+}
+
+// Where a bird is on each day of a flight that has been recovered.
+pub fn course(chart: Chart, flight: Flight) -> List<Point> {
+  (route(chart, flight) + [flight.landfall().square]).map(square => center(square))
+}
+
+// Where a bird is partway through a day. After its last day, it stays where it landed.
+pub fn position_on(stops: [Point], day: F64) -> Point {
+  last = stops.size - 1
+  today = day.floor().to_int_clamped(0, last)
+  stops[today].toward(stops[min(today + 1, last)], day - F64(today))
 }

@@ -1,0 +1,55 @@
+// What's shown when a chart is finished.
+import ../drawing/point { line_through, placed }
+import ../drawing/marks { course, position_on }
+import ../rules/bird { Bird }
+import ../state/play
+import ./layers { Layer }
+import ./tracks { Godwit }
+
+const ms_a_day = 1100.0
+const days_of_rest = 2.0
+
+// The flock sets out together, flies its tracks, rests, and sets out again.
+pub view Migration() {
+  live last_day = F64(play.birds.map(bird => bird.flight.landfall().day).max() else 0)
+  var day = 0.0
+
+  task fly {
+    if Window.matches_media("(prefers-reduced-motion: reduce)") {
+      @day = @last_day
+      return
+    }
+
+    start = await Window.next_frame()
+    loop {
+      now = await Window.next_frame()
+      @day = ((now - start) / ms_a_day).floor_mod(@last_day + days_of_rest)
+    }
+  }
+
+  <Layer sea={play.sea} class="migration">
+    for bird in play.birds { <Migrant bird={bird} day={@day}/> }
+  </Layer>
+}
+
+// A bird keeps facing along its heading, wherever the wind carries it.
+view Migrant(bird: Bird, day: F64) {
+  live stops = course(play.game.chart, bird.flight)
+
+  <g class="bird-{bird.number}" class.followed={bird.number == play.followed}>
+    <path class="wake" d={line_through(@stops)}/>
+    <g class="migrant" transform={placed(position_on(@stops, day), bird.flight.heading)}>
+      <Godwit/>
+    </g>
+  </g>
+}
+
+pub view Congratulations() {
+  <section class="finished">
+    <h3>"The whole chart streams"</h3>
+    <p>
+      "You recovered {play.game.winds_to_find()} winds from {play.birds.size} flights, "
+      "and every godwit has made landfall."
+    </p>
+  </section>
+}
