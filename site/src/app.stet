@@ -1,19 +1,30 @@
+import router
+import site
 import ./setting/seas { Sea }
 import ./setting/setter { ChartNumber }
 import ./state/keys
+import ./state/logbook
 import ./state/play
 import ./views/board { Board }
 import ./views/panel { Panel }
+import ./views/voyage { Seas, address }
 
-view Page(sea: Sea = :hauraki, chart: ChartNumber = 1) at "/" {
-  task open_chart {
-    restart on sea, chart
+const config = site.Config { base: "./" }
 
-    play.open(sea, chart)
-  }
+// The address names the chart. Whatever it leaves out or gets wrong is filled in from last time.
+task follow_address {
+  restart on router.url
 
+  sea = Sea.from_name(router.query("sea") else "") else logbook.last_sea()
+  asked_for = (router.query("chart") else "").to_int() else 0
+  number = ChartNumber.of(asked_for) else logbook.last_number(sea)
+  play.open(sea, number)
+  router.replace(address(sea, number))
+}
+
+view Page() {
   <div class="page dark" on.keydown={keys.press(event)}>
-    <header class="masthead"><h1>"Winds Across the Pacific"</h1></header>
+    <header class="masthead"><h1>"Winds Across the Pacific"</h1><Seas/></header>
     <main><Board/><Panel/></main>
   </div>
 }

@@ -40,6 +40,29 @@ body {
   letter-spacing: 0;
 }
 
+.seas {
+  display: flex;
+  gap: 0.15rem;
+  margin-inline-start: auto;
+  overflow-x: auto;
+}
+
+.seas a {
+  display: flex;
+  flex: none;
+  align-items: center;
+  gap: 0.3rem;
+  padding: 0.4rem 0.7rem;
+  border-radius: 1rem;
+  outline-offset: -2px;
+  color: var(--mist);
+  text-decoration: none;
+}
+
+.seas a:hover { color: var(--cream) }
+.seas a[aria-current] { background: var(--panel); color: var(--gold) }
+.seas .done { color: var(--calm) }
+
 main {
   display: grid;
   grid-template-columns: minmax(0, 1fr) 25rem;

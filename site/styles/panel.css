@@ -21,15 +21,18 @@
 .heading {
   display: grid;
   grid-template-columns: 1fr auto;
-  align-items: baseline;
-  gap: 0.45rem;
+  align-items: center;
+  gap: 0.2rem 0.5rem;
 }
 
-.heading progress,
-.season { grid-column: 1 / -1 }
 .heading progress { width: 100%; height: 4px }
-.tally { color: var(--mist); font-variant-numeric: tabular-nums }
-.season { font: italic 0.95rem/1.3 var(--font-heading) }
+.tally { color: var(--mist); font-variant-numeric: tabular-nums; text-align: end }
+
+.stepper { display: flex; align-items: center; justify-content: end; gap: 0.15rem }
+.stepper a { display: grid; place-items: center; padding: 0.45rem; border-radius: 6px; color: var(--gold) }
+.stepper a:hover { background: var(--panel) }
+
+.season { grid-column: 1 / -1; font: italic 0.95rem/1.3 var(--font-heading) }
 
 .helm {
   display: flex;

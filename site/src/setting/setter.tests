@@ -59,3 +59,10 @@ fn is_on_course(chart: Chart, flight: Flight) -> Bool {
 
   true
 }
+
+// Saved winds and shared links name a chart only by its sea and number. So if a change to the
+// setter fails this test, the logbook needs a new key.
+test "a sea and a number still give the puzzle that they always have" {
+  expect Sea.all.map(sea => set_puzzle(sea, 1).givens.blanks().size) == [17, 41, 45, 45, 65, 78]
+  expect Sea.all.map(sea => set_puzzle(sea, 5).givens.blanks().size) == [16, 35, 42, 44, 60, 80]
+}

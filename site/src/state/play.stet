@@ -5,11 +5,14 @@ import ../rules/chart { Chart }
 import ../rules/compass { Direction }
 import ../rules/game { Game }
 import ../rules/hint { Hint, next_hint }
+import ../rules/notation
 import ../rules/square { Square }
 import ../setting/seas { Sea }
 import ../setting/setter { ChartNumber, set_puzzle }
+import ./logbook
 
 pub var sea = Sea.hauraki
+pub var number: ChartNumber = 1
 pub var game = Game(set_puzzle(:hauraki, 1))
 pub var history = undo.History<Game>.new()
 pub var selected = Square { column: 0, row: 0 }
@@ -35,21 +38,34 @@ pub live shown: Chart = if @trial is some(wind) {
 pub live birds = birds_on(@shown, @game.puzzle.flights)
 pub live followed_bird = @birds[@followed]
 
-pub fn open(chosen: Sea, number: ChartNumber) {
-  @sea = chosen
-  @game = Game(set_puzzle(chosen, number))
-  @history.clear()
-  @hint = none
+pub fn open(new_sea: Sea, new_number: ChartNumber) {
+  (@sea, @number) = (new_sea, new_number)
+  @game = Game(set_puzzle(new_sea, new_number))
+  load_winds()
+  logbook.note_visit(new_sea, new_number)
   follow(0)
 
   // The player starts where the first step is easiest.
   if next_hint(@game, @selected) is some(first) { look_at(first) }
 }
 
-// Picks out a bird, and goes to where it needs a wind.
-pub fn follow(number: Int) {
+// Takes up the winds that another tab has drawn on this chart.
+pub fn catch_up() {
+  saved = logbook.winds_on(@sea, @number)
+  if not saved.is_empty() and saved != notation.write(@game) { load_winds() }
+}
+
+fn load_winds() {
+  notation.restore(edit @game, logbook.winds_on(@sea, @number))
+  @history.clear()
   @trial = none
-  @followed = number
+  @hint = none
+}
+
+// Picks out a bird, and goes to where it needs a wind.
+pub fn follow(bird: Int) {
+  @trial = none
+  @followed = bird
   @selected = @followed_bird.waits().first() else @followed_bird.flight.departure().square
 }
 
@@ -113,4 +129,5 @@ fn look_at(found: Hint) {
 fn after_change() {
   @trial = none
   @hint = none
+  logbook.note_winds(@sea, @number, notation.write(@game), @is_won)
 }

@@ -5,6 +5,7 @@ import ../rules/bird { Bird }
 import ../state/play
 import ./layers { Layer }
 import ./tracks { Godwit }
+import ./voyage { Onward }
 
 const ms_a_day = 1100.0
 const days_of_rest = 2.0
@@ -51,5 +52,6 @@ pub view Congratulations() {
       "You recovered {play.game.winds_to_find()} winds from {play.birds.size} flights, "
       "and every godwit has made landfall."
     </p>
+    <Onward/>
   </section>
 }

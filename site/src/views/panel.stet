@@ -5,6 +5,7 @@ import ./finale { Congratulations }
 import ./flock { FlightLog, Flock }
 import ./hints { HintCard }
 import ./rose { Rose, SquareNote }
+import ./voyage { ChartStepper }
 
 pub view Panel() {
   <aside class="panel">
@@ -28,9 +29,10 @@ view Heading() {
 
   <header class="heading">
     <h2>{play.sea.title}</h2>
-    <span class="tally">"{@drawn} of {@total} winds"</span>
-    <progress aria-label="Winds drawn" value={@drawn} max={@total}></progress>
+    <ChartStepper/>
     <p class="season">{play.sea.season}</p>
+    <progress aria-label="Winds drawn" value={@drawn} max={@total}></progress>
+    <span class="tally">"{@drawn} of {@total} winds"</span>
   </header>
 }
 

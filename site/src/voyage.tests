@@ -1,0 +1,80 @@
+// Going from chart to chart, and coming back later.
+import test_tabs { css, open_tab }
+import ./playing { all_but_finish, blow, contents, text_of }
+
+with test_tabs
+
+test "each chart keeps its own winds, and Undo doesn't reach back to another" {
+  tab = open_tab("/")
+  blow(tab, "east", "E1")
+  tab.click("Next chart")
+  expect tab.address() == "/?sea=hauraki&chart=2" and text_of(tab, ".stepper span") == "Chart 2"
+  expect text_of(tab, ".tally") == "0 of 20 winds" and tab.is_disabled("Undo")
+  tab.back()
+  expect contents(tab, "E1") == "east" and text_of(tab, ".tally") == "1 of 17 winds"
+}
+
+test "the page opens where it was left" {
+  tab = open_tab("/?sea=tasman&chart=3")
+  tab.click("Hint")
+  tab.click("Draw it")
+  tab.close()
+  again = open_tab("/")
+  expect again.address() == "/?sea=tasman&chart=3" and text_of(again, ".tally") == "1 of 37 winds"
+}
+
+test "an address that names no chart opens the first" {
+  tab = open_tab(each("/?sea=atlantic", "/?chart=0", "/?chart=101", "/?sea=&chart=x"))
+  expect tab.address() == "/?sea=hauraki&chart=1"
+}
+
+test "the first and last charts have no way past them" {
+  tab = open_tab("/?chart=100")
+  expect tab.is_visible("Previous chart") and not tab.is_visible("Next chart")
+  tab.visit("/?chart=1")
+  expect tab.is_visible("Next chart") and not tab.is_visible("Previous chart")
+}
+
+test "a smaller sea can be opened while its last bird is followed" {
+  tab = open_tab("/?sea=pacific")
+  tab.click(css(".flock .bird-11"))
+  tab.click("Hauraki Gulf")
+  expect text_of(tab, ".flock span") == "Aroha | Bering | Comet"
+}
+
+test "a finished chart is ticked for good, and leads on" {
+  tab = open_tab("/")
+  all_but_finish(tab)
+  expect tab.count(css(".seas .done")) == 0
+  blow(tab, "south", "C1")
+  tab.reload()
+  expect tab.attribute("Next: Tasman Sea", "href") == "?sea=tasman&chart=1"
+  expect tab.attribute("New winds here", "href") == "?sea=hauraki&chart=2"
+  tab.click("Start over")
+  expect tab.count(css(".seas .done")) == 1 and tab.count(css(".seas [aria-current] .done")) == 1
+}
+
+test "two tabs on one chart share its winds, and neither undoes the other's" {
+  (first, second) = (open_tab("/"), open_tab("/"))
+  blow(first, "east", "E1")
+  blow(second, "south", "C1")
+  expect contents(first, "C1") == "south" and contents(second, "E1") == "east"
+  expect first.is_disabled("Undo")
+}
+
+test "a tab on another chart leaves this one's Undo alone" {
+  (first, second) = (open_tab("/"), open_tab("/?sea=tasman"))
+  blow(first, "east", "E1")
+  second.click("Hint")
+  second.click("Draw it")
+  expect contents(first, "E1") == "east" and not first.is_disabled("Undo")
+}
+
+test "play goes on when nothing can be saved, or what was saved is damaged" {
+  tab = open_tab("/")
+  tab.store(:local, "logbook", "\{oops")
+  tab.reload()
+  tab.set_storage_full(true)
+  blow(tab, "south", "C1 C2")
+  expect text_of(tab, ".tally") == "2 of 17 winds"
+}
