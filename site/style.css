@@ -3,5 +3,6 @@
 @import "./styles/chart.css";
 @import "./styles/birds.css";
 @import "./styles/panel.css";
+@import "./styles/help.css";
 
 @palette { color: #e9b75f; gray: cool }

@@ -6,6 +6,7 @@ import ./state/keys
 import ./state/logbook
 import ./state/play
 import ./views/board { Board }
+import ./views/help { Help }
 import ./views/panel { Panel }
 import ./views/voyage { Seas, address }
 
@@ -24,7 +25,7 @@ task follow_address {
 
 view Page() {
   <div class="page dark" on.keydown={keys.press(event)}>
-    <header class="masthead"><h1>"Winds Across the Pacific"</h1><Seas/></header>
+    <header class="masthead"><h1>"Winds Across the Pacific"</h1><Seas/><Help/></header>
     <main><Board/><Panel/></main>
   </div>
 }

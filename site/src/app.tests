@@ -88,9 +88,9 @@ test "the log gives a bird's fixes, and what's left for the winds to do" {
 test "a track is the heading plus the wind, and the bird waits where it ends" {
   tab = open_tab("/")
   blow(tab, "southeast", "F2")
-  expect (tab.attribute(css(".followed .hop"), "d") else "").starts_with("M550 180L550 220")
-  expect tab.attribute(css(".by-heading"), "d") == "M520 150L450 150"
-  expect tab.attribute(css(".by-wind"), "d") == "M450 150L550 250"
+  expect (tab.attribute(css(".tracks .followed .hop"), "d") else "").starts_with("M550 180L550 220")
+  expect tab.attribute(css(".tracks .by-heading"), "d") == "M520 150L450 150"
+  expect tab.attribute(css(".tracks .by-wind"), "d") == "M450 150L550 250"
   expect tab.count(css(`.waiting[transform="translate(550 250) rotate(270)"]`)) == 1
 }
 
@@ -147,4 +147,27 @@ test "a stray key can't spoil a finished chart, but Undo reopens it" {
   expect contents(tab, "C1") == "south" and tab.is_disabled("Hint")
   tab.click("Undo")
   expect contents(tab, "C1") == "blank" and tab.count(css(".finished")) == 0
+}
+
+test "the help opens and closes, and keys don't reach the chart behind it" {
+  tab = open_tab("/")
+  tab.click("How to play")
+  expect tab.is_visible("Drawing a wind")
+  tab.press("w")
+  tab.press("escape")
+  expect not tab.is_visible("Drawing a wind") and contents(tab, "E1") == "blank"
+}
+
+test "the page fits a phone" {
+  tab = open_tab(each("/", "/?sea=pacific"))
+  tab.resize(360, 740)
+  tab.click("Hint")
+  expect not tab.overflows_horizontally(css("html"))
+}
+
+test "nothing that's clicked or typed breaks the page" {
+  set_time_limit(120s)
+  tab = open_tab("/")
+  tab.run_random_steps(150)
+  expect tab.count(css(".squares [aria-current]")) == 1
 }

@@ -9,6 +9,10 @@
   user-select: none;
 }
 
+@media (min-width: 56.01rem) {
+  .board { position: sticky; top: 0 }
+}
+
 .ruler {
   display: grid;
   grid-auto-columns: 1fr;

@@ -72,5 +72,8 @@ main {
 
 @media (max-width: 56rem) {
   .page { padding: 0 0.6rem 1.5rem }
-  main { grid-template-columns: minmax(0, 1fr); gap: 0.9rem }
+  .masthead { gap: 0.25rem; padding: 0.5rem 0 0.25rem }
+  .masthead h1 { font-size: 1.35rem }
+  .seas { order: 1; width: 100% }
+  main { grid-template-columns: minmax(0, 1fr); gap: 0.75rem }
 }

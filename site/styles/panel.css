@@ -115,3 +115,10 @@
 
 .finished h3 { color: var(--gold); font-size: 1.4rem; font-style: italic }
 .finished p { color: var(--cream) }
+
+/* On a phone, the controls go straight under the chart. */
+@media (max-width: 56rem) {
+  .panel { padding-top: 0 }
+  .panel > .actions { order: -1 }
+  .panel > .heading { order: 1 }
+}

@@ -3,6 +3,7 @@ import icons { Icon }
 import ../state/play
 import ./finale { Congratulations }
 import ./flock { FlightLog, Flock }
+import ./help { Primer }
 import ./hints { HintCard }
 import ./rose { Rose, SquareNote }
 import ./voyage { ChartStepper }
@@ -10,14 +11,15 @@ import ./voyage { ChartStepper }
 pub view Panel() {
   <aside class="panel">
     <Heading/>
-    <div aria-live="polite">
+    if play.sea == :hauraki and not play.is_won { <Primer/> }
+    <div class="actions" aria-live="polite">
       if play.is_won {
         <Congratulations/>
       } else {
         <section class="helm"><Rose/><SquareNote/></section>
       }
     </div>
-    <div><Tools/><HintCard/></div>
+    <div class="actions"><Tools/><HintCard/></div>
     <Flock/>
     <FlightLog bird={play.followed_bird}/>
   </aside>

@@ -53,7 +53,7 @@ view Followed(bird: Bird) {
 }
 
 // One day's sum, drawn out: a square on the heading, and then a square with the wind.
-view Working(from: Point, heading: Direction, wind: Direction?) {
+pub view Working(from: Point, heading: Direction, wind: Direction?) {
   unblown = from.step(heading)
 
   <path class="by-heading" d="M{from.toward(unblown, 0.3).written()}L{unblown.written()}"/>

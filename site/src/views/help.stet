@@ -1,0 +1,93 @@
+// The rules, for someone who's new.
+import icons { Icon }
+import widgets/dialog
+import widgets/shortcuts
+import ../drawing/marks { arrow_between }
+import ../drawing/point { Point, placed }
+import ../state/keys
+import ./layers { Arrow }
+import ./tracks { Godwit, Working }
+
+// The first sea keeps the rules in sight.
+pub view Primer() {
+  <section class="primer">
+    <DayDiagram/>
+    <p>
+      "Each day a godwit flies one square on its " <b class="by-bird">"heading"</b>
+      ", and the " <b>"wind"</b> " where it began pushes it one more. "
+      "Draw winds that bring each bird to its numbers on those days. "
+      "Winds that touch differ by at most an eighth of a turn."
+    </p>
+  </section>
+}
+
+pub view Help() {
+  var is_open = false
+
+  <button class="ghost help-button" aria-label="How to play" on.click={@is_open = true}>
+    <Icon name={icons.circle_question_mark}/><span>"How to play"</span>
+  </button>
+  if @is_open {
+    <dialog.Dialog class="help" aria-label="How to play" on.close={@is_open = false}>
+      <h2 tabindex="-1" autofocus>"How to play"</h2>
+      <Rules/>
+      <Controls/>
+      <footer>
+        <button class="primary" on.click={@is_open = false}>"Back to the chart"</button>
+      </footer>
+    </dialog.Dialog>
+  }
+}
+
+view Rules() {
+  <p>
+    "Godwits cross the ocean without landing. From where they set out, were seen and came down, "
+    "work out the wind in every square of sea. There's one answer, and you never need to guess."
+  </p>
+  <div class="primer">
+    <DayDiagram/>
+    <p>
+      "A day's move is one square on the bird's " <b class="by-bird">"heading"</b>
+      " plus one square with the " <b>"wind"</b> " where it began that day. "
+      "This bird heads east, and is blown south. Headings and winds never change."
+    </p>
+  </div>
+  <ul>
+    <li>
+      <b>"Winds turn gently. "</b>
+      "Squares that touch, even at a corner, differ by at most an eighth of a turn."
+    </li>
+    <li>
+      <b>"Pins are what's known. "</b>
+      "A pin with a bird is a departure. A round pin has the day of a sighting, and a square pin "
+      "that of a landfall. A bird can pass over land, but stops if it ends a day there."
+    </li>
+    <li><b>"Arrows point the way the wind blows. "</b> "The pale blue ones are given."</li>
+  </ul>
+}
+
+view Controls() {
+  <h3>"Drawing a wind"</h3>
+  <p>
+    "Drag from a square the way that its wind blows, or select it and use the compass rose. "
+    "On a keyboard, move with the arrows, and blow with the eight keys around S, or around 5 on "
+    "the number pad."
+  </p>
+  <shortcuts.Sheet commands={keys.listed_commands}/>
+}
+
+// One day of a bird that heads east, from a square whose wind blows south.
+view DayDiagram() {
+  start = Point { x: 50.0, y: 50.0 }
+  end = start.step(:east).step(:south)
+
+  <svg class="diagram followed bird-0" viewBox="0 0 200 200" aria-hidden="true">
+    <rect class="calm" width="200" height="200"/>
+    <rect class="blows-south" width="100" height="100"/>
+    <path class="graticule" d="M100 0V200M0 100H200"/>
+    <g transform={placed(start, :south)}><Arrow/></g>
+    <Working from={start} heading={:east} wind={:south}/>
+    <path class="hop" d={arrow_between(start, end)}/>
+    <g class="waiting" transform={placed(end, :east)}><Godwit/></g>
+  </svg>
+}
