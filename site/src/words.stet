@@ -38,6 +38,7 @@ pub fn advice(sea: Sea, game: Game, square: Square) -> Text {
   allowed = Direction.all.filter(wind => game.chart.allows(square, wind))
   match allowed.size {
     0 => "No wind suits all its neighbors, so one of them is wrong."
+    1 => "Its neighbors allow only {any_of(allowed)}."
     8 => "None of its neighbors has a wind yet."
     else => "Its neighbors allow {any_of(allowed)}."
   }

@@ -24,6 +24,7 @@
 
 .ring { fill: color-mix(in srgb, var(--flag) 14%, transparent); stroke: var(--flag); stroke-width: 3.5 }
 .waiting .godwit { stroke: var(--night); stroke-width: 4; paint-order: stroke }
+.waiting.later { opacity: 0.5 }
 .by-heading,
 .by-wind { stroke: var(--flag); stroke-width: 4; stroke-dasharray: 0.1 9 }
 .by-wind { stroke: #fff }
@@ -34,6 +35,11 @@
 .pin.followed .pin-face { scale: 1.2 }
 .pin .godwit { fill: var(--night) }
 .pin text { fill: var(--night); font-size: 20px; font-weight: 700; text-anchor: middle }
+
+@media (max-width: 36rem) {
+  .pin-face { scale: 1.15 }
+  .pin.followed .pin-face { scale: 1.55 }
+}
 
 .flock {
   display: grid;

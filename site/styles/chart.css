@@ -4,7 +4,7 @@
   --ruler: 1.25rem;
   display: grid;
   grid-template: var(--ruler) auto / var(--ruler) 1fr;
-  width: min(100%, max(26rem, (100dvh - 7.25rem) * var(--columns) / var(--rows)));
+  width: min(100%, max(26rem, (100dvh - 6.25rem) * var(--columns) / var(--rows)));
   margin: 0 auto;
   user-select: none;
 }

@@ -29,11 +29,12 @@ body {
   display: flex;
   flex-wrap: wrap;
   align-items: center;
-  gap: 0.5rem 1.5rem;
-  padding: 0.9rem 0;
+  gap: 0.5rem 1rem;
+  padding: 1rem 0 0.75rem;
 }
 
 .masthead h1 {
+  margin: 0;
   font-size: 1.6rem;
   font-style: italic;
   font-weight: 400;
@@ -42,9 +43,9 @@ body {
 
 .seas {
   display: flex;
+  flex-wrap: wrap;
   gap: 0.15rem;
   margin-inline-start: auto;
-  overflow-x: auto;
 }
 
 .seas a {
@@ -70,10 +71,14 @@ main {
   gap: 1.75rem;
 }
 
+.page :is(button, .button):not(.plain, .ghost, .primary) { background: #1d3d58 }
+.page :is(button, .button):not(.plain, .ghost, .primary, :disabled):hover { background: #29506f }
+
 @media (max-width: 56rem) {
   .page { padding: 0 0.6rem 1.5rem }
   .masthead { gap: 0.25rem; padding: 0.5rem 0 0.25rem }
   .masthead h1 { font-size: 1.35rem }
-  .seas { order: 1; width: 100% }
+  .seas { order: 1; display: grid; grid-template-columns: repeat(3, 1fr); width: 100% }
+  .seas a { justify-content: center; padding: 0.3rem 0 }
   main { grid-template-columns: minmax(0, 1fr); gap: 0.75rem }
 }

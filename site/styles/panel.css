@@ -9,6 +9,7 @@
 
 .panel h2,
 .panel h3 {
+  margin: 0;
   font-family: var(--font-heading);
   font-weight: 400;
   letter-spacing: 0;
@@ -43,7 +44,8 @@
   background: var(--panel);
 }
 
-.square-note { display: grid; gap: 0.3rem }
+.square-note { display: grid; gap: 0.4rem }
+.square-note .prompt { color: var(--gold) }
 
 .rose {
   position: relative;

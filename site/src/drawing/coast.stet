@@ -60,14 +60,15 @@ fn Edge.then(self, across: Int, down: Int) -> Edge {
 
 fn Edge.start(self) -> Point { Point { x: F64(@column) * side, y: F64(@row) * side } }
 
-// Walks once round a shore. It turns left where it can, which joins lands that meet at a corner.
+// Walks once round a shore. It turns right where it can, which parts lands that meet at a corner.
+// The two squares of sea at that corner are neighbors, so they should look it.
 fn take_loop(edit edges: List<Edge>, first: Edge) -> List<Point> {
   var walked = [first].list(), edge = first
   loop {
     turns = [
-      edge.then(edge.down, -edge.across),
-      edge.then(edge.across, edge.down),
       edge.then(-edge.down, edge.across),
+      edge.then(edge.across, edge.down),
+      edge.then(edge.down, -edge.across),
     ]
     edge = turns.first_where(turn => edges.has(turn)) else panic("a shore has no loose end")
     if edge == first { break }

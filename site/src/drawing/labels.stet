@@ -6,7 +6,7 @@ pub data Label { name: Str, at: Point, degrees: Int }
 
 pub fn labels(sea: Sea) -> List<Label> {
   match sea {
-    :hauraki => [label("Auckland", 1.6, 5.75), label("Coromandel", 6.82, 4.0, -90)]
+    :hauraki => [label("Auckland", 1.0, 5.7), label("Coromandel", 6.82, 4.0, -90)]
     :tasman => [label("Australia", 0.5, 2.5, -90), label("New Zealand", 7.5, 7.75)]
     :coral => [label("New Guinea", 1.5, 0.6), label("Australia", 1.5, 8.5)]
     :yellow => [label("China", 0.9, 8.5), label("Korea", 9.1, 1.0)]

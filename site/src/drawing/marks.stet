@@ -44,10 +44,11 @@ pub fn end_of(hop: Hop, heading: Direction) -> Point {
 }
 
 // An arrow between the middles of two squares. It's empty if they're the same square.
-pub fn arrow_between(from: Point, to: Point) -> Text {
+pub fn arrow_between(from: Point, to: Point, has_head: Bool = true) -> Text {
   length = from.distance_to(to)
   if length <= 2.0 * clearance { return "" }
   (tail, tip) = (from.toward(to, clearance / length), to.toward(from, clearance / length))
+  if not has_head { return line_through([tail, tip]) }
   (x, y) = ((from.x - to.x) / length * barb, (from.y - to.y) / length * barb)
   line_through([tail, tip])
     + line_through([tip.moved(x - y * 0.6, y + x * 0.6), tip, tip.moved(x + y * 0.6, y - x * 0.6)])

@@ -38,6 +38,9 @@ view Petal(wind: Direction) {
 pub view SquareNote() {
   <div class="square-note">
     <h3>"Square {play.selected.name()}"</h3>
+    if play.can_mark and play.game.winds_drawn() == 0 {
+      <p class="prompt">"Pick its wind on the rose, or drag one out of the square."</p>
+    }
     <p class="advice">{words.advice(play.sea, play.game, play.selected)}</p>
     <p class="visitors">{words.visitors(play.birds, play.selected)}</p>
   </div>

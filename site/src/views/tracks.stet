@@ -10,7 +10,9 @@ pub view Tracks() {
   <Layer sea={play.sea} class="tracks">
     for bird in play.birds {
       <g class="bird-{bird.number}" class.followed={bird.number == play.followed}>
-        for i, flown in bird.legs key i { <LegTrack flown={flown}/> }
+        for i, flown in bird.legs key i {
+          <LegTrack flown={flown} is_followed={bird.number == play.followed}/>
+        }
       </g>
     }
     <Followed bird={play.followed_bird}/>
@@ -18,12 +20,16 @@ pub view Tracks() {
   </Layer>
 }
 
-view LegTrack(flown: FlownLeg) {
+// Only the followed bird gets arrowheads, since faint ones would be taken for winds.
+view LegTrack(flown: FlownLeg, is_followed: Bool) {
   heading = flown.leg.heading
 
   <g class="leg {flown.standing().name}">
     for i, hop in flown.track.hops key i {
-      <path class="hop" d={arrow_between(center(hop.from), end_of(hop, heading))}/>
+      <path
+        class="hop"
+        d={arrow_between(center(hop.from), end_of(hop, heading), has_head: is_followed)}
+      />
     }
     if flown.standing() == :astray and flown.track.hops.last() is some(hop) {
       <circle class="stray" r="33" transform={placed(end_of(hop, heading))}/>
@@ -47,7 +53,9 @@ view Followed(bird: Bird) {
       />
     }
     for i, square in bird.waits() key i {
-      <g class="waiting" transform={placed(center(square), heading)}><Godwit/></g>
+      <g class="waiting" class.later={i > 0} transform={placed(center(square), heading)}>
+        <Godwit/>
+      </g>
     }
   </g>
 }
