@@ -1,10 +1,10 @@
 // How a bird moves, and what's known of its flight.
 import ./chart { Chart }
 import ./compass { Direction }
-import ./square { Square }
+import ./square { Square, max_side }
 
 // A flight is never longer than this, since there are no more squares to cross.
-pub type Day = Int where 0 <= it <= 169
+pub type Day = Int where 0 <= it <= max_side * max_side
 
 // Where a bird was after so many days.
 pub data Fix { day: Day, square: Square }

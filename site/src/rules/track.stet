@@ -1,5 +1,5 @@
 // Where the winds on a chart take a bird, which is what the page draws.
-import ./chart { Chart }
+import ./chart { Chart, completes }
 import ./compass { Direction }
 import ./flight {
   Flight, Leg, carries, carries_on, days_move, explains, explains_leg, legs_explain_flight,
@@ -24,7 +24,18 @@ pub data Track { hops: List<Hop>, ending: Ending }
 // Flies a leg for as long as there are winds to fly on.
 pub fn follow(chart: Chart, leg: Leg) -> Track {
   claim (result.ending == :arrived) == explains_leg(chart, leg)
-  claim if result.ending is :waiting(square) { chart.at(square) == :blank }
+  claim if result.ending == :arrived { result.hops.size == leg.days() }
+  claim if result.ending is :waiting(square) {
+    chart.at(square) == :blank
+      and carries(chart, leg.heading, leg.from.square, result.hops.size, square)
+  }
+
+  // A bird is only called off course if no way of filling the blanks could bring it in.
+  claim every full: Chart {
+    if completes(full, chart) and explains_leg(full, leg) {
+      result.ending is :arrived | :waiting(_)
+    }
+  }
 
   // Each hop starts where the rules put the bird on that day, and has the wind of that square.
   claim result.hops.size <= leg.days()
@@ -37,6 +48,12 @@ pub fn follow(chart: Chart, leg: Leg) -> Track {
   for day in leg.from.day..leg.to.day {
     invariant explains_leg(chart, leg)
       == carries(chart, leg.heading, square, leg.to.day - day, leg.to.square)
+
+    invariant every full: Chart {
+      if completes(full, chart) and explains_leg(full, leg) {
+        carries(full, leg.heading, square, leg.to.day - day, leg.to.square)
+      }
+    }
 
     invariant hops.size == day - leg.from.day
     invariant carries(chart, leg.heading, leg.from.square, hops.size, square)

@@ -10,7 +10,7 @@ const fewest_days = 3
 const most_days = 9
 
 // More birds than this wouldn't leave room to draw their marks.
-pub const most_landfalls_in_a_square = 2
+const most_landfalls_in_a_square = 2
 
 // A whole flight, with the square where each day begins. A player is only told parts of it.
 // `turns` counts the days whose wind isn't that of the day before.
