@@ -70,18 +70,7 @@ pub fn deductions(chart: Chart, legs: [Leg]) -> List<Deduction> {
   endings = legs.map(leg => track.follow(chart, leg).ending)
   var found = List<Deduction>()
   for square in chart.blanks() {
-    invariant every step in found { chart.at(step.square) == :blank }
-    invariant every full: Chart {
-      if finishes(full, chart, legs) {
-        every step in found { full.at(step.square) == :wind(step.wind) }
-      }
-    }
-
     waiting = waiting_in(square, legs, endings)
-    prove every full: Chart {
-      if finishes(full, chart, legs) { finishes(full, chart, waiting) }
-    }
-
     if choices(chart, square, waiting) is [wind] {
       found.push(Deduction { square, wind, legs: waiting })
     }

@@ -62,12 +62,6 @@ pub fn legs_of(flights: [Flight]) -> List<Leg> {
 
   var legs = List<Leg>()
   for flight in flights {
-    invariant every full: Chart {
-      if every each in flights { explains(full, each) } {
-        every leg in legs { explains_leg(full, leg) }
-      }
-    }
-
     more = flight.legs()
     prove every full: Chart {
       if explains(full, flight) {

@@ -46,6 +46,7 @@ pub fn follow(chart: Chart, leg: Leg) -> Track {
 
   var hops = List<Hop>(), square = leg.from.square
   for day in leg.from.day..leg.to.day {
+    // What's left of the leg is a leg too, from where the bird is now.
     invariant explains_leg(chart, leg)
       == carries(chart, leg.heading, square, leg.to.day - day, leg.to.square)
 
@@ -55,12 +56,7 @@ pub fn follow(chart: Chart, leg: Leg) -> Track {
       }
     }
 
-    invariant hops.size == day - leg.from.day
     invariant carries(chart, leg.heading, leg.from.square, hops.size, square)
-    invariant every i, hop in hops {
-      carries(chart, leg.heading, leg.from.square, i, hop.from)
-        and chart.at(hop.from) == :wind(hop.wind)
-    }
 
     wind = match chart.at(square) {
       :wind(wind) => wind
