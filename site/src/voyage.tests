@@ -78,3 +78,23 @@ test "play goes on when nothing can be saved, or what was saved is damaged" {
   blow(tab, "south", "C1 C2")
   expect text_of(tab, ".tally") == "2 of 17 winds"
 }
+
+test "a sea's link goes back to the chart that was open there" {
+  tab = open_tab("/?sea=coral&chart=7")
+  tab.click("Hauraki Gulf")
+  tab.click("Coral Sea")
+  expect tab.address() == "/?sea=coral&chart=7"
+}
+
+test "new winds go round from the last chart, and skip those that are finished" {
+  tab = open_tab("/")
+  all_but_finish(tab)
+  blow(tab, "south", "C1")
+  tab.visit("/?chart=100")
+  while not tab.is_disabled("Hint") {
+    tab.click("Hint")
+    tab.click("Draw it")
+  }
+
+  expect tab.attribute("New winds here", "href") == "?sea=hauraki&chart=2"
+}
