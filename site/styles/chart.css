@@ -62,7 +62,10 @@
   stroke-width: 2;
   stroke-linecap: round;
   stroke-dasharray: 70 270;
-  animation: stream 4s linear calc(var(--phase) * -4s) infinite;
+
+  /* A new stream gusts for a while and dies down, so the page is idle while the player thinks. */
+  stroke-opacity: 0;
+  animation: stream 4s linear calc(var(--phase) * -4s) 5;
 }
 
 @keyframes stream {
@@ -119,7 +122,7 @@
 .won .winds { opacity: 0.3 }
 .won .graticule { opacity: 0 }
 .won .streams { opacity: 0.95 }
-.won .streams path { stroke-dasharray: 130 210 }
+.won .streams path { stroke-dasharray: 130 210; animation-iteration-count: infinite }
 .won .squares button:not(:focus-visible) { box-shadow: none }
 
 @media (prefers-reduced-motion: reduce) {

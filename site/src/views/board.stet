@@ -18,7 +18,8 @@ pub view Board() {
     </div>
     <div class="layers" class.won={play.is_won}>
       <Water sea={@sea} chart={play.game.chart}/>
-      <Streams sea={@sea} chart={play.game.chart}/>
+      // Winning starts the streams afresh, or those that had died down would all resume in step.
+      <Streams key={play.is_won} sea={@sea} chart={play.game.chart}/>
       <Land sea={@sea}/>
       <Winds sea={@sea} chart={play.shown} givens={play.game.puzzle.givens}/>
       if play.is_won { <Migration/> } else { <Tracks/> }
