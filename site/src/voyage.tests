@@ -1,5 +1,5 @@
 // Going from chart to chart, and coming back later.
-import test_tabs { css, open_tab }
+import test_tabs { css, open_blank_tab, open_tab }
 import ./playing { all_but_finish, blow, contents, text_of }
 
 with test_tabs
@@ -21,6 +21,33 @@ test "the page opens where it was left" {
   tab.close()
   again = open_tab("/")
   expect again.address() == "/?sea=tasman&chart=3" and text_of(again, ".tally") == "1 of 37 winds"
+}
+
+// This is a logbook as the first release wrote it. The setter's own tests run as native code, so
+// this also shows that a browser sets the same charts.
+const old_logbook = `{"entries":{`
+  + `"hauraki-1":{"winds":"..2.............6","was_finished":false},`
+  + `"hauraki-37":{"winds":"6565556666777770","was_finished":true},`
+  + `"tasman-37":{"winds":"54454333335432224432144332121333332","was_finished":true},`
+  + `"coral-37":{"winds":"3223334322223321112343210123421012345210125112351234","was_finished":true},`
+  + `"yellow-37":{"winds":"4334433455345333334564444445655555666666657776","was_finished":true},`
+  + `"bering-37":{"winds":"23221233220012222201111112000001237777701266667012665670120",`
+  + `"was_finished":true},`
+  + `"pacific-37":{"winds":"566554566555467654445356654345634567654455456655443456766545677566654446655",`
+  + `"was_finished":true}`
+  + `},"last_sea":"hauraki","last_numbers":{"hauraki":1}}`
+
+test "winds that the first release saved are still in their squares, on the same charts" {
+  tab = open_blank_tab()
+  tab.store(:local, "logbook", old_logbook)
+  tab.visit("/")
+  expect (contents(tab, "E1"), contents(tab, "C5")) == ("east", "west")
+  expect text_of(tab, ".tally") == "2 of 17 winds" and tab.count(css(".seas .done")) == 6
+  expect tab.count(css(".finished")) == 0
+  for sea in ["hauraki", "tasman", "coral", "yellow", "bering", "pacific"] {
+    tab.visit("/?sea={sea}&chart=37")
+    expect tab.count(css(".finished")) == 1
+  }
 }
 
 test "an address that names no chart opens the first" {

@@ -1,3 +1,5 @@
+import codec
+import sha256
 import ../rules/compass { Direction }
 import ../rules/flight { Flight }
 
@@ -60,9 +62,47 @@ fn is_on_course(chart: Chart, flight: Flight) -> Bool {
   true
 }
 
+// All that makes a puzzle what it is: the land, every wind, which are given, and each bird in
+// order.
+fn written_out(puzzle: Puzzle) -> Text {
+  squares = puzzle.answer.sea().map(square => {
+    wind = puzzle.answer.wind_at(square) else panic("the answer has a blank")
+    "{square.name()}={wind.initials}{if puzzle.givens.at(square) == :blank { "" } else { "*" }}"
+  })
+
+  flights = puzzle.flights.map(flight => {
+    fixes = flight.fixes.map(fix => "{fix.square.name()} {fix.day}")
+    "{flight.heading.label}: {fixes.join(", ")}"
+  })
+
+  ([squares.join(" ")] + flights).join("\n")
+}
+
+test "the first chart is the one that the page tests play" {
+  expect written_out(set_puzzle(:hauraki, 1)).lines() == [
+    "C1=S D1=SE E1=E B2=SW* C2=S D2=SE E2=SE F2=SE G2=S* B3=SW* C3=S D3=S E3=S F3=S "
+      + "B4=SW C4=SW D4=SW E4=SW F4=SW C5=W D5=W* E5=W*",
+    "west: F2 0, E4 2, A5 4",
+    "north: F4 0, E4 1, C4 3, A4 5",
+    "southwest: E1 0, E2 1, C6 3",
+  ]
+}
+
 // Saved winds and shared links name a chart only by its sea and number. So if a change to the
 // setter fails this test, the logbook needs a new key.
 test "a sea and a number still give the puzzle that they always have" {
-  expect Sea.all.map(sea => set_puzzle(sea, 1).givens.blanks().size) == [17, 41, 45, 45, 65, 78]
-  expect Sea.all.map(sea => set_puzzle(sea, 5).givens.blanks().size) == [16, 35, 42, 44, 60, 80]
+  set_time_limit(180s)
+  digests = Sea.all.map(sea => {
+    puzzles = List.filled_by(charts_in_a_sea, i => written_out(set_puzzle(sea, i + 1)))
+    "{sea.name} {codec.hex(sha256.sha256(puzzles.join("\n\n"))[..8])}"
+  })
+
+  expect digests == [
+    "hauraki 2638666b714392d8",
+    "tasman ebeb1bdd641288e2",
+    "coral 86ce547546fdf09f",
+    "yellow f3b1e7f7698903b9",
+    "bering dc5f4fc0e3e41139",
+    "pacific a159ebdbd4137c31",
+  ]
 }
