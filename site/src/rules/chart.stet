@@ -77,6 +77,18 @@ pub spec fn completes(full: Chart, chart: Chart) -> Bool {
   }
 }
 
+// Whether `fuller` is this chart with winds in some of its blank squares, or in none or all of
+// them.
+pub spec fn extends(fuller: Chart, chart: Chart) -> Bool {
+  every square: Square {
+    if chart.at(square) == :blank {
+      fuller.at(square) != :land
+    } else {
+      fuller.at(square) == chart.at(square)
+    }
+  }
+}
+
 pub fn Chart.with_wind(self, square: Square, wind: Direction) -> Chart {
   var changed = copy self
   changed.set(square, :wind(wind))

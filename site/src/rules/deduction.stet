@@ -1,7 +1,10 @@
 // Works out winds one square at a time, as a person would, and never guesses.
-import ./chart { Chart, completes, is_smooth }
+import ./chart { Chart, completes, extends, is_smooth }
 import ./compass { Direction }
 import ./flight { Leg, carries, days_move, explains_leg }
+import ./reasoning {
+  a_stuck_player_has_found, can_be_worked_out, fixes, is_stuck, leg_has_a_way, waits_in,
+}
 import ./square { Square }
 import ./track { Ending }
 
@@ -13,10 +16,22 @@ pub spec fn finishes(full: Chart, chart: Chart, legs: [Leg]) -> Bool {
   completes(full, chart) and is_smooth(full) and every leg in legs { explains_leg(full, leg) }
 }
 
+// The reasoning is sound: a wind that it fixes is that of every chart that keeps the rules.
+pub proof fn a_fixed_wind_is_true(
+  full: Chart,
+  chart: Chart,
+  legs: [Leg],
+  square: Square,
+  wind: Direction,
+) {
+  require finishes(full, chart, legs) and fixes(chart, legs, square, wind)
+  claim full.at(square) == :wind(wind)
+}
+
 // Whether the blanks on the way could be filled in so that the bird reaches `to` on time.
 fn could_carry(chart: Chart, heading: Direction, from: Square, days: Int, to: Square) -> Bool {
-  claim every full: Chart {
-    if completes(full, chart) and is_smooth(full) and carries(full, heading, from, days, to) {
+  claim every fuller: Chart {
+    if extends(fuller, chart) and is_smooth(fuller) and carries(fuller, heading, from, days, to) {
       result
     }
   }
@@ -45,22 +60,33 @@ pub fn choices(chart: Chart, square: Square, legs: [Leg]) -> List<Direction> {
     if finishes(full, chart, legs) and full.at(square) is :wind(wind) { result.has(wind) }
   }
 
+  claim if chart.at(square) == :blank {
+    every wind: Direction {
+      if chart.allows(square, wind)
+          and every leg in legs { leg_has_a_way(chart.with_wind(square, wind), leg) } {
+        result.has(wind)
+      }
+    }
+  }
+
   Direction.all.filter(wind => {
-    chart.allows(square, wind) and legs.all(leg => {
-      could_carry(
-        chart.with_wind(square, wind),
-        leg.heading,
-        leg.from.square,
-        leg.days(),
-        leg.to.square,
-      )
-    })
+    chart.allows(square, wind) and legs.all(leg => could_fly(chart.with_wind(square, wind), leg))
   })
+}
+
+fn could_fly(chart: Chart, leg: Leg) -> Bool {
+  claim if leg_has_a_way(chart, leg) { result }
+
+  could_carry(chart, leg.heading, leg.from.square, leg.days(), leg.to.square)
 }
 
 // Every wind that follows in one step from those on the chart.
 pub fn deductions(chart: Chart, legs: [Leg]) -> List<Deduction> {
-  claim every found in result { chart.at(found.square) == :blank }
+  claim every found in result { fixes(chart, found.legs, found.square, found.wind) }
+  claim every found in result {
+    every leg in found.legs { legs.has(leg) and waits_in(found.square, chart, leg) }
+  }
+
   claim every full: Chart {
     if finishes(full, chart, legs) {
       every found in result { full.at(found.square) == :wind(found.wind) }
@@ -80,7 +106,9 @@ pub fn deductions(chart: Chart, legs: [Leg]) -> List<Deduction> {
 }
 
 fn waiting_in(square: Square, legs: [Leg], endings: [Ending]) -> List<Leg> {
-  claim every leg in result { legs.has(leg) }
+  claim every leg in result {
+    any i, other in legs { other == leg and endings[i] == :waiting(square) }
+  }
 
   var waiting = List<Leg>()
   for i, leg in legs {
@@ -97,18 +125,50 @@ pub fn deduce(chart: Chart, legs: [Leg]) -> Chart {
     if finishes(full, chart, legs) { finishes(full, result, legs) }
   }
 
-  claim every square: Square {
-    if chart.at(square) == :blank {
-      result.at(square) != :land
-    } else {
-      result.at(square) == chart.at(square)
-    }
+  claim extends(result, chart)
+
+  // A player who makes no mistake can't get stuck until they've found all of these.
+  claim every full: Chart {
+    if finishes(full, chart, legs) { comes_before_any_guess(result, chart, legs, full) }
   }
 
   var known = copy chart
   loop {
+    invariant every full: Chart {
+      if finishes(full, chart, legs) {
+        finishes(full, known, legs) and comes_before_any_guess(known, chart, legs, full)
+      }
+    }
+
     found = deductions(known, legs)
     if found.is_empty() { return known }
-    for step in found { known.set(step.square, :wind(step.wind)) }
+    prove every step in found { can_be_worked_out(step.square, known, legs) }
+    prove every step in found {
+      every reached: Chart {
+        if extends(reached, known) and is_stuck(reached, legs) { reached.at(step.square) != :blank }
+      }
+    } by {
+      a_stuck_player_has_found(step.square, known, legs)
+    }
+
+    for step in found {
+      invariant every full: Chart {
+        if finishes(full, chart, legs) {
+          finishes(full, known, legs) and comes_before_any_guess(known, chart, legs, full)
+        }
+      }
+
+      known.set(step.square, :wind(step.wind))
+    }
+  }
+}
+
+// Whether everyone who sets out from `start` toward `full` has the winds of `known` before they
+// stick.
+pub spec fn comes_before_any_guess(known: Chart, start: Chart, legs: [Leg], full: Chart) -> Bool {
+  every reached: Chart {
+    if extends(reached, start) and completes(full, reached) and is_stuck(reached, legs) {
+      extends(reached, known)
+    }
   }
 }

@@ -1,7 +1,8 @@
 // A puzzle that keeps every rule of the brief. There's no way to make one that doesn't.
-import ./chart { Chart, completes, is_smooth }
+import ./chart { Chart, completes, extends, is_smooth }
 import ./deduction { deduce, finishes }
 import ./flight { Flight, Leg, carries, explains, explains_leg, legs_explain_flight }
+import ./reasoning { is_stuck }
 import ./square { Square }
 import ./track
 
@@ -9,6 +10,7 @@ import ./track
 pub type Puzzle {
   pub readonly givens: Chart,
   pub readonly flights: List<Flight>,
+  pub readonly legs: List<Leg>,
   pub readonly answer: Chart,
 }
   // It has an answer, and no other chart fits the clues.
@@ -18,6 +20,13 @@ pub type Puzzle {
       every square: Square { other.at(square) == @answer.at(square) }
     }
   }
+  // Nobody has to guess. Whichever of its winds have been found, another square can be worked out.
+  claim every reached: Chart {
+    if extends(reached, @givens) and completes(@answer, reached) and is_stuck(reached, @legs) {
+      every square: Square { reached.at(square) != :blank }
+    }
+  }
+  claim every leg in @legs { is_leg_of(leg, @flights) }
   // Every flight ends on land, and crosses another in a square whose wind isn't given.
   claim every flight in @flights { @givens.at(flight.landfall().square) == :land }
   claim every i, flight in @flights {
@@ -27,6 +36,17 @@ pub type Puzzle {
 // Whether `full` keeps the given winds, fills the sea smoothly, and explains every flight.
 pub spec fn solves(full: Chart, givens: Chart, flights: [Flight]) -> Bool {
   completes(full, givens) and is_smooth(full) and every flight in flights { explains(full, flight) }
+}
+
+// Whether a leg runs from one fix of a flight to its next.
+pub spec fn is_leg_of(leg: Leg, flights: [Flight]) -> Bool {
+  any flight in flights {
+    any i in 1..flight.fixes.size {
+      leg.heading == flight.heading
+        and leg.from == flight.fixes[i - 1]
+        and leg.to == flight.fixes[i]
+    }
+  }
 }
 
 spec fn begins_a_day_in(square: Square, flight: Flight, chart: Chart) -> Bool {
@@ -45,15 +65,17 @@ spec fn cross(a: Flight, b: Flight, givens: Chart, answer: Chart) -> Bool {
 
 // The puzzle with these clues. It's none unless every blank can be worked out without guessing.
 pub fn Puzzle.of(givens: Chart, flights: [Flight]) -> Puzzle? {
-  answer = deduce(givens, legs_of(flights))
+  legs = legs_of(flights)
+  answer = deduce(givens, legs)
   if not answer.blanks().is_empty() or not answer.keeps_smoothness() { return none }
   if not flights.all(flight => track.is_recovered(answer, flight)) { return none }
   if not flights.all(flight => givens.at(flight.landfall().square) == :land) { return none }
   if not all_cross(flights, givens, answer) { return none }
-  Puzzle { givens, flights, answer }
+  Puzzle { givens, flights, legs, answer }
 }
 
 pub fn legs_of(flights: [Flight]) -> List<Leg> {
+  claim every leg in result { is_leg_of(leg, flights) }
   claim every full: Chart {
     if every flight in flights { explains(full, flight) } {
       every leg in result { explains_leg(full, leg) }

@@ -12,6 +12,12 @@ test "a wind that nothing fixes has to be given" {
   expect Puzzle.of(chart_of(". #\n# #\n. ."), flights) is none
 }
 
+test "a chart that has one answer is still refused, if no single square leads to it" {
+  // Only northeast and then east can turn from north to southeast in time.
+  expect Puzzle.of(chart_of(". # N . . SE\n# #\nS ."), flights) is none
+  expect Puzzle.of(chart_of(". # N NE . SE\n# #\nS ."), flights) is not none
+}
+
 test "clues that contradict each other are refused" {
   expect Puzzle.of(chart_of(". #\n# #\nN ."), flights) is none
   expect Puzzle.of(chart_of(". # N S\n# #\nS ."), flights) is none

@@ -27,6 +27,7 @@ pub fn follow(chart: Chart, leg: Leg) -> Track {
   claim if result.ending == :arrived { result.hops.size == leg.days() }
   claim if result.ending is :waiting(square) {
     chart.at(square) == :blank
+      and result.hops.size < leg.days()
       and carries(chart, leg.heading, leg.from.square, result.hops.size, square)
   }
 
