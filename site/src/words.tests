@@ -1,4 +1,6 @@
-import ./rules/helpers { flight_of, named }
+import ./rules/bird { birds_on }
+import ./rules/deduction { Deduction }
+import ./rules/helpers { chart_of, flight_of, named }
 
 expect any_of([:east]) == "E"
 expect any_of([:east, :southeast]) == "E or SE"
@@ -8,4 +10,18 @@ test "the log takes the heading out of what's left to fly" {
   leg = flight_of(:east, "A4 0, D4 3").legs()[0]
   expect work_left(leg, named("A4"), 3) == "From A4, 3 winds must cancel out."
   expect work_left(leg, named("C5"), 2) == "From C5, 2 winds must add up to 1 north and 1 west."
+}
+
+test "a hint names each bird that it needs, and the fix that ends that bird's leg" {
+  flights = [
+    flight_of(:north, "A2 0, A1 1"),
+    flight_of(:east, "A1 0, E2 2, G2 3"),
+    flight_of(:south, "B1 0, A1 1, B5 3"),
+  ]
+
+  legs = [flights[1].legs()[0], flights[2].legs()[1]]
+  hint = Hint.step(Deduction { square: named("A1"), wind: :southeast, legs })
+  expect explain(hint, birds_on(chart_of(". ."), flights))
+    == "With every wind kept smooth, only one in A1 lets Bering reach E2 on day 2 "
+      + "and Comet reach B5 on day 3."
 }

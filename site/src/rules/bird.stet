@@ -53,5 +53,7 @@ pub fn Bird.begins_a_day_in(self, square: Square) -> Bool {
 
 // The bird whose flight has this leg.
 pub fn flier(birds: [Bird], leg: Leg) -> read Bird {
+  claim birds.has(result) and any flown in result.legs { flown.leg == leg }
+
   birds.first_where(bird => bird.legs.any(it => it.leg == leg)) else panic("no bird flies that leg")
 }

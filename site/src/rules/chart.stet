@@ -90,6 +90,8 @@ pub spec fn extends(fuller: Chart, chart: Chart) -> Bool {
 }
 
 pub fn Chart.with_wind(self, square: Square, wind: Direction) -> Chart {
+  claim if is_smooth(self) and @allows(square, wind) { is_smooth(result) }
+
   var changed = copy self
   changed.set(square, :wind(wind))
   changed

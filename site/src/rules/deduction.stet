@@ -3,7 +3,8 @@ import ./chart { Chart, completes, extends, is_smooth }
 import ./compass { Direction }
 import ./flight { Leg, carries, days_move, explains_leg }
 import ./reasoning {
-  a_stuck_player_has_found, can_be_worked_out, fixes, is_stuck, leg_has_a_way, waits_in,
+  a_stuck_player_has_found, can_be_worked_out, fixes, has_a_way, rules_out, is_stuck, leg_has_a_way,
+  waits_in,
 }
 import ./square { Square }
 import ./track { Ending }
@@ -35,6 +36,8 @@ fn could_carry(chart: Chart, heading: Direction, from: Square, days: Int, to: Sq
       result
     }
   }
+
+  claim if result and is_smooth(chart) { has_a_way(chart, heading, from, days, to) }
 
   if days <= 0 { return from == to }
 
@@ -69,15 +72,39 @@ pub fn choices(chart: Chart, square: Square, legs: [Leg]) -> List<Direction> {
     }
   }
 
+  claim if is_smooth(chart) {
+    every wind in result { not rules_out(chart, legs, square, wind) }
+  }
+
+  claim every i in 1..result.size { result[i] != result[0] }
+
   Direction.all.filter(wind => {
     chart.allows(square, wind) and legs.all(leg => could_fly(chart.with_wind(square, wind), leg))
   })
 }
 
 fn could_fly(chart: Chart, leg: Leg) -> Bool {
+  claim if is_smooth(chart) { result == leg_has_a_way(chart, leg) }
   claim if leg_has_a_way(chart, leg) { result }
 
   could_carry(chart, leg.heading, leg.from.square, leg.days(), leg.to.square)
+}
+
+// The wind that a blank square must have, if its neighbors and the legs that wait in it leave one.
+pub fn only_choice(chart: Chart, square: Square, legs: [Leg]) -> Direction? {
+  proved require chart.at(square) == :blank and every leg in legs { waits_in(square, chart, leg) }
+  claim if result is some(wind) { fixes(chart, legs, square, wind) }
+  claim every full: Chart {
+    if finishes(full, chart, legs) {
+      if result is some(wind) {
+        full.at(square) == :wind(wind)
+      } else {
+        not can_be_worked_out(square, chart, legs)
+      }
+    }
+  }
+
+  if choices(chart, square, legs) is [wind] { wind } else { none }
 }
 
 // Every wind that follows in one step from those on the chart.
@@ -93,11 +120,29 @@ pub fn deductions(chart: Chart, legs: [Leg]) -> List<Deduction> {
     }
   }
 
+  // No step is overlooked.
+  claim every full: Chart {
+    if finishes(full, chart, legs) and result.is_empty() { is_stuck(chart, legs) }
+  }
+
   endings = legs.map(leg => track.follow(chart, leg).ending)
   var found = List<Deduction>()
-  for square in chart.blanks() {
+  blanks = chart.blanks()
+  for at, square in blanks {
+    invariant every full: Chart {
+      if finishes(full, chart, legs) and found.is_empty() {
+        every earlier in blanks[..at] { not can_be_worked_out(earlier, chart, legs) }
+      }
+    }
+
     waiting = waiting_in(square, legs, endings)
-    if choices(chart, square, waiting) is [wind] {
+    prove every leg in legs { waiting.has(leg) == waits_in(square, chart, leg) }
+    prove every leg in waiting { legs.has(leg) }
+    prove every wind: Direction {
+      rules_out(chart, legs, square, wind) == rules_out(chart, waiting, square, wind)
+    }
+
+    if only_choice(chart, square, waiting) is some(wind) {
       found.push(Deduction { square, wind, legs: waiting })
     }
   }
@@ -106,6 +151,10 @@ pub fn deductions(chart: Chart, legs: [Leg]) -> List<Deduction> {
 }
 
 fn waiting_in(square: Square, legs: [Leg], endings: [Ending]) -> List<Leg> {
+  claim every i, leg in legs {
+    if endings[i] == :waiting(square) { result.has(leg) }
+  }
+
   claim every leg in result {
     any i, other in legs { other == leg and endings[i] == :waiting(square) }
   }

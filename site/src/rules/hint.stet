@@ -1,9 +1,10 @@
 // The next thing that a player could do, and why.
-import ./chart { Chart }
-import ./deduction { Deduction, choices, deductions, finishes }
+import ./chart { Chart, completes }
+import ./deduction { Deduction, deductions, only_choice, finishes }
 import ./flight { Leg }
 import ./game { Game }
-import ./puzzle { legs_of }
+import ./puzzle { is_leg_of }
+import ./reasoning { fixes, waits_in }
 import ./square { Square }
 import ./track
 
@@ -11,6 +12,9 @@ pub type Hint = mistake(Square) | step(Deduction)
 
 // A wrong wind comes first, since nothing can be deduced from it. Then it's the easiest step.
 pub fn next_hint(game: Game, near: Square) -> Hint? {
+  // There's a hint until the chart is won.
+  claim (result is none) == game.is_won()
+
   // A hint never leads the player wrong.
   claim if result is some(:mistake(square)) {
     game.chart.at(square) is :wind(_) and game.chart.at(square) != game.puzzle.answer.at(square)
@@ -20,11 +24,21 @@ pub fn next_hint(game: Game, near: Square) -> Hint? {
     game.chart.at(step.square) == :blank and game.puzzle.answer.at(step.square) == :wind(step.wind)
   }
 
+  // A step's reason is enough: the birds that it names wait there, and leave no other wind. It's
+  // only offered when every wind on the chart is right.
+  claim if result is some(:step(step)) {
+    fixes(game.chart, step.legs, step.square, step.wind)
+      and completes(game.puzzle.answer, game.chart)
+      and every leg in step.legs {
+        is_leg_of(leg, game.puzzle.flights) and waits_in(step.square, game.chart, leg)
+      }
+  }
+
   (chart, answer) = (game.chart, game.puzzle.answer)
   mistakes = Square.all().filter(it => chart.at(it) != :blank and chart.at(it) != answer.at(it))
   if mistakes.min_by(it => it.distance_to(near)) is some(square) { return :mistake(square) }
 
-  legs = legs_of(game.puzzle.flights)
+  legs = game.puzzle.legs
   prove finishes(answer, chart, legs)
   steps = deductions(chart, legs)
   easiest = try steps.min_by(
@@ -42,8 +56,13 @@ pub fn Hint.square(self) -> Square {
 
 // A step may follow from its neighbors alone, or from just one of the birds that wait there.
 fn needed_legs(chart: Chart, step: Deduction) -> List<Leg> {
-  if choices(chart, step.square, []).size == 1 { return [] }
-  enough = step.legs.filter(leg => choices(chart, step.square, [leg]).size == 1)
+  proved require fixes(chart, step.legs, step.square, step.wind)
+  proved require every leg in step.legs { waits_in(step.square, chart, leg) }
+  claim fixes(chart, result, step.square, step.wind)
+  claim every leg in result { step.legs.has(leg) }
+
+  if only_choice(chart, step.square, []) == step.wind { return [] }
+  enough = step.legs.filter(leg => only_choice(chart, step.square, [leg]) == step.wind)
   if enough.min_by(leg => days_left(chart, leg)) is some(leg) { [leg] } else { step.legs }
 }
 

@@ -27,6 +27,7 @@ pub type Puzzle {
     }
   }
   claim every leg in @legs { is_leg_of(leg, @flights) }
+  claim every leg in @legs { explains_leg(@answer, leg) }
   // Every flight ends on land, and crosses another in a square whose wind isn't given.
   claim every flight in @flights { @givens.at(flight.landfall().square) == :land }
   claim every i, flight in @flights {

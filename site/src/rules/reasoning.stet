@@ -1,13 +1,39 @@
 // What it means to work a wind out without guessing. The solver and the hints are held to this.
 import ./chart { Chart, extends, is_smooth }
 import ./compass { Direction }
-import ./flight { Leg, carries }
+import ./flight { Leg, carries, carries_on, days_move }
 import ./square { Square }
 
 // Whether the winds so far bring a bird to this blank square, with days of its leg still to fly.
 pub spec fn waits_in(square: Square, chart: Chart, leg: Leg) -> Bool {
   chart.at(square) == :blank and any day in 0..leg.to.day - leg.from.day {
     carries(chart, leg.heading, leg.from.square, day, square)
+  }
+}
+
+// A bird that has come to `at` can only wait there, or somewhere that the wind there sends it.
+pub proof fn waits_no_earlier(chart: Chart, leg: Leg, flown: Int, at: Square) {
+  require flown >= 0 and carries(chart, leg.heading, leg.from.square, flown, at)
+  claim every square: Square {
+    if waits_in(square, chart, leg) {
+      flown < leg.to.day - leg.from.day
+        and (square == at
+          or chart.at(at) is :wind(wind) and days_move(at, leg.heading, wind) is not none)
+    }
+  }
+
+  prove every square: Square {
+    every day in 0..leg.to.day - leg.from.day {
+      if chart.at(square) == :blank and carries(chart, leg.heading, leg.from.square, day, square) {
+        flown <= day and carries(chart, leg.heading, at, day - flown, square)
+      }
+    }
+  } by {
+    if day < flown {
+      carries_on(chart, leg.heading, leg.from.square, day, square, flown - day, at)
+    } else {
+      carries_on(chart, leg.heading, leg.from.square, flown, at, day - flown, square)
+    }
   }
 }
 

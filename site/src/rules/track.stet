@@ -4,6 +4,7 @@ import ./compass { Direction }
 import ./flight {
   Flight, Leg, carries, carries_on, days_move, explains, explains_leg, legs_explain_flight,
 }
+import ./reasoning { waits_in, waits_no_earlier }
 import ./square { Square }
 
 // One day of a track: the square that the bird began in, and the wind there.
@@ -29,6 +30,10 @@ pub fn follow(chart: Chart, leg: Leg) -> Track {
     chart.at(square) == :blank
       and result.hops.size < leg.days()
       and carries(chart, leg.heading, leg.from.square, result.hops.size, square)
+  }
+
+  claim every square: Square {
+    (result.ending == :waiting(square)) == waits_in(square, chart, leg)
   }
 
   // A bird is only called off course if no way of filling the blanks could bring it in.
@@ -59,6 +64,7 @@ pub fn follow(chart: Chart, leg: Leg) -> Track {
 
     invariant carries(chart, leg.heading, leg.from.square, hops.size, square)
 
+    proof waits_no_earlier(chart, leg, hops.size, square)
     wind = match chart.at(square) {
       :wind(wind) => wind
       :blank => return Track { hops, ending: :waiting(square) }
@@ -71,6 +77,7 @@ pub fn follow(chart: Chart, leg: Leg) -> Track {
     square = next
   }
 
+  proof waits_no_earlier(chart, leg, hops.size, square)
   Track { hops, ending: if square == leg.to.square { :arrived } else { :missed(square) } }
 }
 
