@@ -1,9 +1,10 @@
 // The sentences that the page says about a chart.
 import ./rules/bird { Bird, FlownLeg, flier }
 import ./rules/compass { Direction }
-import ./rules/flight { Fix, Leg }
+import ./rules/flight { Fix }
 import ./rules/game { Game }
 import ./rules/hint { Hint }
+import ./rules/reckoning { Reckoning }
 import ./rules/square { Square }
 import ./setting/seas { Sea }
 
@@ -58,20 +59,20 @@ pub fn fix_report(sea: Sea, fix: Fix) -> Text {
 
 // How the player's winds do at bringing a bird to the end of a leg.
 pub fn leg_report(flown: FlownLeg) -> Text {
-  match flown.track.ending {
-    :arrived => "Your winds bring it here on time."
-    :missed(_) | :lost => "Your winds blow it off course."
-    :waiting(square) => work_left(flown.leg, square, flown.leg.days() - flown.track.hops.size)
+  if flown.reckoning is some(left) { return work_left(left) }
+  if flown.standing() == :home {
+    "Your winds bring it here on time."
+  } else {
+    "Your winds blow it off course."
   }
 }
 
-// Takes the heading out of the rest of a leg, which saves the player some counting. With one day
-// left that would be the answer, so it isn't told.
-fn work_left(leg: Leg, from: Square, days: Int) -> Text {
+// The total saves the player some counting. With one day left it would be the answer, so it isn't
+// told.
+fn work_left(left: Reckoning) -> Text {
+  Reckoning { from, days, east, south } = left
   if days == 1 { return "It has one day to get here from {from.name()}." }
-  across = leg.to.square.column - from.column - days * leg.heading.across
-  down = leg.to.square.row - from.row - days * leg.heading.down
-  pushes = [squares(down, "south", "north"), squares(across, "east", "west")].filter_map(it => it)
+  pushes = [squares(south, "south", "north"), squares(east, "east", "west")].filter_map(it => it)
   sum = if pushes.is_empty() { "cancel out" } else { "add up to {listed(pushes, "and")}" }
   "From {from.name()}, {days} winds must {sum}."
 }

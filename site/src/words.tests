@@ -1,6 +1,9 @@
 import ./rules/bird { birds_on }
 import ./rules/deduction { Deduction }
 import ./rules/helpers { chart_of, flight_of, named }
+import ./rules/reckoning { reckon }
+import ./rules/track
+import ./setting/setter { ChartNumber, set_puzzle }
 
 expect any_of([:east]) == "E"
 expect any_of([:east, :southeast]) == "E or SE"
@@ -8,8 +11,38 @@ expect any_of([:north, :northeast, :northwest]) == "NW, N or NE"
 
 test "the log takes the heading out of what's left to fly" {
   leg = flight_of(:east, "A4 0, D4 3").legs()[0]
-  expect work_left(leg, named("A4"), 3) == "From A4, 3 winds must cancel out."
-  expect work_left(leg, named("C5"), 2) == "From C5, 2 winds must add up to 1 north and 1 west."
+  expect work_left(reckon(leg, named("A4"), 3)) == "From A4, 3 winds must cancel out."
+  expect work_left(reckon(leg, named("C5"), 2))
+    == "From C5, 2 winds must add up to 1 north and 1 west."
+}
+
+// Reads "2 south and 1 east" back as the squares east and south that it means.
+fn total_in(sentence: Str) -> (Int, Int) {
+  var east = 0, south = 0
+  parts = sentence.replace(".", "").words().list()
+  for i in 1..parts.size {
+    count = parts[i - 1].to_int() else continue
+    way = Direction.from_name(parts[i]) else continue
+    east += count * way.across
+    south += count * way.down
+  }
+
+  (east, south)
+}
+
+test "the log's totals are those of the answer's own winds" (sea: Sea, number: ChartNumber) {
+  set_time_limit(120s)
+  puzzle = set_puzzle(sea, number)
+  for bird in birds_on(puzzle.givens, puzzle.flights) {
+    for flown in bird.legs {
+      to_come = track.follow(puzzle.answer, flown.leg).hops[flown.track.hops.size..]
+      if to_come.size < 2 { continue }
+      sentence = leg_report(flown)
+      expect sentence.starts_with("From {to_come[0].from.name()}, {to_come.size} winds must ")
+      expect total_in(sentence)
+        == (to_come.sum(it => it.wind.across), to_come.sum(it => it.wind.down))
+    }
+  }
 }
 
 test "a hint names each bird that it needs, and the fix that ends that bird's leg" {

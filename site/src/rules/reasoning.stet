@@ -96,7 +96,7 @@ pub proof fn a_stuck_player_has_found(square: Square, chart: Chart, legs: [Leg])
   }
 }
 
-proof fn more_winds_carry_too(
+pub proof fn more_winds_carry_too(
   fuller: Chart,
   chart: Chart,
   heading: Direction,
