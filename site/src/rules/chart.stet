@@ -31,6 +31,9 @@ pub fn Chart.sea(self) -> List<Square> {
 
 pub fn Chart.blanks(self) -> List<Square> {
   claim every square: Square { result.has(square) == (@at(square) == :blank) }
+  claim every later in 0..result.size {
+    every earlier in 0..later { result[earlier] != result[later] }
+  }
 
   Square.all().filter(square => @at(square) == :blank)
 }

@@ -31,6 +31,7 @@ pub fn column_name(column: Coordinate) -> Text { "{Char(u8('A') + u8(column))}" 
 // Every square that a chart could have, in reading order.
 pub fn Square.all() -> List<Square> {
   claim every square: Square { result.has(square) }
+  claim every i, square in result { square.row * max_side + square.column == i }
 
   squares =
     List.filled_by(max_side * max_side, i => { Square { column: i % max_side, row: i / max_side } })
