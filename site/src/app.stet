@@ -5,12 +5,17 @@ import ./setting/setter { ChartNumber }
 import ./state/keys
 import ./state/logbook
 import ./state/play
+import ./state/session
 import ./views/board { Board }
 import ./views/help { Help }
 import ./views/panel { Panel }
 import ./views/voyage { Seas, address }
 
 const config = site.Config { base: "./" }
+
+// A session keeps its puzzle. Only opening a chart starts another, and only the address does that.
+claim never uses session.Session.new except [play.open, play.current]
+claim never uses play.open except [follow_address]
 
 // The address names the chart. Whatever it leaves out or gets wrong is filled in from last time.
 task follow_address {

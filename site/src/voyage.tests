@@ -89,6 +89,30 @@ test "two tabs on one chart share its winds, and neither undoes the other's" {
   expect first.is_disabled("Undo")
 }
 
+test "a hint goes away when another tab changes the chart under it" {
+  (first, second) = (open_tab("/"), open_tab("/"))
+  first.click("Hint")
+  expect first.count(css(".hint")) == 1
+  blow(second, "north", "E1")
+  expect first.count(css(".hint")) == 0 and contents(first, "E1") == "north"
+}
+
+test "every kind of change is saved" {
+  tab = open_tab("/")
+  blow(tab, "east", "E1")
+  (buttons, tally) = each(
+    ("Start over", "0 of 17 winds"),
+    ("Undo", "0 of 17 winds"),
+    ("Undo, Redo", "1 of 17 winds"),
+    ("Rub out", "0 of 17 winds"),
+    ("Hint, Draw it", "2 of 17 winds"),
+  )
+
+  for button in buttons.split_text(", ") { tab.click(button) }
+  tab.reload()
+  expect text_of(tab, ".tally") == tally
+}
+
 test "a tab on another chart leaves this one's Undo alone" {
   (first, second) = (open_tab("/"), open_tab("/?sea=tasman"))
   blow(first, "east", "E1")

@@ -10,29 +10,28 @@ import ./track
 
 pub type Hint = mistake(Square) | step(Deduction)
 
+// A hint that's true never leads the player wrong.
+pub spec fn is_true_of(hint: Hint, game: Game) -> Bool {
+  (chart, answer) = (game.chart, game.puzzle.answer)
+  match hint {
+    :mistake(square) => chart.at(square) is :wind(_) and chart.at(square) != answer.at(square)
+    :step(step) => chart.at(step.square) == :blank
+      and answer.at(step.square) == :wind(step.wind)
+      // Every wind that it reasons from is right.
+      and completes(answer, chart)
+      // Its reason is enough: the birds that it names wait there, and leave no other wind.
+      and fixes(chart, step.legs, step.square, step.wind)
+      and every leg in step.legs {
+        is_leg_of(leg, game.puzzle.flights) and waits_in(step.square, chart, leg)
+      }
+  }
+}
+
 // A wrong wind comes first, since nothing can be deduced from it. Then it's the easiest step.
 pub fn next_hint(game: Game, near: Square) -> Hint? {
   // There's a hint until the chart is won.
   claim (result is none) == game.is_won()
-
-  // A hint never leads the player wrong.
-  claim if result is some(:mistake(square)) {
-    game.chart.at(square) is :wind(_) and game.chart.at(square) != game.puzzle.answer.at(square)
-  }
-
-  claim if result is some(:step(step)) {
-    game.chart.at(step.square) == :blank and game.puzzle.answer.at(step.square) == :wind(step.wind)
-  }
-
-  // A step's reason is enough: the birds that it names wait there, and leave no other wind. It's
-  // only offered when every wind on the chart is right.
-  claim if result is some(:step(step)) {
-    fixes(game.chart, step.legs, step.square, step.wind)
-      and completes(game.puzzle.answer, game.chart)
-      and every leg in step.legs {
-        is_leg_of(leg, game.puzzle.flights) and waits_in(step.square, game.chart, leg)
-      }
-  }
+  claim if result is some(hint) { is_true_of(hint, game) }
 
   (chart, answer) = (game.chart, game.puzzle.answer)
   mistakes = Square.all().filter(it => chart.at(it) != :blank and chart.at(it) != answer.at(it))

@@ -28,6 +28,7 @@ pub type Puzzle {
   }
   claim every leg in @legs { is_leg_of(leg, @flights) }
   claim every leg in @legs { explains_leg(@answer, leg) }
+  claim not @flights.is_empty()
   // Every flight ends on land, and crosses another in a square whose wind isn't given.
   claim every flight in @flights { @givens.at(flight.landfall().square) == :land }
   claim every i, flight in @flights {
@@ -66,6 +67,7 @@ spec fn cross(a: Flight, b: Flight, givens: Chart, answer: Chart) -> Bool {
 
 // The puzzle with these clues. It's none unless every blank can be worked out without guessing.
 pub fn Puzzle.of(givens: Chart, flights: [Flight]) -> Puzzle? {
+  if flights.is_empty() { return none }
   legs = legs_of(flights)
   answer = deduce(givens, legs)
   if not answer.blanks().is_empty() or not answer.keeps_smoothness() { return none }

@@ -30,3 +30,5 @@ test "flights have to cross in a square that's unknown" {
 test "a flight has to end on land" {
   expect Puzzle.of(chart_of(". #\n# # S\nS ."), flights) is none
 }
+
+test "a puzzle needs birds" { expect Puzzle.of(chart_of("N . E"), []) is none }

@@ -1,133 +1,75 @@
-// The game in progress, and everything that the player can do to it.
-import extra/undo
-import ../rules/bird { birds_on, flier }
-import ../rules/chart { Chart }
+// The chart that's open. Session has the rules of play, and this keeps it in step with the logbook.
+import ../rules/bird { birds_on }
 import ../rules/compass { Direction }
-import ../rules/game { Game }
-import ../rules/hint { Hint, next_hint }
-import ../rules/notation
 import ../rules/square { Square }
 import ../setting/seas { Sea }
-import ../setting/setter { ChartNumber, set_puzzle }
+import ../setting/setter { ChartNumber }
 import ./logbook
+import ./session { Session }
 
-pub var sea = Sea.hauraki
-pub var number: ChartNumber = 1
-pub var game = Game(set_puzzle(:hauraki, 1))
-pub var history = undo.History<Game>.new()
-pub var selected = Square { column: 0, row: 0 }
+var current = Session(:hauraki, 1, "")
 
-// The number of the bird whose flight is picked out.
-pub var followed = 0
-
-// A wind that's being tried in the selected square. It's drawn, but it isn't part of the game yet.
-pub var trial: Direction? = none
-
-// The hint that was asked for. It lasts until the chart changes.
-pub var hint: Hint? = none
+pub live sea = @current.sea
+pub live number = @current.number
+pub live game = @current.game
+pub live selected = @current.selected
+pub live followed = @current.followed
+pub live hint = @current.hint
+pub live can_undo = @current.history.can_undo()
+pub live can_redo = @current.history.can_redo()
+pub live can_mark = @current.can_mark()
+pub live shown = @current.shown()
 
 pub live is_won = @game.is_won()
-pub live can_mark = @game.can_change(@selected) and not @is_won
-
-pub live shown: Chart = if @trial is some(wind) {
-  @game.chart.with_wind(@selected, wind)
-} else {
-  @game.chart
-}
-
 pub live birds = birds_on(@shown, @game.puzzle.flights)
 pub live followed_bird = @birds[@followed]
 
 pub fn open(new_sea: Sea, new_number: ChartNumber) {
-  (@sea, @number) = (new_sea, new_number)
-  @game = Game(set_puzzle(new_sea, new_number))
-  load_winds()
+  @current = Session(new_sea, new_number, logbook.winds_on(new_sea, new_number))
   logbook.note_visit(new_sea, new_number)
-  follow(0)
-
-  // The player starts where the first step is easiest.
-  if next_hint(@game, @selected) is some(first) { look_at(first) }
 }
 
 // Takes up the winds that another tab has drawn on this chart.
 pub fn catch_up() {
   saved = logbook.winds_on(@sea, @number)
-  if not saved.is_empty() and saved != notation.write(@game) { load_winds() }
+  if not saved.is_empty() and saved != @current.winds() { @current.load(saved) }
 }
 
-fn load_winds() {
-  notation.restore(edit @game, logbook.winds_on(@sea, @number))
-  @history.clear()
-  @trial = none
-  @hint = none
-}
-
-// Picks out a bird, and goes to where it needs a wind.
-pub fn follow(bird: Int) {
-  @trial = none
-  @followed = bird
-  @selected = @followed_bird.waits().first() else @followed_bird.flight.departure().square
-}
-
-// Selects a square. If it's another bird's business and not this one's, that bird is followed.
-pub fn select(square: Square) {
-  @trial = none
-  @selected = square
-  if @followed_bird.begins_a_day_in(square) or @followed_bird.has_fix_in(square) { return }
-  if @birds.find_where(bird => bird.waits().has(square) or bird.has_fix_in(square)) is some(other) {
-    @followed = other
-  }
-}
+pub fn follow(bird: Int) { @current.follow(bird) }
+pub fn select(square: Square) { @current.select(square) }
+pub fn try_out(wind: Direction?) { @current.try_out(wind) }
+pub fn ask_for_hint() { @current.ask_for_hint() }
 
 pub fn move_selection(way: Direction) {
   if @selected.step(way) is some(next) and @sea.shows(next) { select(next) }
 }
 
-pub fn try_out(wind: Direction?) {
-  if @can_mark { @trial = wind }
-}
-
-// Draws a wind in the selected square, or rubs it out.
 pub fn mark(wind: Direction?) {
   if not @can_mark { return }
-  square = @selected
-  @history.change(edit @game, it => it.mark(square, wind))
-  after_change()
-}
-
-pub fn start_over() {
-  @history.change(edit @game, it => it.start_over())
-  after_change()
-}
-
-pub fn undo_step() {
-  if @history.undo(edit @game) { after_change() }
-}
-
-pub fn redo_step() {
-  if @history.redo(edit @game) { after_change() }
-}
-
-pub fn ask_for_hint() {
-  @hint = next_hint(@game, @selected)
-  if @hint is some(found) { look_at(copy found) }
+  @current.mark(wind)
+  save()
 }
 
 pub fn take_hint() {
-  taken = copy @hint else return
-  look_at(taken)
-  mark(if taken is :step(step) { step.wind } else { none })
+  @current.take_hint()
+  save()
 }
 
-fn look_at(found: Hint) {
-  select(found.square())
-  if found is :step(step) and step.legs.first() is some(leg) {
-    @followed = flier(@birds, leg).number
-  }
+pub fn start_over() {
+  @current.start_over()
+  save()
 }
 
-fn after_change() {
-  @trial = none
-  @hint = none
-  logbook.note_winds(@sea, @number, notation.write(@game), @is_won)
+pub fn undo_step() {
+  if not @can_undo { return }
+  @current.undo_step()
+  save()
 }
+
+pub fn redo_step() {
+  if not @can_redo { return }
+  @current.redo_step()
+  save()
+}
+
+fn save() { logbook.note_winds(@sea, @number, @current.winds(), @is_won) }

@@ -43,10 +43,10 @@ view Tools() {
     <button disabled={play.is_won} on.click={play.ask_for_hint()}>
       <Icon name={icons.lightbulb}/>"Hint"
     </button>
-    <button class="ghost" disabled={not play.history.can_undo()} on.click={play.undo_step()}>
+    <button class="ghost" disabled={not play.can_undo} on.click={play.undo_step()}>
       <Icon name={icons.undo_2}/>"Undo"
     </button>
-    <button class="ghost" disabled={not play.history.can_redo()} on.click={play.redo_step()}>
+    <button class="ghost" disabled={not play.can_redo} on.click={play.redo_step()}>
       <Icon name={icons.redo_2}/>"Redo"
     </button>
     <button class="ghost" disabled={play.game.winds_drawn() == 0} on.click={play.start_over()}>

@@ -1,0 +1,197 @@
+// One chart while it's open, and everything that the player can do to it. It has no vars, so that
+// its claims can be proved, and they hold whichever handler calls it.
+import extra/undo
+import ../rules/bird { Bird, birds_on, flier }
+import ../rules/chart { Chart, extends }
+import ../rules/compass { Direction }
+import ../rules/game { Game }
+import ../rules/hint { Hint, is_true_of, next_hint }
+import ../rules/notation { records }
+import ../rules/square { Square }
+import ../setting/seas { Sea }
+import ../setting/setter { ChartNumber, set_puzzle }
+
+pub type Session {
+  pub readonly sea: Sea,
+  pub readonly number: ChartNumber,
+  pub readonly game: Game,
+  // It keeps only the player's winds, so Undo has no way to bring back another puzzle.
+  pub readonly history: undo.History<Text> = undo.History<Text>.new(),
+  pub readonly selected: Square = Square { column: 0, row: 0 },
+  // The number of the bird whose flight is picked out.
+  pub readonly followed: Int = 0,
+  // A wind that's being tried in the selected square. It's drawn, but isn't part of the game yet.
+  pub readonly trial: Direction? = none,
+  // The hint that was asked for. It lasts until the chart changes.
+  pub readonly hint: Hint? = none,
+}
+  // The puzzle is the one that its sea and number name, and nothing that a player does changes
+  // them.
+  claim @game.puzzle == Frozen.of(set_puzzle(@sea, @number))
+  claim every method {
+    @sea == old @sea and @number == old @number and @game.puzzle == old @game.puzzle
+  }
+  // A wind is only tried where it could be drawn.
+  claim if @trial is not none { @game.can_change(@selected) and not @game.is_won() }
+  // A hint on show is true of the chart as it is now.
+  claim if @hint is some(shown) { is_true_of(shown, @game) }
+  claim 0 <= @followed < @game.puzzle.flights.size
+
+// Opens a chart with the winds that were saved for it.
+pub fn Session.new(sea: Sea, number: ChartNumber, saved: Str) -> Session {
+  claim result.sea == sea and result.number == number
+  claim if saved.size == result.game.winds_to_find() { records(saved, result.game) }
+
+  var session = Session { sea, number, game: Game(set_puzzle(sea, number)) }
+  session.load(saved)
+  session.follow(0)
+
+  // The player starts where the first step is easiest.
+  if next_hint(session.game, session.selected) is some(first) { session.look_at(first) }
+  session
+}
+
+pub fn Session.can_mark(self) -> Bool { @game.can_change(@selected) and not @game.is_won() }
+
+// The chart that's drawn.
+pub fn Session.shown(self) -> Chart {
+  // It has all the land and the givens, and differs from the game only by the trial wind.
+  claim extends(result, @game.puzzle.givens)
+  claim every square: Square {
+    result.at(square)
+      == if square == @selected and @trial is some(wind) {
+        :wind(wind)
+      } else {
+        @game.chart.at(square)
+      }
+  }
+
+  if @trial is some(wind) { @game.chart.with_wind(@selected, wind) } else { @game.chart }
+}
+
+fn Session.birds(self) -> List<Bird> { birds_on(@game.chart, @game.puzzle.flights) }
+
+// Picks out a bird, and goes to where it needs a wind.
+pub fn Session.follow(edit self, number: Int) {
+  require 0 <= number < @game.puzzle.flights.size
+  claim @followed == number and @game == old @game
+
+  bird = @birds()[number]
+  @trial = none
+  @followed = number
+  @selected = bird.waits().first() else bird.flight.departure().square
+}
+
+// Selects a square. If it's another bird's business and not this one's, that bird is followed.
+pub fn Session.select(edit self, square: Square) {
+  claim @selected == square and @trial is none and @game == old @game
+
+  @trial = none
+  @selected = square
+  birds = @birds()
+  if birds[@followed].begins_a_day_in(square) or birds[@followed].has_fix_in(square) { return }
+  if birds.find_where(bird => bird.waits().has(square) or bird.has_fix_in(square)) is some(other) {
+    @followed = other
+  }
+}
+
+pub fn Session.try_out(edit self, wind: Direction?) {
+  claim @game == old @game and @trial == if @can_mark() { wind } else { none }
+
+  if @can_mark() { @trial = wind }
+}
+
+// Draws a wind in the selected square, or rubs it out. A finished chart ignores it.
+pub fn Session.mark(edit self, wind: Direction?) {
+  claim if old @can_mark() {
+    @game.chart.wind_at(old @selected) == wind
+  } else {
+    @game == old @game
+  }
+
+  claim every other: Square {
+    other == old @selected or @game.chart.at(other) == old @game.chart.at(other)
+  }
+
+  if not @can_mark() { return }
+  var marked = copy @game
+  marked.mark(@selected, wind)
+  @take_step(marked)
+}
+
+pub fn Session.start_over(edit self) {
+  claim @game.chart == @game.puzzle.givens
+
+  var emptied = copy @game
+  emptied.start_over()
+  @take_step(emptied)
+}
+
+// Makes a change that can be undone. One that changes nothing isn't a step.
+fn Session.take_step(edit self, take changed: Game) {
+  proved require changed.puzzle == @game.puzzle
+
+  if changed.chart != @game.chart { @history.record(@winds()) }
+  (@game, @trial, @hint) = (changed, none, none)
+}
+
+// The player's winds, as they're saved.
+pub fn Session.winds(self) -> Text {
+  claim records(result, @game)
+
+  notation.write(@game)
+}
+
+pub fn Session.undo_step(edit self) {
+  var winds = @winds()
+  if @history.undo(edit winds) { @redraw(winds) }
+}
+
+pub fn Session.redo_step(edit self) {
+  var winds = @winds()
+  if @history.redo(edit winds) { @redraw(winds) }
+}
+
+// Takes up saved winds. They may be another tab's work, so they can't be undone.
+pub fn Session.load(edit self, saved: Str) {
+  claim if saved.size == @game.winds_to_find() { records(saved, @game) }
+
+  @history.clear()
+  @redraw(saved)
+}
+
+fn Session.redraw(edit self, winds: Str) {
+  (@trial, @hint) = (none, none)
+  notation.restore(edit @game, winds)
+}
+
+pub fn Session.ask_for_hint(edit self) {
+  claim @game == old @game and (@hint is none) == @game.is_won()
+
+  @hint = next_hint(@game, @selected)
+  if @hint is some(found) { @look_at(copy found) }
+}
+
+pub fn Session.take_hint(edit self) {
+  // Taking a hint draws the true wind, or rubs out a wrong one, and touches no other square.
+  claim if old @hint is some(:step(step)) {
+    @game.chart.at(step.square) == @game.puzzle.answer.at(step.square)
+  }
+
+  claim if old @hint is some(:mistake(square)) { @game.chart.at(square) == :blank }
+  claim every square: Square {
+    @game.chart.at(square) == old @game.chart.at(square)
+      or old @hint is some(taken) and taken.square() == square
+  }
+
+  taken = copy @hint else return
+  @look_at(taken)
+  @mark(if taken is :step(step) { step.wind } else { none })
+}
+
+fn Session.look_at(edit self, found: Hint) {
+  @select(found.square())
+  if found is :step(step) and step.legs.first() is some(leg) {
+    @followed = flier(@birds(), leg).number
+  }
+}

@@ -1,0 +1,70 @@
+import ../rules/helpers { named }
+
+// A given, some land and three blanks of the first chart, so that steps often meet in one square.
+type Place = g2 | a1 | c1 | e1 | f4
+
+type Step =
+  | select(Place)
+  | try_out(Direction?)
+  | mark(Direction?)
+  | hint
+  | start_over
+  | undo
+  | redo
+  | load
+
+test "Undo and Redo agree with a plain list of charts" (steps: List<Step>, is_nearly_won: Bool) {
+  // With only C1 left, a mark or a hint can finish the chart.
+  saved = if is_nearly_won { ".3243334444555556" } else { "" }
+  var session = Session(:hauraki, 1, saved)
+  opened = copy session.game.chart
+  var charts: List<Chart> = [opened], at = 0
+  for step in steps {
+    match step {
+      :select(place) => session.select(named(place.name.upper_ascii()))
+      :try_out(wind) => session.try_out(wind)
+      :mark(wind) => session.mark(wind)
+      :hint => {
+        session.ask_for_hint()
+        session.take_hint()
+      }
+      :start_over => session.start_over()
+      :undo => session.undo_step()
+      :redo => session.redo_step()
+      :load => session.load(saved)
+    }
+
+    match step {
+      :undo => at = max(at - 1, 0)
+      :redo => at = min(at + 1, charts.size - 1)
+      :load => (charts, at) = ([opened], 0)
+      else => if session.game.chart != charts[at] {
+        charts.truncate(at + 1)
+        charts.push(session.game.chart)
+        at += 1
+      }
+    }
+
+    expect session.game.chart == charts[at]
+    expect session.history.can_undo() == (at > 0)
+    expect session.history.can_redo() == (at < charts.size - 1)
+  }
+}
+
+test "a trial wind stays behind when the selection moves, and isn't shown on land or a given" {
+  var session = Session(:hauraki, 1, "")
+  session.try_out(:north)
+  expect session.shown().wind_at(named("E1")) == :north and session.game.winds_drawn() == 0
+  session.select(named(each("A1", "G2")))
+  expect session.shown() == session.game.puzzle.givens
+  session.try_out(:north)
+  expect session.shown() == session.game.puzzle.givens
+}
+
+test "the last hint finishes the chart, which then takes no trial wind" {
+  var session = Session(:hauraki, 1, ".3243334444555556")
+  session.ask_for_hint()
+  session.take_hint()
+  session.try_out(:north)
+  expect session.game.is_won() and session.shown() == session.game.puzzle.answer
+}
