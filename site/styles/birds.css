@@ -84,3 +84,7 @@
 .wake { fill: none; stroke: var(--flag); stroke-width: 4; stroke-linecap: round; stroke-dasharray: 0.1 11 }
 .followed .wake { stroke-width: 6 }
 .migrant .godwit { stroke: var(--night); stroke-width: 3; paint-order: stroke }
+
+@media (prefers-reduced-motion: reduce) {
+  .pin-face { transition: none }
+}

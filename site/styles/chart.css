@@ -128,4 +128,5 @@
 @media (prefers-reduced-motion: reduce) {
   .streams path,
   .won .streams path { animation: none; stroke-dasharray: none; stroke-opacity: 0.45 }
+  .water { transition-property: filter, opacity }
 }

@@ -10,22 +10,24 @@ import ./voyage { Onward }
 const ms_a_day = 1100.0
 const days_of_rest = 2.0
 
+fn wants_motion() -> Bool { not Window.matches_media("(prefers-reduced-motion: reduce)") }
+
 // The flock sets out together, flies its tracks, rests, and sets out again.
 pub view Migration() {
   live last_day = F64(play.birds.map(bird => bird.flight.landfall().day).max() else 0)
   var day = 0.0
 
+  // The streams stop as soon as someone asks for less motion, so the flock does too.
   task fly {
-    if Window.matches_media("(prefers-reduced-motion: reduce)") {
-      @day = @last_day
-      return
+    if wants_motion() {
+      start = await Window.next_frame()
+      while wants_motion() {
+        now = await Window.next_frame()
+        @day = ((now - start) / ms_a_day).floor_mod(@last_day + days_of_rest)
+      }
     }
 
-    start = await Window.next_frame()
-    loop {
-      now = await Window.next_frame()
-      @day = ((now - start) / ms_a_day).floor_mod(@last_day + days_of_rest)
-    }
+    @day = @last_day
   }
 
   <Layer sea={play.sea} class="migration">

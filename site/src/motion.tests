@@ -1,0 +1,40 @@
+// The flock's flight, for people who ask for less motion. test/motion.py checks the style sheets.
+import test_tabs { BrowserTab, css, open_blank_tab, wait }
+import ./playing { blow }
+
+with test_tabs
+
+fn finish_first_chart(is_reduced: Bool) -> BrowserTab {
+  tab = open_blank_tab()
+  tab.set_reduced_motion(is_reduced)
+  tab.set_frame_rate(4)
+  tab.store(:local, "logbook", `{"entries":{"hauraki-1":{"winds":".3243334444555556"}}}`)
+  tab.visit("/")
+  blow(tab, "south", "C1")
+  tab
+}
+
+// Where Aroha is drawn at each second, for longer than the flock takes to fly and rest.
+fn places_seen(tab: BrowserTab) -> Set<Text> {
+  var places = Set<Text>()
+  for _ in 0..9 {
+    wait(1s)
+    places.add(tab.attribute(css(".bird-0 .migrant"), "transform") else "")
+  }
+
+  places
+}
+
+const at_landfall: Set<Text> = Set.of(["translate(50 450) rotate(270)"])
+
+test "with reduced motion, the flock stays at its landfalls, and its tracks are still drawn" {
+  tab = finish_first_chart(true)
+  expect places_seen(tab) == at_landfall and tab.count(css(".wake")) == 3
+}
+
+test "the flock flies until reduced motion is turned on" {
+  tab = finish_first_chart(false)
+  expect places_seen(tab).size > 4
+  tab.set_reduced_motion(true)
+  expect places_seen(tab) == at_landfall
+}
