@@ -45,6 +45,14 @@ test "the log's totals are those of the answer's own winds" (sea: Sea, number: C
   }
 }
 
+test "a square's note says what's there, and what its neighbors allow" {
+  var game = Game(set_puzzle(:hauraki, 1))
+  expect advice(:hauraki, game, named("G3")) == "This is Coromandel. Only the sea has winds."
+  expect advice(:hauraki, game, named("G2")) == "This wind is given. It blows south."
+  game.mark(named("D2"), :southeast)
+  expect advice(:hauraki, game, named("C2")) == "Its neighbors allow only S."
+}
+
 test "a hint names each bird that it needs, and the fix that ends that bird's leg" {
   flights = [
     flight_of(:north, "A2 0, A1 1"),

@@ -16,14 +16,27 @@ fn expect_suits(sea: Sea, puzzle: Puzzle) {
   expect puzzle.flights.size == sea.birds
   expect legs_of(puzzle.flights).all(leg => leg.days() <= sea.longest_leg)
   expect puzzle.flights.all(flight => sea.place_at(flight.landfall().square) is not none)
+
+  // Each bird sets out from a square of its own, in the sea beside a coast.
+  departures = puzzle.flights.map(flight => flight.departure().square)
+  expect Set.of(departures).size == departures.size
+  for departure in departures {
+    expect puzzle.givens.at(departure) != :land
+    expect Square.all().any(it => it.touches(departure) and sea.place_at(it) is not none)
+  }
 }
 
-test "every wind that's given is one that the solver couldn't do without" {
-  puzzle = set_puzzle(each(Sea.hauraki, Sea.coral), each(1..=3))
-  for square in puzzle.givens.sea().filter(it => puzzle.givens.at(it) != :blank) {
-    var fewer = copy puzzle.givens
-    fewer.set(square, :blank)
-    expect deduce(fewer, legs_of(puzzle.flights)).at(square) == :blank
+test "on every chart, each wind that's given is one that the solver couldn't do without" {
+  set_time_limit(180s)
+  for sea in Sea.all {
+    for number in 1..=charts_in_a_sea {
+      puzzle = set_puzzle(sea, number)
+      for square in puzzle.givens.sea().filter(it => puzzle.givens.at(it) != :blank) {
+        var fewer = copy puzzle.givens
+        fewer.set(square, :blank)
+        expect deduce(fewer, legs_of(puzzle.flights)).at(square) == :blank
+      }
+    }
   }
 }
 
