@@ -34,6 +34,21 @@ test "the keyboard goes round the birds, and undoes without blowing southwest" {
   }
 }
 
+test "the keyboard redoes what it undid, and does nothing when there's no step" {
+  tab = open_tab("/")
+  for key in ["ctrl+z", "ctrl+shift+z", "c", "ctrl+z", "ctrl+shift+z", "ctrl+shift+z"] {
+    tab.press(key)
+  }
+
+  expect contents(tab, "E1") == "southeast" and tab.is_disabled("Redo")
+}
+
+test "the right button doesn't begin a stroke" {
+  tab = open_tab("/")
+  tab.right_click(square("D2"))
+  expect text_of(tab, ".square-note h3") == "Square E1"
+}
+
 // Presses the mouse in D2, and moves it up and to the right.
 fn begin_stroke() -> BrowserTab {
   tab = open_tab("/")

@@ -149,3 +149,13 @@ test "new winds go round from the last chart, and skip those that are finished" 
 
   expect tab.attribute("New winds here", "href") == "?sea=hauraki&chart=2"
 }
+
+test "a sea whose charts are all finished offers no new winds" {
+  entries = List.filled_by(99, i => `"hauraki-` + "{i + 2}" + `":{"was_finished":true}`)
+  nearly_won = `"hauraki-1":{"winds":".3243334444555556"}`
+  tab = open_blank_tab()
+  tab.store(:local, "logbook", `{"entries":{` + (entries + [nearly_won]).join(",") + "}}")
+  tab.visit("/")
+  blow(tab, "south", "C1")
+  expect tab.texts(css(".finished a")) == ["Next: Tasman Sea"]
+}

@@ -23,6 +23,12 @@ test "clues that contradict each other are refused" {
   expect Puzzle.of(chart_of(". # N S\n# #\nS ."), flights) is none
 }
 
+test "a flight that the givens blow off course is refused, though it crosses another" {
+  stray = flight_of(:south, "A1 0, B3 1, A5 2")
+  expect Puzzle.of(chart_of(". #\n# #\nS SW"), [flights[0], stray]) is not none
+  expect Puzzle.of(chart_of(". #\n# #\nS SE"), [flights[0], stray]) is none
+}
+
 test "flights have to cross in a square that's unknown" {
   expect Puzzle.of(chart_of("SE #\n# #\nS ."), flights) is none
 }
