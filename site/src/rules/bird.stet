@@ -38,8 +38,6 @@ fn bird_on(chart: Chart, flight: Flight, number: Int) -> Bird {
     if explains(full, flight) {
       every leg in legs { explains_leg(full, leg) }
     }
-  } by {
-    legs_explain_flight(full, flight)
   }
 
   bird

@@ -3,7 +3,7 @@ import ./chart { Chart, completes, extends, is_smooth }
 import ./compass { Direction }
 import ./flight { Leg, carries, days_move, explains_leg }
 import ./reasoning {
-  a_stuck_player_has_found, can_be_worked_out, fixes, has_a_way, rules_out, is_stuck, leg_has_a_way,
+  a_stuck_player_has_found, can_be_worked_out, fixes, has_a_way, is_stuck, leg_has_a_way, rules_out,
   waits_in,
 }
 import ./square { Square }
@@ -137,7 +137,6 @@ pub fn deductions(chart: Chart, legs: [Leg]) -> List<Deduction> {
 
     waiting = waiting_in(square, legs, endings)
     prove every leg in legs { waiting.has(leg) == waits_in(square, chart, leg) }
-    prove every leg in waiting { legs.has(leg) }
     prove every wind: Direction {
       rules_out(chart, legs, square, wind) == rules_out(chart, waiting, square, wind)
     }
@@ -200,15 +199,7 @@ pub fn deduce(chart: Chart, legs: [Leg]) -> Chart {
       a_stuck_player_has_found(step.square, known, legs)
     }
 
-    for step in found {
-      invariant every full: Chart {
-        if finishes(full, chart, legs) {
-          finishes(full, known, legs) and comes_before_any_guess(known, chart, legs, full)
-        }
-      }
-
-      known.set(step.square, :wind(step.wind))
-    }
+    for step in found { known.set(step.square, :wind(step.wind)) }
   }
 }
 

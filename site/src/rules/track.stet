@@ -62,6 +62,7 @@ pub fn follow(chart: Chart, leg: Leg) -> Track {
       }
     }
 
+    // The hops so far lead here.
     invariant carries(chart, leg.heading, leg.from.square, hops.size, square)
 
     proof waits_no_earlier(chart, leg, hops.size, square)
