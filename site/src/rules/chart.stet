@@ -93,6 +93,8 @@ pub spec fn extends(fuller: Chart, chart: Chart) -> Bool {
 }
 
 pub fn Chart.with_wind(self, square: Square, wind: Direction) -> Chart {
+  claim result.at(square) == :wind(wind)
+  claim every other: Square { other == square or result.at(other) == @at(other) }
   claim if is_smooth(self) and @allows(square, wind) { is_smooth(result) }
 
   var changed = copy self

@@ -63,6 +63,7 @@ pub fn choices(chart: Chart, square: Square, legs: [Leg]) -> List<Direction> {
     if finishes(full, chart, legs) and full.at(square) is :wind(wind) { result.has(wind) }
   }
 
+  // Nor is any other wind without a reason, and none is kept that has one.
   claim if chart.at(square) == :blank {
     every wind: Direction {
       if chart.allows(square, wind)
@@ -76,6 +77,7 @@ pub fn choices(chart: Chart, square: Square, legs: [Leg]) -> List<Direction> {
     every wind in result { not rules_out(chart, legs, square, wind) }
   }
 
+  // A list of several has at least two different winds.
   claim every i in 1..result.size { result[i] != result[0] }
 
   Direction.all.filter(wind => {
