@@ -12,7 +12,7 @@ why. Your winds are saved in the browser, and a chart's address can be sent to a
 It's written in Stet, whose pages are experimental. It has only been tried in Chromium.
 
     stet run --watch    # serves it at http://127.0.0.1:8080
-    stet test           # needs Node 22.15 or later, and Chromium
+    stet test --scripts # needs Node 22.15 or later, Chromium and Python 3
     stet prove
     stet release        # writes the site to site/dist
 
@@ -32,35 +32,71 @@ Where the brief is silent, the page decides as follows.
 - A wind counts as fixed if it can be worked out one square at a time, from its neighbors and the
   birds that reach it. So nobody has to guess, but a cleverer argument might do without some givens.
 - A finished chart ignores further marks, until you undo or start over.
+- For someone who asks for reduced motion, things may fade, but nothing moves. The streams are
+  still lines, and the flock rests at its landfalls.
 
 ## What's proved
 
+The puzzles:
+
 - Every puzzle has an answer that keeps its givens and rules 1 and 2, and no other chart does. Its
-  flights end on land, and keep rule 3. The setter isn't proved. Each puzzle that it proposes goes
-  through a check, and the proof is that whatever passes has these properties.
-- A player can't change the land or a given wind, and wins just when the chart keeps the rules.
-- A leg of a flight is found to arrive just when the player's winds bring the bird there on its day.
-  It's found to be off course only if no way of filling the blanks could bring it in. Each day of
-  the track that's worked out for it follows rule 1.
-- A hint's wind is the true one, and a wind that a hint calls wrong is wrong.
+  flights end on land, and keep rule 3.
+- Nobody has to guess. Whichever right winds you've drawn, in whatever order, there's a blank square
+  where all the winds but one clash with a neighbor or leave a waiting bird no way to its next fix.
+- The setter isn't proved. Each puzzle that it proposes is checked at run time, and the proof is
+  that whatever passes has these properties.
+
+What a player reasons from:
+
+- A bird is home just when the winds bring it to every fix on its day. It's astray just when a leg
+  neither arrives nor waits in a blank square, and then no way of filling the blanks could bring it
+  in. Otherwise it's flying, which doesn't promise that it can still arrive. Each day of the track
+  that's worked out for it follows rule 1.
+- The square, the days and the totals behind "N winds must add up to" are right. However the blanks
+  are filled, the leg arrives just if the bird meets that many winds, and they come to those totals.
+- The clashes that are found are just the neighbors that break rule 2.
+- There's a hint until the chart is won. A wind that it calls wrong is wrong. Otherwise its wind is
+  the true one, and the birds that it names wait in its square and, with the neighbors, rule out
+  every other. Taking a hint draws that wind or rubs out the wrong one, and changes no other square.
+
+Play, whichever handler acts:
+
+- A player can't change the land or a given wind, and wins just when the chart keeps the rules. A
+  finished chart ignores marks.
+- The chart that's shown is the player's own, but for a trial wind in the selected square. That
+  never covers land or a given.
+- A hint on show is true of the chart as it is now, not counting a trial wind.
+- The puzzle is the one that the setter gives for the open sea and number. No move changes it, nor
+  does Undo or another tab's work, and the compiler checks that only the address opens a chart.
+- Winds that are written as text, for saving or for Undo, read back as the same winds.
+
+The proofs stop at the values that the views are given, and at the text that goes to the logbook.
+They're about calls that return, so they don't rule out a panic, or a setter that never finishes.
 
 ## What's only tested
 
-- That the setter finishes. The tests set all 600 charts, and for ten of them, a plain search that
-  doesn't use the solver finds the same single answer.
-- That there's always a hint until the chart is won, and that its reason is the right one.
-- That the solver needs each wind that's given, on six charts.
-- All that's drawn and said: the coasts, tracks, clashes, streams and logs. Also dragging, the
-  keys, undo, addresses and saving, including two tabs at once and full storage.
+- On all 600 charts: that the setter finishes, that its birds set out from beside a coast, and that
+  the solver needs each wind that's given. For ten charts, a plain search that doesn't use the
+  solver finds the same single answer.
+- That a sea and a number give the puzzle that they always have. A digest covers every wind, given
+  and flight of the 600, in native code. The page's own JavaScript is tested on a logbook from the
+  first release, with a chart from each sea.
+- That a hint is an easy step, and spares you birds that it doesn't need.
+- That Undo and Redo bring back the right charts, against a plain list of them.
+- That each control makes the right move, and that each move is saved. That takes in dragging, the
+  keys, addresses, two tabs at once and full storage.
+- All that's drawn and said: the coasts, tracks, clashes, streams and tally, which birds begin a day
+  in a square, and the sentences that put totals and hints into words.
+- Reduced motion, in Chromium. Page tests watch the flock, and test/motion.py the style sheets.
 
 ## The code
 
 | In site/src | What it has |
 |-|-|
-| rules/ | The rules and their claims. Start at puzzle.stet |
+| rules/ | The rules and their claims. Start at puzzle.stet. reasoning.stet says what "worked out" means |
 | setting/ | The seas, their weather, and the setter |
 | drawing/ | The geometry of coasts, marks and streamlines |
-| state/ | The game in progress, strokes, keys, and what's saved |
+| state/ | The open chart and its claims, in session.stet. Also strokes, keys, and what's saved |
 | views/ | The markup, whose styles are in site/styles |
 
 Saved winds and links name a chart by its sea and number. If the setter changes, so do the charts,
