@@ -41,8 +41,8 @@ The puzzles:
 
 - Every puzzle has an answer that keeps its givens and rules 1 and 2, and no other chart does. Its
   flights end on land, and keep rule 3.
-- Nobody has to guess. Whichever right winds you've drawn, in whatever order, there's a blank square
-  where all the winds but one clash with a neighbor or leave a waiting bird no way to its next fix.
+- Nobody has to guess. Whichever right winds you've drawn, if any blanks are left, there's one where
+  all the winds but one clash with a neighbor or leave a waiting bird no way to its next fix.
 - The setter isn't proved. Each puzzle that it proposes is checked at run time, and the proof is
   that whatever passes has these properties.
 
@@ -62,7 +62,7 @@ What a player reasons from:
 Play, whichever handler acts:
 
 - A player can't change the land or a given wind, and wins just when the chart keeps the rules. A
-  finished chart ignores marks.
+  mark in any other square is drawn, unless the chart is finished.
 - The chart that's shown is the player's own, but for a trial wind in the selected square. That
   never covers land or a given.
 - A hint on show is true of the chart as it is now, not counting a trial wind.

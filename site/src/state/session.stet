@@ -103,7 +103,7 @@ pub fn Session.try_out(edit self, wind: Direction?) {
 
 // Draws a wind in the selected square, or rubs it out. A finished chart ignores it.
 pub fn Session.mark(edit self, wind: Direction?) {
-  claim if old @can_mark() {
+  claim if @game.puzzle.givens.at(old @selected) == :blank and not old @game.is_won() {
     @game.chart.wind_at(old @selected) == wind
   } else {
     @game == old @game
