@@ -1,0 +1,85 @@
+"""What the scripts share. A probe is JavaScript that works the built site in a frame, in Chromium."""
+import contextlib
+import functools
+import http.server
+import json
+import os
+import shutil
+import signal
+import subprocess
+import sys
+import tempfile
+import threading
+
+# A probe is the body of a function, and what it returns goes back to the script.
+PAGE = """<!doctype html><body><script type="module">
+const pause = ms => new Promise(done => setTimeout(done, ms));
+const frame = document.body.appendChild(document.createElement("iframe"));
+Object.assign(frame, { width: 1100, height: 800 });
+
+async function find(selector) {
+  while (!frame.contentDocument.querySelector(selector)) await pause(10);
+  return frame.contentDocument.querySelector(selector);
+}
+
+async function probe() { %s }
+await fetch("seen", { method: "POST", body: JSON.stringify(await probe()) });
+</script>"""
+
+
+class Handler(http.server.SimpleHTTPRequestHandler):
+    def do_GET(self):
+        if self.path != "/probe":
+            return super().do_GET()
+        self.send_response(200)
+        self.send_header("Content-Type", "text/html; charset=utf-8")
+        self.end_headers()
+        self.wfile.write((PAGE % self.server.probe).encode())
+
+    def do_POST(self):
+        self.server.seen = json.loads(self.rfile.read(int(self.headers["Content-Length"])))
+        self.send_response(204)
+        self.end_headers()
+        self.server.has_seen.set()
+
+    def log_message(self, *_):
+        pass
+
+
+@contextlib.contextmanager
+def new_browser(*flags):
+    """Gives a function that runs a probe. Each run starts Chromium on the same profile, and kills it."""
+    chromium = os.environ.get("CHROME_PATH") or os.environ.get("CHROME") or shutil.which("chromium")
+    if not chromium:
+        sys.exit("Chromium isn't on the PATH, and CHROME_PATH doesn't name it")
+
+    # Chromium's sandbox won't start for root.
+    unsandboxed = ["--no-sandbox"] if os.geteuid() == 0 else []
+    handler = functools.partial(Handler, directory=os.environ["SITE"])
+    server = http.server.ThreadingHTTPServer(("127.0.0.1", 0), handler)
+    threading.Thread(target=server.serve_forever, daemon=True).start()
+
+    def run(probe):
+        server.probe, server.has_seen = probe, threading.Event()
+        browser = subprocess.Popen(
+            [chromium, "--headless", "--disable-background-networking", f"--user-data-dir={profile}",
+             *unsandboxed, *flags, f"http://127.0.0.1:{server.server_port}/probe"],
+            stdout=subprocess.DEVNULL, stderr=subprocess.DEVNULL, start_new_session=True)
+        try:
+            if not server.has_seen.wait(90):
+                sys.exit("the probe never finished")
+        finally:
+            os.killpg(browser.pid, signal.SIGKILL)
+            browser.wait()
+        return server.seen
+
+    with tempfile.TemporaryDirectory(ignore_cleanup_errors=True) as profile:
+        try:
+            yield run
+        finally:
+            server.shutdown()
+
+
+def expect(what, found, wanted):
+    if found != wanted:
+        sys.exit(f"{what}: found {found}, but wanted {wanted}")
