@@ -97,7 +97,7 @@ test "a hint goes away when another tab changes the chart under it" {
   expect first.count(css(".hint")) == 0 and contents(first, "E1") == "north"
 }
 
-test "every kind of change is saved" {
+test "every kind of change is saved, where a crash can't take it" {
   tab = open_tab("/")
   blow(tab, "east", "E1")
   (buttons, tally) = each(
@@ -111,6 +111,21 @@ test "every kind of change is saved" {
   for button in buttons.split_text(", ") { tab.click(button) }
   tab.reload()
   expect text_of(tab, ".tally") == tally
+
+  // A crash may take anything that's in :local.
+  for key in tab.stored_keys(:local) { tab.store(:local, key, none, is_heard: false) }
+  tab.reload()
+  expect text_of(tab, ".tally") == tally
+}
+
+// Winds come back a moment after a crash, and by then the page has opened a chart.
+test "going from chart to chart writes nothing where the winds are kept" {
+  tab = open_tab("/")
+  for link in ["Next chart", "Tasman Sea"] { tab.click(link) }
+  tab.back()
+  expect tab.stored_keys(:unsent).is_empty()
+  tab.press("w")
+  expect not tab.stored_keys(:unsent).is_empty()
 }
 
 test "a tab on another chart leaves this one's Undo alone" {
