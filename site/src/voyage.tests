@@ -50,6 +50,27 @@ test "winds that the first release saved are still in their squares, on the same
   }
 }
 
+test "a chart from the first release can be played on, and keeps its tick" {
+  tab = open_blank_tab()
+  tab.store(:local, "logbook", old_logbook)
+  tab.visit("/?chart=37")
+  tab.click("Start over")
+  tab.reload()
+  expect text_of(tab, ".tally") == "0 of 16 winds" and tab.count(css(".seas .done")) == 6
+}
+
+// These are the winds as they're kept today.
+const saved_charts = `{"entries":{"hauraki-1":{"winds":".3243334444555...","was_finished":true}}}`
+
+test "saved winds read back, in place of those from the first release" {
+  tab = open_tab("/")
+  tab.store(:local, "logbook", `{"entries":{"hauraki-1":{"winds":"0................"}}}`)
+  tab.store(:unsent, "charts", saved_charts)
+  tab.reload()
+  expect (contents(tab, "C1"), contents(tab, "D1")) == ("blank", "southeast")
+  expect text_of(tab, ".tally") == "13 of 17 winds" and tab.count(css(".seas .done")) == 1
+}
+
 test "an address that names no chart opens the first" {
   tab = open_tab(each("/?sea=atlantic", "/?chart=0", "/?chart=101", "/?sea=&chart=x"))
   expect tab.address() == "/?sea=hauraki&chart=1"
@@ -139,6 +160,7 @@ test "a tab on another chart leaves this one's Undo alone" {
 test "play goes on when nothing can be saved, or what was saved is damaged" {
   tab = open_tab("/")
   tab.store(:local, "logbook", "\{oops")
+  tab.store(:unsent, "charts", "\{oops")
   tab.reload()
   tab.set_storage_full(true)
   blow(tab, "south", "C1 C2")

@@ -8,20 +8,28 @@ import ./play
 // A chart stays finished even if it's started over.
 data Entry { winds: Text = "", was_finished: Bool = false }
 
+data Charts { entries: Map<Text, Entry> = Map() }
+
 data Logbook {
+  // Earlier releases kept the winds here. They stand for any chart that hasn't been played since.
   entries: Map<Text, Entry> = Map(),
   last_sea: Sea = :hauraki,
   last_numbers: Map<Text, ChartNumber> = Map(),
 }
 
+Charts is Json
 Logbook is Json
 
-live saved = storage.slot("logbook", Logbook {}, on.outside_change: play.catch_up())
+// The winds outlast a crash, and come back a moment after the page opens. So a visit, which is
+// noted before then, has to go in another slot.
+live charts = storage.slot("charts", Charts {}, area: :unsent, on.outside_change: play.catch_up())
+live saved = storage.slot("logbook", Logbook {})
 
 fn key_of(sea: Sea, number: ChartNumber) -> Text { "{sea.name}-{number}" }
 
 fn entry(sea: Sea, number: ChartNumber) -> Entry {
-  @saved.value.entries.get(key_of(sea, number)) else Entry {}
+  key = key_of(sea, number)
+  @charts.value.entries.get(key) else @saved.value.entries.get(key) else Entry {}
 }
 
 pub fn winds_on(sea: Sea, number: ChartNumber) -> Text { entry(sea, number).winds }
@@ -50,8 +58,9 @@ pub fn note_visit(sea: Sea, number: ChartNumber) {
 }
 
 pub fn note_winds(sea: Sea, number: ChartNumber, winds: Text, is_won: Bool) {
-  @saved.change(it => {
-    edit noted = it.entries.get_or_insert(key_of(sea, number), Entry {})
+  earlier = entry(sea, number)
+  @charts.change(it => {
+    edit noted = it.entries.get_or_insert(key_of(sea, number), earlier)
     noted.winds = winds
     if is_won { noted.was_finished = true }
   })
