@@ -110,6 +110,14 @@ test "two tabs on one chart share its winds, and neither undoes the other's" {
   expect first.is_disabled("Undo")
 }
 
+test "a move keeps the winds of another tab that this one hasn't heard from" {
+  tab = open_tab("/")
+  tab.store(:unsent, "charts", saved_charts, is_heard: false)
+  tab.press("w")
+  tab.reload()
+  expect text_of(tab, ".tally") == "13 of 17 winds" and contents(tab, "E1") == "north"
+}
+
 test "a hint goes away when another tab changes the chart under it" {
   (first, second) = (open_tab("/"), open_tab("/"))
   first.click("Hint")
