@@ -118,6 +118,30 @@ test "a move keeps the winds of another tab that this one hasn't heard from" {
   expect text_of(tab, ".tally") == "13 of 17 winds" and contents(tab, "E1") == "north"
 }
 
+test "every kind of move is made on the newest winds, and saves what it shows" {
+  tab = open_tab("/")
+
+  // This leaves a step to undo, one to redo, and a hint to rub out E1.
+  for key in ["w", "x", "ctrl+z", "h"] { tab.press(key) }
+  tab.store(:unsent, "charts", saved_charts, is_heard: false)
+
+  // The other tab's work takes away the steps and the hint, as it would if it had been heard.
+  (buttons, tally, wind) = each(
+    ("Blow west", "13 of 17 winds", "west"),
+    ("Rub out", "12 of 17 winds", "blank"),
+    ("Rub it out", "13 of 17 winds", "east"),
+    ("Undo", "13 of 17 winds", "east"),
+    ("Redo", "13 of 17 winds", "east"),
+    ("Start over", "0 of 17 winds", "blank"),
+    ("Start over, Undo", "13 of 17 winds", "east"),
+  )
+
+  for button in buttons.split_text(", ") { tab.press_in(button, "enter") }
+  expect (text_of(tab, ".tally"), contents(tab, "E1")) == (tally, wind)
+  tab.reload()
+  expect (text_of(tab, ".tally"), contents(tab, "E1")) == (tally, wind)
+}
+
 test "a hint goes away when another tab changes the chart under it" {
   (first, second) = (open_tab("/"), open_tab("/"))
   first.click("Hint")
@@ -173,6 +197,21 @@ test "play goes on when nothing can be saved, or what was saved is damaged" {
   tab.set_storage_full(true)
   blow(tab, "south", "C1 C2")
   expect text_of(tab, ".tally") == "2 of 17 winds"
+}
+
+test "winds that couldn't be saved stay on the chart, and are saved once there's room" {
+  tab = open_tab("/")
+  blow(tab, "east", "E1")
+  tab.set_storage_full(true)
+  blow(tab, "south", "C1 C2")
+  tab.click("Next chart")
+  tab.back()
+  blow(tab, "south", "C3")
+  expect text_of(tab, ".tally") == "4 of 17 winds" and not tab.is_disabled("Undo")
+  tab.set_storage_full(false)
+  blow(tab, "south", "D3")
+  tab.reload()
+  expect text_of(tab, ".tally") == "5 of 17 winds"
 }
 
 test "a sea's link goes back to the chart that was open there" {
