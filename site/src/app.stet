@@ -17,6 +17,9 @@ const config = site.Config { base: "./" }
 claim never uses session.Session.new except [play.open, play.current]
 claim never uses play.open except [follow_address]
 
+// Only a move saves winds, since it's made on the newest ones.
+claim never uses logbook.note_winds except [play.make_move]
+
 // The address names the chart. Whatever it leaves out or gets wrong is filled in from last time.
 task follow_address {
   restart on router.url

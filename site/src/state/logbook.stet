@@ -50,6 +50,9 @@ pub fn next_unfinished(sea: Sea, after: ChartNumber) -> ChartNumber? {
   none
 }
 
+// If another tab has saved meanwhile, the open chart catches up before this returns.
+pub fn read_again() { @charts.read_again() }
+
 pub fn note_visit(sea: Sea, number: ChartNumber) {
   @saved.change(it => {
     it.last_sea = sea

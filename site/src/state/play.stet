@@ -44,32 +44,16 @@ pub fn move_selection(way: Direction) {
   if @selected.step(way) is some(next) and @sea.shows(next) { select(next) }
 }
 
-pub fn mark(wind: Direction?) {
-  if not @can_mark { return }
-  @current.mark(wind)
-  save()
-}
+pub fn mark(wind: Direction?) { make_move(session => session.mark(wind)) }
+pub fn take_hint() { make_move(session => session.take_hint()) }
+pub fn start_over() { make_move(session => session.start_over()) }
+pub fn undo_step() { make_move(session => session.undo_step()) }
+pub fn redo_step() { make_move(session => session.redo_step()) }
 
-pub fn take_hint() {
-  @current.take_hint()
-  save()
+// A move saves the whole chart, so it first takes up any winds that this tab hasn't heard of.
+fn make_move(move: fn(edit Session)) {
+  logbook.read_again()
+  before = @current.winds()
+  move(edit @current)
+  if @current.winds() != before { logbook.note_winds(@sea, @number, @current.winds(), @is_won) }
 }
-
-pub fn start_over() {
-  @current.start_over()
-  save()
-}
-
-pub fn undo_step() {
-  if not @can_undo { return }
-  @current.undo_step()
-  save()
-}
-
-pub fn redo_step() {
-  if not @can_redo { return }
-  @current.redo_step()
-  save()
-}
-
-fn save() { logbook.note_winds(@sea, @number, @current.winds(), @is_won) }
