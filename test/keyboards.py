@@ -9,7 +9,14 @@ CODES = ["KeyQ", "KeyW", "KeyE", "KeyA", "KeyS", "KeyD", "KeyZ", "KeyX", "KeyC"]
 WINDS = ["northwest", "north", "northeast", "west", "blank", "east", "southwest", "south", "southeast"]
 
 # What those keys type.
-LAYOUTS = {"AZERTY": "azeqsdwxc"}
+LAYOUTS = {
+    "QWERTY": "qweasdzxc",
+    "Caps Lock": "QWEASDZXC",
+    "AZERTY": "azeqsdwxc",
+    "QWERTZ": "qweasdyxc",
+    "Dvorak": "',.aoe;qj",
+    "Russian": "йцуфывячс",
+}
 
 # It returns what's in E1 after each press.
 PROBE = """
@@ -24,11 +31,21 @@ for (const press of %s) {
 return seen;
 """
 
+# Each case is a press, and what it should leave in the square.
+CASES = [
+    (f"{key} on {layout}", {"code": code, "key": key}, wind)
+    for layout, letters in LAYOUTS.items()
+    for code, key, wind in zip(CODES, letters, WINDS)
+] + [
+    # QWERTZ has its Z far from S.
+    ("z on QWERTZ", {"code": "KeyY", "key": "z"}, "southeast"),
+    # A shortcut goes by its letter, wherever that is, and the browser's own draw nothing.
+    ("Ctrl+Z on AZERTY", {"code": "KeyW", "key": "z", "ctrlKey": True}, "south"),
+    ("Alt+D", {"code": "KeyD", "key": "d", "altKey": True}, "south"),
+    ("Command+A", {"code": "KeyA", "key": "a", "metaKey": True}, "south"),
+]
 
-def after_each(presses):
-    with new_browser() as run:
-        return run(PROBE % json.dumps(presses))
+with new_browser() as run:
+    seen = run(PROBE % json.dumps([press for _, press, _ in CASES]))
 
-
-for layout, letters in LAYOUTS.items():
-    expect(layout, after_each([{"code": code, "key": key} for code, key in zip(CODES, letters)]), WINDS)
+expect("wrong presses", [name for (name, _, wind), found in zip(CASES, seen, strict=True) if found != wind], [])
