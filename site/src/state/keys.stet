@@ -14,16 +14,31 @@ pub type Action =
   | redo
   | cancel
 
-// The letters ring S, and the digits ring 5 on a number pad, as the winds ring the rose.
-table wind_keys(wind: Direction) -> [Keys; 2] {
-  :north     => ["w", "8"]
-  :northeast => ["e", "9"]
-  :east      => ["d", "6"]
-  :southeast => ["c", "3"]
-  :south     => ["x", "2"]
-  :southwest => ["z", "1"]
-  :west      => ["a", "4"]
-  :northwest => ["q", "7"]
+// The keys around S ring it as the winds ring the rose. A code names a key by its place on a QWERTY
+// keyboard, whatever letter it types.
+table action_by_place(code: Str) -> Action? {
+  "KeyW" => :blow(:north)
+  "KeyE" => :blow(:northeast)
+  "KeyD" => :blow(:east)
+  "KeyC" => :blow(:southeast)
+  "KeyX" => :blow(:south)
+  "KeyZ" => :blow(:southwest)
+  "KeyA" => :blow(:west)
+  "KeyQ" => :blow(:northwest)
+  "KeyS" => :rub_out
+  else   => none
+}
+
+// So do the digits around 5, on a number pad.
+table digit_for(wind: Direction) -> Keys {
+  :north     => "8"
+  :northeast => "9"
+  :east      => "6"
+  :southeast => "3"
+  :south     => "2"
+  :southwest => "1"
+  :west      => "4"
+  :northwest => "7"
 }
 
 // These are listed in the help. The rest are described there as groups.
@@ -41,21 +56,30 @@ const other_commands: List<Command<Action>> = [
   Command { id: :go(:south), label: "Go down", keys: "down" },
   Command { id: :go(:west), label: "Go left", keys: "left" },
   Command { id: :rub_out, label: "Rub out a wind", keys: "delete" },
-  Command { id: :rub_out, label: "Rub out a wind", keys: "s" },
   Command { id: :rub_out, label: "Rub out a wind", keys: "5" },
   Command { id: :cancel, label: "Cancel", keys: "escape" },
 ]
 
-const commands = listed_commands + other_commands + Direction.all.flat_map(wind_commands)
+const commands = listed_commands + other_commands + Direction.all.map(wind_command)
 
 var listener = shortcuts.Listener()
 
-fn wind_commands(wind: Direction) -> List<Command<Action>> {
-  wind_keys(wind).map(keys => Command { id: Action.blow(wind), label: "Blow {wind.label}", keys })
+fn wind_command(wind: Direction) -> Command<Action> {
+  Command { id: Action.blow(wind), label: "Blow {wind.label}", keys: digit_for(wind) }
+}
+
+fn action_for(event: KeyEvent) -> Action? {
+  is_plain = not (event.ctrl or event.alt or event.meta or event.shift)
+  if is_plain and action_by_place(event.code) is some(action) {
+    event.prevent_default()
+    return action
+  }
+
+  @listener.press(event, commands)
 }
 
 pub fn press(event: KeyEvent) {
-  action = @listener.press(event, commands) else return
+  action = action_for(event) else return
   match action {
     :blow(wind) => play.mark(wind)
     :go(way) => play.move_selection(way)

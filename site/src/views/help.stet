@@ -71,7 +71,7 @@ view Controls() {
   <p>
     "Drag from a square the way that its wind blows, or select it and use the compass rose. "
     "On a keyboard, move with the arrows, and blow with the eight keys around S, or around 5 on "
-    "the number pad."
+    "the number pad. Whatever your layout, the letters lie as on QWERTY."
   </p>
   <shortcuts.Sheet commands={keys.listed_commands}/>
 }
