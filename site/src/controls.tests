@@ -23,6 +23,12 @@ test "the arrow keys move the selection and the focus, and stop at the frame" {
   expect contents(tab, "G2") == "south, given" and tab.is_disabled("Undo")
 }
 
+test "the key for a hint takes the focus to the hint's square" {
+  tab = open_tab("/")
+  for key in ["left", "down", "h"] { tab.press(key) }
+  expect text_of(tab, ".square-note h3") == "Square E1" and tab.is_focused(square("E1"))
+}
+
 test "the keyboard goes round the birds, and undoes without blowing southwest" {
   tab = open_tab("/")
   tab.press("c")
