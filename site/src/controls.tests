@@ -29,6 +29,34 @@ test "the key for a hint takes the focus to the hint's square" {
   expect text_of(tab, ".square-note h3") == "Square E1" and tab.is_focused(square("E1"))
 }
 
+table Step | shortcut: Str {
+  left     | "left"
+  down     | "down"
+  bird     | "n"
+  hint     | "h"
+  blow     | "w"
+  undo     | "ctrl+z"
+  enter    | "enter"
+  back     | ""
+}
+
+test "the square that has the focus is always the one that the keys draw in" (steps: List<Step>) {
+  set_time_limit(120s)
+
+  // Back and Forward go between two charts.
+  tab = open_tab("/?chart=2")
+  tab.click("Previous chart")
+  tab.press("down")
+  for step in steps {
+    match step {
+      :back => if tab.address().ends_with("1") { tab.back() } else { tab.forward() }
+      else => tab.press(step.shortcut)
+    }
+
+    expect tab.is_focused(css(".squares [aria-current]"))
+  }
+}
+
 test "the keyboard goes round the birds, and undoes without blowing southwest" {
   tab = open_tab("/")
   tab.press("c")
