@@ -40,14 +40,14 @@ table Step | shortcut: Str {
   back     | ""
 }
 
-test "the square that has the focus is always the one that the keys draw in" (steps: List<Step>) {
-  set_time_limit(120s)
-
+test "the square that has the focus is always the one that the keys draw in" {
   // Back and Forward go between two charts.
   tab = open_tab("/?chart=2")
   tab.click("Previous chart")
   tab.press("down")
-  for step in steps {
+
+  // Each kind of step comes after each kind.
+  for step in Step.all.flat_map(first => Step.all.flat_map(second => [first, second])) {
     match step {
       :back => if tab.address().ends_with("1") { tab.back() } else { tab.forward() }
       else => tab.press(step.shortcut)

@@ -1,10 +1,18 @@
 // A button for each square, laid over the drawings of the chart.
+import page
 import ../rules/square { Square }
 import ../state/play
 import ../state/stroke
 import ../words
 
 pub view Squares() {
+  // A hint or another chart moves the selection too, and the focus ring mustn't be left behind.
+  task keep_focus_on_selection {
+    restart on play.selected
+
+    if page.exists(".squares :focus-visible") { Window.focus("square-{play.selected.name()}") }
+  }
+
   <div class="squares" role="group" aria-label="Chart">
     for square in Square.all() if play.sea.shows(square) key square.name() {
       <SquareButton square={square}/>
