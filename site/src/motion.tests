@@ -4,11 +4,16 @@ import ./playing { blow }
 
 with test_tabs
 
+// The first chart lacks only C1, and the Pacific's is finished. Its flights are longer.
+const logbook = `{"entries":{"hauraki-1":{"winds":".3243334444555556"},`
+  + `"pacific-37":{"winds":"566554566555467654445356654345634567654455456655443456766545677566654446655"}`
+  + `},"last_numbers":{"pacific":37}}`
+
 fn finish_first_chart(is_reduced: Bool) -> BrowserTab {
   tab = open_blank_tab()
   tab.set_reduced_motion(is_reduced)
   tab.set_frame_rate(4)
-  tab.store(:local, "logbook", `{"entries":{"hauraki-1":{"winds":".3243334444555556"}}}`)
+  tab.store(:local, "logbook", logbook)
   tab.visit("/")
   blow(tab, "south", "C1")
   tab
@@ -37,4 +42,16 @@ test "the flock flies until reduced motion is turned on" {
   expect places_seen(tab).size > 4
   tab.set_reduced_motion(true)
   expect places_seen(tab) == at_landfall
+}
+
+test "the flock flies again when reduced motion is turned off" {
+  tab = finish_first_chart(true)
+  tab.set_reduced_motion(false)
+  expect places_seen(tab).size > 4
+}
+
+test "with reduced motion, the flock is at its landfalls on the next finished chart too" {
+  tab = finish_first_chart(true)
+  tab.click(css(".seas a", text: "The Pacific"))
+  expect places_seen(tab) == Set.of(["translate(50 850) rotate(270)"])
 }
