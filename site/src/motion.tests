@@ -55,3 +55,31 @@ test "with reduced motion, the flock is at its landfalls on the next finished ch
   tab.click(css(".seas a", text: "The Pacific"))
   expect places_seen(tab) == Set.of(["translate(50 850) rotate(270)"])
 }
+
+// Whether every bird is at the end of its own track.
+fn has_flock_landed(tab: BrowserTab) -> Bool {
+  every bird in 0..tab.count(css(".migrant")) {
+    track = tab.attribute(css(".bird-{bird} .wake"), "d") else ""
+    place = tab.attribute(css(".bird-{bird} .migrant"), "transform") else ""
+    place.starts_with("translate({track.cut_last('L').1 else ""})")
+  }
+}
+
+test "the flock rests at its landfalls just when motion is reduced, whatever came before" {
+  var is_reduced = each(true, false)
+  tab = finish_first_chart(is_reduced)
+  for change in ["The Pacific", "setting", "Hauraki Gulf", "setting", "setting", "The Pacific"] {
+    if change == "setting" {
+      is_reduced = not is_reduced
+      tab.set_reduced_motion(is_reduced)
+    } else {
+      tab.click(css(".seas a", text: change))
+    }
+
+    // A flock that flies rests too, but for less than three seconds.
+    wait(500ms)
+    had_landed = has_flock_landed(tab)
+    wait(3s)
+    expect (had_landed and has_flock_landed(tab)) == is_reduced
+  }
+}
