@@ -1,4 +1,5 @@
 // What's shown when a chart is finished.
+import browser
 import ../drawing/point { line_through, placed }
 import ../drawing/marks { course, position_on }
 import ../rules/bird { Bird }
@@ -10,24 +11,27 @@ import ./voyage { Onward }
 const ms_a_day = 1100.0
 const days_of_rest = 2.0
 
-fn wants_motion() -> Bool { not Window.matches_media("(prefers-reduced-motion: reduce)") }
-
 // The flock sets out together, flies its tracks, rests, and sets out again.
 pub view Migration() {
   live last_day = F64(play.birds.map(bird => bird.flight.landfall().day).max() else 0)
-  var day = 0.0
+  var wants_motion = false
+  var days_aloft = 0.0
+  live day = if @wants_motion { @days_aloft.floor_mod(@last_day + days_of_rest) } else { @last_day }
 
-  // The streams stop as soon as someone asks for less motion, so the flock does too.
-  task fly {
-    if wants_motion() {
-      start = await Window.next_frame()
-      while wants_motion() {
-        now = await Window.next_frame()
-        @day = ((now - start) / ms_a_day).floor_mod(@last_day + days_of_rest)
-      }
+  // The streams stop and start as soon as the setting changes, so the flock does too.
+  task follow_setting {
+    reduced_motion = window.match_media("(prefers-reduced-motion: reduce)")
+    loop {
+      @wants_motion = not reduced_motion.matches
+      _ = await reduced_motion.next_change()
     }
+  }
 
-    @day = @last_day
+  task fly {
+    run while @wants_motion
+
+    start = await Window.next_frame()
+    loop { @days_aloft = (await Window.next_frame() - start) / ms_a_day }
   }
 
   <Layer sea={play.sea} class="migration">
