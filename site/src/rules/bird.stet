@@ -4,7 +4,7 @@ import ./flight { Flight, Leg, carries, carries_on, explains, explains_leg, legs
 import ./reasoning { more_winds_carry_too, waits_in }
 import ./reckoning { Reckoning, adds_up, reckon }
 import ./square { Square }
-import ./track { Track }
+import ./track { Track, traces }
 
 const names: List<Text> = [
   "Aroha", "Bering", "Comet", "Dusky", "Ebb", "Fathom", "Gale", "Halley", "Isla", "Juno", "Kuaka",
@@ -62,11 +62,13 @@ pub spec fn is_told_truly(bird: Bird, chart: Chart) -> Bool {
     }
 }
 
-// A leg is home if the winds bring the bird in, flying if it waits for a wind, and else astray.
+// A leg's track is where the winds take the bird. It's home if they bring it in, flying if it waits
+// for a wind, and else astray.
 pub spec fn is_logged_truly(flown: FlownLeg, chart: Chart) -> Bool {
   leg = flown.leg
   is_waiting = any square: Square { waits_in(square, chart, leg) }
-  (flown.standing() == :home) == explains_leg(chart, leg)
+  traces(flown.track.hops, chart, leg)
+    and (flown.standing() == :home) == explains_leg(chart, leg)
     and (flown.standing() == :flying) == is_waiting
     and every full: Chart {
       if completes(full, chart) and explains_leg(full, leg) { flown.standing() != :astray }

@@ -22,6 +22,21 @@ pub type Ending =
 
 pub data Track { hops: List<Hop>, ending: Ending }
 
+// Each hop starts where the rules put the bird on that day, and has the wind of that square. The
+// hops go on to the end of the leg, unless the bird comes to where there's no wind.
+pub spec fn traces(hops: [Hop], chart: Chart, leg: Leg) -> Bool {
+  (start, days) = (leg.from.square, leg.to.day - leg.from.day)
+  hops.size <= days
+    and every day, hop in hops {
+      carries(chart, leg.heading, start, day, hop.from) and chart.at(hop.from) == :wind(hop.wind)
+    }
+    and every next: Square {
+      if hops.size < days and carries(chart, leg.heading, start, hops.size, next) {
+        chart.at(next) is :land | :blank
+      }
+    }
+}
+
 // Flies a leg for as long as there are winds to fly on.
 pub fn follow(chart: Chart, leg: Leg) -> Track {
   claim (result.ending == :arrived) == explains_leg(chart, leg)
@@ -43,12 +58,7 @@ pub fn follow(chart: Chart, leg: Leg) -> Track {
     }
   }
 
-  // Each hop starts where the rules put the bird on that day, and has the wind of that square.
-  claim result.hops.size <= leg.days()
-  claim every day, hop in result.hops {
-    carries(chart, leg.heading, leg.from.square, day, hop.from)
-      and chart.at(hop.from) == :wind(hop.wind)
-  }
+  claim traces(result.hops, chart, leg)
 
   var hops = List<Hop>(), square = leg.from.square
   for day in leg.from.day..leg.to.day {
@@ -62,8 +72,10 @@ pub fn follow(chart: Chart, leg: Leg) -> Track {
       }
     }
 
-    // The hops so far lead here.
-    invariant carries(chart, leg.heading, leg.from.square, hops.size, square)
+    // The hops so far lead here, and nowhere else.
+    invariant every other: Square {
+      carries(chart, leg.heading, leg.from.square, hops.size, other) == (other == square)
+    }
 
     proof waits_no_earlier(chart, leg, hops.size, square)
     wind = match chart.at(square) {
@@ -72,9 +84,15 @@ pub fn follow(chart: Chart, leg: Leg) -> Track {
       :land => return Track { hops, ending: :lost }
     }
 
+    prove every other: Square {
+      carries(chart, leg.heading, leg.from.square, hops.size + 1, other)
+        == (days_move(square, leg.heading, wind) == other)
+    } by {
+      carries_on(chart, leg.heading, leg.from.square, hops.size, square, 1, other)
+    }
+
     hops.push(Hop { from: square, wind })
     next = days_move(square, leg.heading, wind) else return Track { hops, ending: :lost }
-    proof carries_on(chart, leg.heading, leg.from.square, hops.size - 1, square, 1, next)
     square = next
   }
 
