@@ -138,6 +138,8 @@ pub fn deductions(chart: Chart, legs: [Leg]) -> List<Deduction> {
     }
 
     waiting = waiting_in(square, legs, endings)
+
+    // Only the legs that wait here can rule a wind out, so the rest can be left out.
     prove every leg in legs { waiting.has(leg) == waits_in(square, chart, leg) }
     prove every wind: Direction {
       rules_out(chart, legs, square, wind) == rules_out(chart, waiting, square, wind)

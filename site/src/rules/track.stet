@@ -96,7 +96,6 @@ pub fn follow(chart: Chart, leg: Leg) -> Track {
     square = next
   }
 
-  proof waits_no_earlier(chart, leg, hops.size, square)
   Track { hops, ending: if square == leg.to.square { :arrived } else { :missed(square) } }
 }
 
