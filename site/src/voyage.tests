@@ -110,6 +110,12 @@ test "two tabs on one chart share its winds, and neither undoes the other's" {
   expect first.is_disabled("Undo")
 }
 
+test "winds still come from a tab that has an earlier release open" {
+  tab = open_tab("/")
+  tab.store(:local, "logbook", old_logbook)
+  expect text_of(tab, ".tally") == "2 of 17 winds"
+}
+
 test "a move keeps the winds of another tab that this one hasn't heard from" {
   tab = open_tab("/")
   tab.store(:unsent, "charts", saved_charts, is_heard: false)

@@ -23,7 +23,7 @@ Logbook is Json
 // The winds outlast a crash, and come back a moment after the page opens. So a visit, which is
 // noted before then, has to go in another slot.
 live charts = storage.slot("charts", Charts {}, area: :unsent, on.outside_change: play.catch_up())
-live saved = storage.slot("logbook", Logbook {})
+live saved = storage.slot("logbook", Logbook {}, on.outside_change: play.catch_up())
 
 fn key_of(sea: Sea, number: ChartNumber) -> Text { "{sea.name}-{number}" }
 
