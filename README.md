@@ -16,6 +16,20 @@ It's written in Stet, whose pages are experimental. It has only been tried in Ch
     stet prove
     stet release        # writes the site to site/dist
 
+## Open questions
+
+The brief doesn't settle these.
+
+- **Should a bird that can no longer arrive be shown as astray?** Today it's flying until its track
+  misses. On Coral Sea 1, blow southeast in E8, and Aroha's log says that 2 winds must add up to 4
+  north and 1 east, which no two can. Marking that would warn sooner, but pointing round the rose
+  would then do the reasoning for the player.
+- **Should a wind be given only if no argument at all could fix it?** On 47 of the 600 charts, one
+  that's given could be found by trying the others until they fail, such as H1 on Tasman Sea 14.
+  That's 52 of 8,027 givens. Hiding them would change those charts, and call for that kind of trial.
+- **Should Start over ask first?** Today it doesn't, and Undo brings the winds back. But Undo's steps
+  aren't saved, so after a reload or a visit to another chart, the winds are gone.
+
 ## The rules
 
 1. A day's move is exactly the bird's heading plus the wind where it began that day. Headings and
@@ -32,6 +46,8 @@ Where the brief is silent, the page decides as follows.
 - A wind counts as fixed if it can be worked out one square at a time, from its neighbors and the
   birds that reach it. So nobody has to guess, but a cleverer argument might do without some givens.
 - A finished chart ignores further marks, until you undo or start over.
+- The keys around S go by where they lie on a QWERTY keyboard, whatever letters they type. H, N and
+  the shortcuts go by their letters.
 - For someone who asks for reduced motion, things may fade, but nothing moves. The streams are
   still lines, and the flock rests at its landfalls.
 
@@ -40,7 +56,7 @@ Where the brief is silent, the page decides as follows.
 The puzzles:
 
 - Every puzzle has an answer that keeps its givens and rules 1 and 2, and no other chart does. Its
-  flights end on land, and keep rule 3.
+  flights keep rule 3 and end off the sea, which takes in both the land and what's past the frame.
 - Nobody has to guess. Whichever right winds you've drawn, if any blanks are left, there's one where
   all the winds but one clash with a neighbor or leave a waiting bird no way to its next fix.
 - The setter isn't proved. Each puzzle that it proposes is checked at run time, and the proof is
@@ -50,8 +66,8 @@ What a player reasons from:
 
 - A bird is home just when the winds bring it to every fix on its day. It's astray just when a leg
   neither arrives nor waits in a blank square, and then no way of filling the blanks could bring it
-  in. Otherwise it's flying, which doesn't promise that it can still arrive. Each day of the track
-  that's worked out for it follows rule 1.
+  in. Otherwise it's flying, which doesn't promise that it can still arrive. Each day of its track
+  follows rule 1, and a leg's track goes on for as long as there are winds and days.
 - The square, the days and the totals behind "N winds must add up to" are right. However the blanks
   are filled, the leg arrives just if the bird meets that many winds, and they come to those totals.
 - The clashes that are found are just the neighbors that break rule 2.
@@ -75,16 +91,19 @@ They're about calls that return, so they don't rule out a panic, or a setter tha
 
 ## What's only tested
 
-- On all 600 charts: that the setter finishes, that its birds set out from beside a coast, and that
-  the solver needs each wind that's given. For ten charts, a plain search that doesn't use the
-  solver finds the same single answer.
+- On all 600 charts: that the setter finishes, that a puzzle's land is that of its sea's map, that
+  its birds set out from beside a coast and come down on that land, and that the solver needs each
+  wind that's given. For ten charts, a plain search that doesn't use the solver finds the same single
+  answer.
 - That a sea and a number give the puzzle that they always have. A digest covers every wind, given
   and flight of the 600, in native code. The page's own JavaScript is tested on a logbook from the
   first release, with a chart from each sea.
 - That a hint is an easy step, and spares you birds that it doesn't need.
 - That Undo and Redo bring back the right charts, against a plain list of them.
 - That each control makes the right move, and that each move is saved. That takes in dragging, the
-  keys, addresses, two tabs at once and full storage.
+  keys and the focus, addresses, two tabs at once, a tab that has missed another's save, and full
+  storage. test/keyboards.py tries other layouts, and test/crash.py kills the browser in mid-play.
+  Two tabs that save within a few milliseconds of each other can still lose one of the two moves.
 - All that's drawn and said: the coasts, tracks, clashes, streams and tally, which birds begin a day
   in a square, and the sentences that put totals and hints into words.
 - Reduced motion, in Chromium. Page tests watch the flock, and test/motion.py the style sheets.
@@ -100,7 +119,7 @@ They're about calls that return, so they don't rule out a panic, or a setter tha
 | views/ | The markup, whose styles are in site/styles |
 
 Saved winds and links name a chart by its sea and number. If the setter changes, so do the charts,
-and the key in state/logbook.stet has to change with it.
+and `key_of` in state/logbook.stet has to change with it.
 
 The page uses Stet's look, icons, dialog, shortcuts and undo. It leaves out extra/zoomable, since
 a drag on the chart draws a wind and can't also pan, and the browser's own pinch still zooms. It

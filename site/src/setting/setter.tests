@@ -102,7 +102,7 @@ test "the first chart is the one that the page tests play" {
 }
 
 // Saved winds and shared links name a chart only by its sea and number. So if a change to the
-// setter fails this test, the logbook needs a new key.
+// setter fails this test, the logbook needs new keys for its charts.
 test "a sea and a number still give the puzzle that they always have" {
   set_time_limit(180s)
   digests = Sea.all.map(sea => {
