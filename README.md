@@ -16,19 +16,25 @@ It's written in Stet, whose pages are experimental. It has only been tried in Ch
     stet prove
     stet release        # writes the site to site/dist
 
-## Open questions
+## What the owner has decided
 
-The brief doesn't settle these.
-
-- **Should a bird that can no longer arrive be shown as astray?** Today it's flying until its track
-  misses. On Coral Sea 1, blow southeast in E8, and Aroha's log says that 2 winds must add up to 4
-  north and 1 east, which no two can. Marking that would warn sooner, but pointing round the rose
-  would then do the reasoning for the player.
-- **Should a wind be given only if no argument at all could fix it?** On 47 of the 600 charts, one
-  that's given could be found by trying the others until they fail, such as H1 on Tasman Sea 14.
-  That's 52 of 8,027 givens. Hiding them would change those charts, and call for that kind of trial.
-- **Should Start over ask first?** Today it doesn't, and Undo brings the winds back. But Undo's steps
-  aren't saved, so after a reload or a visit to another chart, the winds are gone.
+- **A bird that can no longer arrive stays flying until its track misses.** Noticing that is the
+  puzzle. How to play says that when a log asks for more than its winds could add up to, an earlier
+  wind is wrong.
+- **Givens stay as they are,** even those that trial and error could find.
+- **Start over asks first,** and says how many of your winds it would rub out. The focus starts on
+  "Keep them", which changes nothing, and Escape means the same. While it asks, no key changes the
+  chart. "Rub them out" is one step of Undo.
+- **Saving recovers.** Once storage has room, your next move saves all that this tab couldn't, and
+  keeps other tabs' work. If two changed the same chart meanwhile, the one that got saved wins, and
+  both show it.
+- **A sea shows how many of its charts you've finished,** if any, and has a tick only for all 100.
+  Those from earlier releases count, and so does one that has been started over.
+- **Pins and givens don't rest on color alone.** A square's note names each bird that's pinned
+  there, in the flock's order, with what happens and on which day. A given wind differs from yours
+  in shape.
+- **On a phone of 390 by 800,** the whole chart, the rose and the followed bird's log fit on the
+  screen together, when no hint is on show.
 
 ## The rules
 
