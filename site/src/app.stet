@@ -1,5 +1,6 @@
 import router
 import site
+import widgets/dialog
 import ./setting/seas { Sea }
 import ./setting/setter { ChartNumber }
 import ./state/keys
@@ -19,6 +20,10 @@ claim never uses play.open except [follow_address]
 
 // Only a move saves winds, since it's made on the newest ones.
 claim never uses logbook.note_winds except [play.make_move]
+
+// No handler starts a chart over until the player has said so.
+claim before play.start_over() { dialog.confirm returned true }
+claim never uses session.Session.start_over except [play.start_over]
 
 // The address names the chart. Whatever it leaves out or gets wrong is filled in from last time.
 task follow_address {
