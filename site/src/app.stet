@@ -40,5 +40,6 @@ view Page() {
   <div class="page dark" on.keydown={keys.press(event)}>
     <header class="masthead"><h1>"Winds Across the Pacific"</h1><Seas/><Help/></header>
     <main><Board/><Panel/></main>
+    <dialog.ConfirmDialog/>
   </div>
 }

@@ -1,5 +1,5 @@
 import test_tabs { css, open_tab, wait }
-import ./playing { all_but_finish, blow, contents, square, text_of }
+import ./playing { all_but_finish, blow, contents, square, start_over, text_of }
 
 with test_tabs
 
@@ -62,7 +62,7 @@ test "a wind that's only pointed at isn't kept" {
 test "drawing the same wind twice is one step, and starting over can be undone" {
   tab = open_tab("/")
   blow(tab, "south", "C1 C2 C2")
-  tab.click("Start over")
+  start_over(tab)
   expect text_of(tab, ".tally") == "0 of 17 winds"
   tab.click("Undo")
   tab.click("Undo")

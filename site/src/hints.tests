@@ -24,7 +24,8 @@ test "a hint finds a mistake, and goes away when the chart changes under it" {
   blow(tab, "north", "D1")
   tab.press("h")
   expect text_of(tab, ".hint p") == "The wind in D1 isn't right."
-  tab.click(each("Undo", "Rub it out", "Start over"))
+  buttons = each("Undo", "Rub it out", "Start over, Rub them out")
+  for button in buttons.split_text(", ") { tab.click(button) }
   expect contents(tab, "D1") == "blank" and tab.count(css(".hint")) == 0
 }
 

@@ -26,6 +26,11 @@ pub fn blow(tab: BrowserTab, wind: Str, names: Str) {
   }
 }
 
+pub fn start_over(tab: BrowserTab) {
+  tab.click("Start over")
+  tab.click("Rub them out")
+}
+
 // Draws all of the first chart but C1, which blows south.
 pub fn all_but_finish(tab: BrowserTab) {
   blow(tab, "east", "E1")

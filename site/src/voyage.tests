@@ -1,6 +1,6 @@
 // Going from chart to chart, and coming back later.
 import test_tabs { css, open_blank_tab, open_tab }
-import ./playing { all_but_finish, blow, contents, text_of }
+import ./playing { all_but_finish, blow, contents, start_over, text_of }
 
 with test_tabs
 
@@ -54,7 +54,7 @@ test "a chart from the first release can be played on, and keeps its tick" {
   tab = open_blank_tab()
   tab.store(:local, "logbook", old_logbook)
   tab.visit("/?chart=37")
-  tab.click("Start over")
+  start_over(tab)
   tab.reload()
   expect text_of(tab, ".tally") == "0 of 16 winds" and tab.count(css(".seas .done")) == 6
 }
@@ -98,7 +98,7 @@ test "a finished chart is ticked for good, and leads on" {
   tab.reload()
   expect tab.attribute("Next: Tasman Sea", "href") == "?sea=tasman&chart=1"
   expect tab.attribute("New winds here", "href") == "?sea=hauraki&chart=2"
-  tab.click("Start over")
+  start_over(tab)
   expect tab.count(css(".seas .done")) == 1 and tab.count(css(".seas [aria-current] .done")) == 1
 }
 
@@ -138,8 +138,8 @@ test "every kind of move is made on the newest winds, and saves what it shows" {
     ("Rub it out", "13 of 17 winds", "east"),
     ("Undo", "13 of 17 winds", "east"),
     ("Redo", "13 of 17 winds", "east"),
-    ("Start over", "0 of 17 winds", "blank"),
-    ("Start over, Undo", "13 of 17 winds", "east"),
+    ("Start over, Rub them out", "0 of 17 winds", "blank"),
+    ("Start over, Rub them out, Undo", "13 of 17 winds", "east"),
   )
 
   for button in buttons.split_text(", ") { tab.press_in(button, "enter") }
@@ -160,7 +160,7 @@ test "every kind of change is saved, where a crash can't take it" {
   tab = open_tab("/")
   blow(tab, "east", "E1")
   (buttons, tally) = each(
-    ("Start over", "0 of 17 winds"),
+    ("Start over, Rub them out", "0 of 17 winds"),
     ("Undo", "0 of 17 winds"),
     ("Undo, Redo", "1 of 17 winds"),
     ("Rub out", "0 of 17 winds"),

@@ -1,4 +1,4 @@
-/* The rules, in the panel and in their dialog. */
+/* The rules, in the panel and in their dialog, and the question that Start over asks. */
 
 .primer { display: flex; align-items: center; gap: 0.9rem }
 .primer p { margin: 0; color: var(--mist) }
@@ -6,10 +6,11 @@
 .primer .by-bird { color: #ff9d5c }
 .diagram { flex: none; width: 6rem; border-radius: 6px; box-shadow: 0 0 0 1px var(--rule); stroke-linecap: round }
 
-dialog.help { width: 38rem; border-color: var(--rule); background: var(--panel); color: var(--cream) }
-.help h2,
+dialog { border-color: var(--rule); background: var(--panel); color: var(--cream) }
+dialog.help { width: 38rem }
+dialog h2,
 .help h3 { font-family: var(--font-heading); font-weight: 400; outline: none }
-.help h2 { font-size: 1.6rem }
+dialog h2 { font-size: 1.6rem }
 .help h3 { font-size: 1.15rem }
 .help p { color: inherit }
 .help li + li { margin-top: 0.4rem }

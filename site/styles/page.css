@@ -71,8 +71,8 @@ main {
   gap: 1.75rem;
 }
 
-.page :is(button, .button):not(.plain, .ghost, .primary) { background: #1d3d58 }
-.page :is(button, .button):not(.plain, .ghost, .primary, :disabled):hover { background: #29506f }
+.page :is(button, .button):not(.plain, .ghost, .primary, .danger) { background: #1d3d58 }
+.page :is(button, .button):not(.plain, .ghost, .primary, .danger, :disabled):hover { background: #29506f }
 
 @media (max-width: 56rem) {
   .page { padding: 0 0.6rem 1.5rem }

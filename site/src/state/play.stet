@@ -1,4 +1,5 @@
 // The chart that's open. Session has the rules of play, and this keeps it in step with the logbook.
+import widgets/dialog
 import ../rules/bird { birds_on }
 import ../rules/compass { Direction }
 import ../rules/square { Square }
@@ -8,6 +9,7 @@ import ./logbook
 import ./session { Session }
 
 var current = Session(:hauraki, 1, "")
+var wants_to_start_over = false
 
 pub live sea = @current.sea
 pub live number = @current.number
@@ -21,11 +23,13 @@ pub live can_mark = @current.can_mark()
 pub live shown = @current.shown()
 
 pub live is_won = @game.is_won()
+pub live winds_drawn = @game.winds_drawn()
 pub live birds = birds_on(@shown, @game.puzzle.flights)
 pub live followed_bird = @birds[@followed]
 
 pub fn open(new_sea: Sea, new_number: ChartNumber) {
   @current = Session(new_sea, new_number, logbook.winds_on(new_sea, new_number))
+  @wants_to_start_over = false
   logbook.note_visit(new_sea, new_number)
 }
 
@@ -46,9 +50,38 @@ pub fn move_selection(way: Direction) {
 
 pub fn mark(wind: Direction?) { make_move(session => session.mark(wind)) }
 pub fn take_hint() { make_move(session => session.take_hint()) }
-pub fn start_over() { make_move(session => session.start_over()) }
 pub fn undo_step() { make_move(session => session.undo_step()) }
 pub fn redo_step() { make_move(session => session.redo_step()) }
+
+pub fn ask_to_start_over() {
+  logbook.read_again()
+  @wants_to_start_over = true
+}
+
+// The question counts the winds, so it's put again if another tab changes their number.
+task confirm_start_over {
+  run while @wants_to_start_over
+  restart on @winds_drawn
+
+  counted = @winds_drawn
+  is_agreed = counted > 0 and await dialog.confirm(
+    "Start over?",
+    detail: "This would rub out {counted.with_noun("wind", "winds")} that you've drawn.",
+    accept: "Rub them out",
+    decline: "Keep them",
+    is_destructive: true,
+  )
+
+  if is_agreed {
+    logbook.read_again()
+    if @winds_drawn != counted { return }
+    start_over()
+  }
+
+  @wants_to_start_over = false
+}
+
+fn start_over() { make_move(session => session.start_over()) }
 
 // A move saves the whole chart, so it first takes up any winds that this tab hasn't heard of.
 fn make_move(move: fn(edit Session)) {

@@ -49,7 +49,7 @@ view Tools() {
     <button class="ghost" disabled={not play.can_redo} on.click={play.redo_step()}>
       <Icon name={icons.redo_2}/>"Redo"
     </button>
-    <button class="ghost" disabled={play.game.winds_drawn() == 0} on.click={play.start_over()}>
+    <button class="ghost" disabled={play.winds_drawn == 0} on.click={play.ask_to_start_over()}>
       <Icon name={icons.rotate_ccw}/>"Start over"
     </button>
   </div>
