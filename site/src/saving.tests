@@ -1,6 +1,8 @@
 // Saving again after storage has been full.
-import test_tabs { open_tab }
-import ./playing { blow, text_of }
+import random
+import test_tabs { BrowserTab, open_tab }
+import ./playing { blow, contents, square, text_of }
+import ./rules/compass { Direction }
 
 with test_tabs
 
@@ -27,4 +29,64 @@ test "the chart that was open last is saved too, after another tab has opened on
   tab.press("w")
   expect open_tab("/").address() == "/?sea=hauraki&chart=2"
   expect open_tab("/?sea=tasman").address() == other.address()
+}
+
+type Step = draw | turn_page | fill_or_make_room | reload
+
+// A tab on one of the first two charts, with the winds that it couldn't save, by chart.
+data Player { tab: BrowserTab, chart: Int = 1, unsaved: Map<Int, Str> = Map() }
+
+// Draws are the likeliest, so that tabs often have several to save, and meet on one chart.
+const steps: List<Step> = List.filled(9, Step.draw)
+  + List.filled(5, Step.turn_page)
+  + List.filled(4, Step.fill_or_make_room)
+  + [Step.reload]
+
+test "whatever two tabs do as storage fills and empties, they show and save the right winds" {
+  set_time_limit(120s)
+  var rng = random.new(each(1, 2, 3))
+  var players = [Player { tab: open_tab("/?chart=1") }, Player { tab: open_tab("/?chart=1") }]
+  var saved = Map<Int, Str>(), is_full = false
+
+  // These tabs never move, so they show just what's saved. D3 starts blank on both charts.
+  onlookers = [open_tab("/?chart=1"), open_tab("/?chart=2")]
+  for _ in 0..80 {
+    who = rng.below(2)
+    (tab, chart) = (players[who].tab, players[who].chart)
+    match steps[rng.below(steps.size)] {
+      :draw => {
+        wind = Direction.of_eighths(rng.below(8)).label
+        tab.press_in(square("D3"), "enter")
+        tab.press_in("Blow {wind}", "enter")
+        players[who].unsaved[chart] = wind
+        if not is_full {
+          for number, drawn in replace(edit players[who].unsaved, Map()) {
+            if saved.get(number) != drawn { _ = players[1 - who].unsaved.swap_remove(number) }
+            saved[number] = drawn
+          }
+        }
+      }
+      :turn_page => {
+        tab.press_in(if chart == 1 { "Next chart" } else { "Previous chart" }, "enter")
+        players[who].chart = 3 - chart
+      }
+      :fill_or_make_room => {
+        is_full = not is_full
+        tab.set_storage_full(is_full)
+      }
+      :reload => {
+        tab.reload()
+        players[who].unsaved.clear()
+      }
+    }
+
+    for player in players {
+      expect contents(player.tab, "D3")
+        == (player.unsaved.get(player.chart) else saved.get(player.chart) else "blank")
+    }
+
+    for i, onlooker in onlookers {
+      expect contents(onlooker, "D3") == (saved.get(i + 1) else "blank")
+    }
+  }
 }
