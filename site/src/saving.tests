@@ -1,7 +1,7 @@
 // Saving again after storage has been full.
 import random
-import test_tabs { BrowserTab, open_tab }
-import ./playing { blow, contents, square, text_of }
+import test_tabs { BrowserTab, css, open_tab }
+import ./playing { all_but_finish, blow, contents, square, text_of }
 import ./rules/compass { Direction }
 
 with test_tabs
@@ -29,6 +29,79 @@ test "the chart that was open last is saved too, after another tab has opened on
   tab.press("w")
   expect open_tab("/").address() == "/?sea=hauraki&chart=2"
   expect open_tab("/?sea=tasman").address() == other.address()
+}
+
+const warning = "Your changes couldn't be saved on this device. Dismiss"
+
+// The first chart has a saved wind in E1, and one in C1 that there was no room for.
+fn open_with_unsaved_wind() -> BrowserTab {
+  tab = open_tab("/")
+  blow(tab, "east", "E1")
+  tab.set_storage_full(true)
+  blow(tab, "south", "C1")
+  expect text_of(tab, "#notices") == warning
+  tab.set_storage_full(false)
+  tab
+}
+
+test "the next move saves every chart and ends the warning, even if it changes nothing" {
+  tab = open_with_unsaved_wind()
+  open_tab("/?sea=tasman").press("w")
+  tab.click("Next chart")
+  expect text_of(tab, "#notices") == warning
+  tab.press(each("w", "s"))
+  expect text_of(tab, "#notices") == ""
+    and text_of(open_tab("/?chart=1"), ".tally") == "2 of 17 winds"
+}
+
+test "on one chart the saved winds win, whether or not this tab has heard of them" {
+  tab = open_with_unsaved_wind()
+  is_heard = each(true, false)
+  tab.store(
+    :unsent,
+    "charts",
+    `{"entries":{"hauraki-1":{"winds":"..0.............6"}}}`,
+    is_heard: is_heard,
+  )
+  if is_heard {
+    expect contents(tab, "C1") == "blank" and tab.is_disabled("Undo")
+  }
+
+  blow(tab, "south", "C2")
+  for shown in [tab, open_tab("/")] {
+    expect ["C1", "E1", "C2", "C5"].map(name => contents(shown, name)).join(" ")
+      == "blank north south west"
+  }
+
+  expect text_of(tab, "#notices") == ""
+}
+
+test "winds that lost don't come back when the other tab undoes its move" {
+  (first, second) = (open_with_unsaved_wind(), open_tab("/"))
+  blow(second, "south", "C2")
+  second.click("Undo")
+  blow(first, "south", "C3")
+  expect contents(first, "C1") == "blank" and text_of(second, ".tally") == "2 of 17 winds"
+}
+
+test "unsaved winds outlast clearing the storage to make room" {
+  tab = open_with_unsaved_wind()
+  tab.click("Next chart")
+  tab.store(:unsent, "charts", none)
+  tab.press("w")
+  expect text_of(open_tab("/?chart=1"), ".tally") == "2 of 17 winds"
+}
+
+test "a finish that couldn't be saved still counts when another tab's winds win" {
+  (first, second) = (open_tab("/"), open_tab("/"))
+  all_but_finish(first)
+  first.set_storage_full(true)
+  blow(first, "south", "C1")
+  first.set_storage_full(false)
+  blow(second, "north", "C1")
+  expect contents(first, "C1") == "north" and second.count(css(".seas .done")) == 0
+  blow(first, "east", "C1")
+  expect second.count(css(".seas .done")) == 1
 }
 
 type Step = draw | turn_page | fill_or_make_room | reload

@@ -3,10 +3,8 @@ import json { Json }
 import storage
 import ../setting/seas { Sea }
 import ../setting/setter { ChartNumber, charts_in_a_sea }
+import ./drafts { Draft, Entry, merged }
 import ./play
-
-// A chart stays finished even if it's started over.
-data Entry { winds: Text = "", was_finished: Bool = false }
 
 data Charts { entries: Map<Text, Entry> = Map() }
 
@@ -22,19 +20,37 @@ Logbook is Json
 
 // The winds outlast a crash, and come back a moment after the page opens. So a visit, which is
 // noted before then, has to go in another slot.
-live charts = storage.slot("charts", Charts {}, area: :unsent, on.outside_change: play.catch_up())
-live saved = storage.slot("logbook", Logbook {}, on.outside_change: play.catch_up())
+live charts = storage.slot("charts", Charts {}, area: :unsent, on.outside_change: catch_up())
+live saved = storage.slot("logbook", Logbook {}, on.outside_change: catch_up())
+
+// A slot stops hearing other tabs once a save has failed. So those two only read, and these write.
+live charts_writer = storage.slot("charts", Charts {}, area: :unsent)
+live logbook_writer = storage.slot("logbook", Logbook {})
+
+// What this tab hasn't been able to save yet. Each sea has one visit at most, and the latest is
+// last.
+var unsaved_winds = Map<Text, Draft>()
+var unsaved_visits = List<(Sea, ChartNumber)>()
 
 fn key_of(sea: Sea, number: ChartNumber) -> Text { "{sea.name}-{number}" }
 
-fn entry(sea: Sea, number: ChartNumber) -> Entry {
-  key = key_of(sea, number)
+fn saved_entry(key: Str) -> Entry {
   @charts.value.entries.get(key) else @saved.value.entries.get(key) else Entry {}
 }
 
+fn entry(sea: Sea, number: ChartNumber) -> Entry {
+  key = key_of(sea, number)
+  @unsaved_winds.get(key)?.entry else saved_entry(key)
+}
+
 pub fn winds_on(sea: Sea, number: ChartNumber) -> Text { entry(sea, number).winds }
-pub fn last_sea() -> Sea { @saved.value.last_sea }
-pub fn last_number(sea: Sea) -> ChartNumber { @saved.value.last_numbers.get(sea.name) else 1 }
+pub fn last_sea() -> Sea { @unsaved_visits.last()?.0 else @saved.value.last_sea }
+
+pub fn last_number(sea: Sea) -> ChartNumber {
+  @unsaved_visits.first_where(it => it.0 == sea)?.1
+    else @saved.value.last_numbers.get(sea.name)
+    else 1
+}
 
 pub fn charts_finished(sea: Sea) -> Int {
   List.filled_by(charts_in_a_sea, i => entry(sea, i + 1)).count(it => it.was_finished)
@@ -53,18 +69,55 @@ pub fn next_unfinished(sea: Sea, after: ChartNumber) -> ChartNumber? {
 // If another tab has saved meanwhile, the open chart catches up before this returns.
 pub fn read_again() { @charts.read_again() }
 
+fn catch_up() {
+  for key in @unsaved_winds.keys() {
+    @unsaved_winds[key] = @unsaved_winds[key].reconciled_with(saved_entry(key))
+  }
+
+  play.catch_up()
+}
+
 pub fn note_visit(sea: Sea, number: ChartNumber) {
-  @saved.change(it => {
-    it.last_sea = sea
-    it.last_numbers[sea.name] = number
-  })
+  @unsaved_visits.retain(it => it.0 != sea)
+  @unsaved_visits.push((sea, number))
+  save_visits()
 }
 
 pub fn note_winds(sea: Sea, number: ChartNumber, winds: Text, is_won: Bool) {
-  earlier = entry(sea, number)
-  @charts.change(it => {
-    edit noted = it.entries.get_or_insert(key_of(sea, number), earlier)
-    noted.winds = winds
-    if is_won { noted.was_finished = true }
-  })
+  key = key_of(sea, number)
+  was_finished = is_won or entry(sea, number).was_finished
+  @unsaved_winds[key] = Draft {
+    entry: Entry { winds, was_finished },
+    replaces: saved_entry(key).winds,
+  }
+}
+
+// Saves all that this tab has noted. Whatever there's no room for waits for the next time.
+pub fn save() {
+  save_winds()
+  save_visits()
+}
+
+fn save_winds() {
+  if @unsaved_winds.is_empty() { return }
+  @charts.read_again()
+  @charts_writer.set(Charts { entries: merged(@charts.value.entries, @unsaved_winds) })
+  if @charts_writer.has_failed { return }
+  @unsaved_winds.clear()
+  @charts.read_again()
+}
+
+fn save_visits() {
+  if @unsaved_visits.is_empty() { return }
+  @saved.read_again()
+  var logbook = copy @saved.value
+  for (sea, number) in @unsaved_visits {
+    logbook.last_sea = sea
+    logbook.last_numbers[sea.name] = number
+  }
+
+  @logbook_writer.set(logbook)
+  if @logbook_writer.has_failed { return }
+  @unsaved_visits.clear()
+  @saved.read_again()
 }

@@ -64,13 +64,14 @@ task confirm_start_over {
   restart on @winds_drawn
 
   counted = @winds_drawn
-  is_agreed = counted > 0 and await dialog.confirm(
-    "Start over?",
-    detail: "This would rub out {counted.with_noun("wind", "winds")} that you've drawn.",
-    accept: "Rub them out",
-    decline: "Keep them",
-    is_destructive: true,
-  )
+  is_agreed = counted > 0
+    and await dialog.confirm(
+      "Start over?",
+      detail: "This would rub out {counted.with_noun("wind", "winds")} that you've drawn.",
+      accept: "Rub them out",
+      decline: "Keep them",
+      is_destructive: true,
+    )
 
   if is_agreed {
     logbook.read_again()
@@ -89,4 +90,5 @@ fn make_move(move: fn(edit Session)) {
   before = @current.winds()
   move(edit @current)
   if @current.winds() != before { logbook.note_winds(@sea, @number, @current.winds(), @is_won) }
+  logbook.save()
 }
