@@ -1,6 +1,7 @@
 // How many charts of each sea are shown as finished.
 import test_tabs { BrowserTab, css, open_tab }
-import ./playing { all_but_finish, blow, start_over }
+import ./playing { all_but_finish, blow, start_over, text_of }
+import ./setting/seas { Sea }
 
 with test_tabs
 
@@ -25,5 +26,36 @@ test "one finished chart is counted once, and doesn't earn its sea a tick" {
     expect tab.count(css(".seas .done")) == 0
     start_over(tab)
     expect sea_names(tab)[0] == "Hauraki Gulf 1 of 100 charts finished"
+  }
+}
+
+fn entry(sea: Sea, number: Int, was_finished: Bool) -> Text {
+  "\"{sea.name}-{number}\":\{\"was_finished\":{was_finished}}"
+}
+
+test "each sea counts its own finished charts, whichever release saved them" {
+  tab = open_tab("/")
+  counts = [0, 1, 2, 37, 99, 100]
+  for turn in 0..6 {
+    var earlier = List<Text>(), today = List<Text>()
+    for sea in Sea.all {
+      for number in 1..=100 {
+        // A chart may be in either slot or in both, and finished in just one.
+        is_finished = number > 100 - counts[(Int(sea) + turn) % 6]
+        (before, since) = [(true, false), (false, true), (true, true)][(number + turn) % 3]
+        if before or number % 2 == 0 { earlier.push(entry(sea, number, is_finished and before)) }
+        if since or number % 2 == 0 { today.push(entry(sea, number, is_finished and since)) }
+      }
+    }
+
+    tab.store(:local, "logbook", `{"entries":{` + earlier.join(",") + "}}")
+    tab.store(:unsent, "charts", `{"entries":{` + today.join(",") + "}}")
+    for i, name in sea_names(tab) {
+      (title, count) = (Sea.all[i].title, counts[(i + turn) % 6])
+      link = ".seas a:nth-child({i + 1})"
+      expect tab.count(css("{link} .done")) == if count == 100 { 1 } else { 0 }
+      expect name == if count == 0 { "{title}" } else { "{title} {count} of 100 charts finished" }
+      expect text_of(tab, "{link} .count") == if count == 0 { "" } else { "{count}/100" }
+    }
   }
 }
