@@ -4,8 +4,8 @@ from probing import expect, new_browser
 
 TALLY = """
 async function tally() {
-  const ticks = (await find(".seas")).querySelectorAll(".done").length;
-  return `${(await find(".tally")).textContent}, ${ticks} ticked`;
+  const counts = [...(await find(".seas")).querySelectorAll(".count")].map(it => it.textContent);
+  return `${(await find(".tally")).textContent}, ${counts} finished`;
 }
 """
 
@@ -30,7 +30,7 @@ await pause(2000);
 return await tally();
 """
 
-PLAYED = "3 of 20 winds, 1 ticked"
+PLAYED = "3 of 20 winds, 1/100 finished"
 
 # What a crash took comes back a moment after the page opens.
 COME_BACK = TALLY + """

@@ -1,6 +1,6 @@
 // Saving again after storage has been full.
 import random
-import test_tabs { BrowserTab, css, open_tab }
+import test_tabs { BrowserTab, open_tab }
 import ./playing { all_but_finish, blow, contents, square, text_of }
 import ./rules/compass { Direction }
 
@@ -99,9 +99,9 @@ test "a finish that couldn't be saved still counts when another tab's winds win"
   blow(first, "south", "C1")
   first.set_storage_full(false)
   blow(second, "north", "C1")
-  expect contents(first, "C1") == "north" and second.count(css(".seas .done")) == 0
+  expect contents(first, "C1") == "north" and text_of(second, ".seas .count") == ""
   blow(first, "east", "C1")
-  expect second.count(css(".seas .done")) == 1
+  expect text_of(second, ".seas .count") == "1/100"
 }
 
 type Step = draw | turn_page | fill_or_make_room | reload

@@ -42,7 +42,8 @@ test "winds that the first release saved are still in their squares, on the same
   tab.store(:local, "logbook", old_logbook)
   tab.visit("/")
   expect (contents(tab, "E1"), contents(tab, "C5")) == ("east", "west")
-  expect text_of(tab, ".tally") == "2 of 17 winds" and tab.count(css(".seas .done")) == 6
+  expect text_of(tab, ".tally") == "2 of 17 winds"
+    and tab.count(css(".seas .count", text: "1/100")) == 6
   expect tab.count(css(".finished")) == 0
   for sea in ["hauraki", "tasman", "coral", "yellow", "bering", "pacific"] {
     tab.visit("/?sea={sea}&chart=37")
@@ -50,13 +51,14 @@ test "winds that the first release saved are still in their squares, on the same
   }
 }
 
-test "a chart from the first release can be played on, and keeps its tick" {
+test "a chart from the first release can be played on, and still counts as finished" {
   tab = open_blank_tab()
   tab.store(:local, "logbook", old_logbook)
   tab.visit("/?chart=37")
   start_over(tab)
   tab.reload()
-  expect text_of(tab, ".tally") == "0 of 16 winds" and tab.count(css(".seas .done")) == 6
+  expect text_of(tab, ".tally") == "0 of 16 winds"
+    and tab.count(css(".seas .count", text: "1/100")) == 6
 }
 
 // These are the winds as they're kept today.
@@ -68,7 +70,7 @@ test "saved winds read back, in place of those from the first release" {
   tab.store(:unsent, "charts", saved_charts)
   tab.reload()
   expect (contents(tab, "C1"), contents(tab, "D1")) == ("blank", "southeast")
-  expect text_of(tab, ".tally") == "13 of 17 winds" and tab.count(css(".seas .done")) == 1
+  expect text_of(tab, ".tally") == "13 of 17 winds" and text_of(tab, ".seas .count") == "1/100"
 }
 
 test "an address that names no chart opens the first" {
@@ -90,16 +92,17 @@ test "a smaller sea can be opened while its last bird is followed" {
   expect text_of(tab, ".flock span") == "Aroha | Bering | Comet"
 }
 
-test "a finished chart is ticked for good, and leads on" {
+test "a finished chart is counted for good, and leads on" {
   tab = open_tab("/")
   all_but_finish(tab)
-  expect tab.count(css(".seas .done")) == 0
+  expect tab.count(css(".seas .count")) == 0
   blow(tab, "south", "C1")
   tab.reload()
   expect tab.attribute("Next: Tasman Sea", "href") == "?sea=tasman&chart=1"
   expect tab.attribute("New winds here", "href") == "?sea=hauraki&chart=2"
   start_over(tab)
-  expect tab.count(css(".seas .done")) == 1 and tab.count(css(".seas [aria-current] .done")) == 1
+  expect tab.count(css(".seas .count")) == 1
+    and text_of(tab, ".seas [aria-current] .count") == "1/100"
 }
 
 test "two tabs on one chart share its winds, and neither undoes the other's" {
@@ -240,12 +243,14 @@ test "new winds go round from the last chart, and skip those that are finished" 
   expect tab.attribute("New winds here", "href") == "?sea=hauraki&chart=2"
 }
 
-test "a sea whose charts are all finished offers no new winds" {
+test "a sea whose charts are all finished has its tick, and offers no new winds" {
   entries = List.filled_by(99, i => `"hauraki-` + "{i + 2}" + `":{"was_finished":true}`)
   nearly_won = `"hauraki-1":{"winds":".3243334444555556"}`
   tab = open_blank_tab()
   tab.store(:local, "logbook", `{"entries":{` + (entries + [nearly_won]).join(",") + "}}")
   tab.visit("/")
+  expect tab.count(css(".seas .done")) == 0
   blow(tab, "south", "C1")
   expect tab.texts(css(".finished a")) == ["Next: Tasman Sea"]
+    and tab.count(css(".seas .done")) == 1
 }

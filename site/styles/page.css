@@ -48,12 +48,15 @@ body {
   margin-inline-start: auto;
 }
 
+/* A count goes under its sea's name, so that finishing a chart doesn't push the page about. */
 .seas a {
-  display: flex;
+  display: grid;
   flex: none;
-  align-items: center;
-  gap: 0.3rem;
-  padding: 0.4rem 0.7rem;
+  place-content: center;
+  justify-items: center;
+  min-height: 2.1rem;
+  padding: 0 0.7rem;
+  line-height: 1.1;
   border-radius: 1rem;
   outline-offset: -2px;
   color: var(--mist);
@@ -62,7 +65,7 @@ body {
 
 .seas a:hover { color: var(--cream) }
 .seas a[aria-current] { background: var(--panel); color: var(--gold) }
-.seas .done { color: var(--calm) }
+.seas .count { display: flex; align-items: center; gap: 0.1rem; color: var(--calm); font-size: 0.75rem }
 
 main {
   display: grid;
@@ -79,6 +82,6 @@ main {
   .masthead { gap: 0.25rem; padding: 0.5rem 0 0.25rem }
   .masthead h1 { font-size: 1.35rem }
   .seas { order: 1; display: grid; grid-template-columns: repeat(3, 1fr); width: 100% }
-  .seas a { justify-content: center; padding: 0.3rem 0 }
+  .seas a { padding: 0 }
   main { grid-template-columns: minmax(0, 1fr); gap: 0.75rem }
 }

@@ -35,7 +35,9 @@ var unsaved_visits = List<(Sea, ChartNumber)>()
 fn key_of(sea: Sea, number: ChartNumber) -> Text { "{sea.name}-{number}" }
 
 fn saved_entry(key: Str) -> Entry {
-  @charts.value.entries.get(key) else @saved.value.entries.get(key) else Entry {}
+  earlier = @saved.value.entries.get(key) else Entry {}
+  latest = @charts.value.entries.get(key) else return earlier
+  Entry { winds: latest.winds, was_finished: latest.was_finished or earlier.was_finished }
 }
 
 fn entry(sea: Sea, number: ChartNumber) -> Entry {

@@ -1,7 +1,7 @@
 // The ways to get from one chart to another.
 import icons { Icon }
 import ../setting/seas { Sea }
-import ../setting/setter { ChartNumber }
+import ../setting/setter { ChartNumber, charts_in_a_sea }
 import ../state/logbook
 import ../state/play
 
@@ -16,12 +16,20 @@ pub view Seas() {
         aria-current={if is_open { "page" }}
       >
         {sea.title}
-        if logbook.charts_finished(sea) > 0 {
-          <Icon class="done" name={icons.check} aria-label="(finished)"/>
-        }
+        <ChartsFinished count={logbook.charts_finished(sea)}/>
       </a>
     }
   </nav>
+}
+
+view ChartsFinished(count: Int) {
+  if count > 0 {
+    <span class="count" aria-hidden="true">
+      "{count}/{charts_in_a_sea}"
+      if count == charts_in_a_sea { <Icon class="done" name={icons.check}/> }
+    </span>
+    <span class="sr-only">" {count} of {charts_in_a_sea} charts finished"</span>
+  }
 }
 
 pub view ChartStepper() {
