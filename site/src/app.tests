@@ -101,6 +101,19 @@ test "each fix is pinned in its square, with its day" {
   expect tab.attribute(css(".pin.bird-1", text: "1"), "transform") == "translate(481 319) rotate(0)"
 }
 
+test "a square's note names the birds that are pinned there, at sea or on land" {
+  tab = open_tab("/?sea=pacific&chart=37")
+  tab.click(square("H7"))
+  expect text_of(tab, ".pinned p") == "Aroha is seen here on day 3. | Isla is seen here on day 3."
+  tab.click(square("A9"))
+  expect text_of(tab, ".pinned p") == "Aroha lands here on day 7. | Kuaka lands here on day 4."
+  expect text_of(tab, ".advice") == "This is New Guinea. Only the sea has winds."
+  tab.click(square("K4"))
+  expect text_of(tab, ".pinned p") == "Aroha sets out here on day 0."
+  tab.click(square("F5"))
+  expect text_of(tab, ".pinned p") == ""
+}
+
 test "a bird is astray if any leg misses, and home when all arrive" {
   tab = open_tab("/")
   blow(tab, "southeast", "F2 F3")

@@ -4,6 +4,7 @@ import ./rules/compass { Direction }
 import ./rules/flight { Fix }
 import ./rules/game { Game }
 import ./rules/hint { Hint }
+import ./rules/pinned { Event, pinned_in }
 import ./rules/reckoning { Reckoning }
 import ./rules/square { Square }
 import ./setting/seas { Sea }
@@ -50,6 +51,18 @@ pub fn visitors(birds: [Bird], square: Square) -> Text {
   names = birds.filter(bird => bird.begins_a_day_in(square)).map(bird => bird.name)
   if names.is_empty() { return "" }
   "{listed(names, "and")} {if names.size == 1 { "begins" } else { "begin" }} a day here."
+}
+
+table verb_for(event: Event) -> Str {
+  :departure => "sets out"
+  :sighting  => "is seen"
+  :landfall  => "lands"
+}
+
+// A sentence for each pin in a square, since on the chart only its color says whose it is.
+pub fn pin_reports(birds: [Bird], square: Square) -> List<Text> {
+  pinned_in(square, birds)
+    .map(pin => "{birds[pin.bird].name} {verb_for(pin.event)} here on day {pin.day}.")
 }
 
 pub fn fix_report(sea: Sea, fix: Fix) -> Text {

@@ -1,3 +1,4 @@
+import ./drawing/marks { pins }
 import ./rules/bird { birds_on }
 import ./rules/deduction { Deduction }
 import ./rules/helpers { chart_of, flight_of, named }
@@ -51,6 +52,29 @@ test "a square's note says what's there, and what its neighbors allow" {
   expect advice(:hauraki, game, named("G2")) == "This wind is given. It blows south."
   game.mark(named("D2"), :southeast)
   expect advice(:hauraki, game, named("C2")) == "Its neighbors allow only S."
+}
+
+test "every square's note agrees with the pins that are drawn in it" (
+  sea: Sea,
+  number: ChartNumber,
+) {
+  set_time_limit(120s)
+  puzzle = set_puzzle(sea, number)
+  birds = birds_on(puzzle.givens, puzzle.flights)
+  drawn = pins(birds)
+  for square in Square.all() {
+    expect pin_reports(birds, square) == drawn.filter(pin => pin.fix.square == square).map(pin => {
+      verb = if pin.is_landfall {
+        "lands"
+      } else if pin.fix.day == 0 {
+        "sets out"
+      } else {
+        "is seen"
+      }
+
+      "{birds[pin.bird].name} {verb} here on day {pin.fix.day}."
+    })
+  }
 }
 
 test "a hint names each bird that it needs, and the fix that ends that bird's leg" {

@@ -44,12 +44,15 @@
   background: var(--panel);
 }
 
-.square-note { display: grid; gap: 0.4rem }
+.square-note { display: grid; gap: 0.2rem }
 .square-note .prompt { color: var(--gold) }
+.square-note .pinned p { color: var(--cream) }
+.square-note > :empty { display: none }
 
 .rose {
   position: relative;
   flex: none;
+  align-self: start;
   width: 10rem;
   height: 10rem;
   border-radius: 50%;

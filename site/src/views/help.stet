@@ -60,7 +60,8 @@ view Rules() {
     <li>
       <b>"Pins are what's known. "</b>
       "A pin with a bird is a departure. A round pin has the day of a sighting, and a square pin "
-      "that of a landfall. A bird can pass over land, but stops if it ends a day there."
+      "that of a landfall. A bird can pass over land, but stops if it ends a day there. "
+      "Select a square, and its note says whose pins are in it."
     </li>
     <li><b>"Arrows point the way the wind blows. "</b> "The pale blue ones are given."</li>
   </ul>

@@ -42,6 +42,9 @@ pub view SquareNote() {
       <p class="prompt">"Pick its wind on the rose, or drag one out of the square."</p>
     }
     <p class="advice">{words.advice(play.sea, play.game, play.selected)}</p>
+    <div class="pinned">
+      for report in words.pin_reports(play.birds, play.selected) { <p>{report}</p> }
+    </div>
     <p class="visitors">{words.visitors(play.birds, play.selected)}</p>
   </div>
 }
