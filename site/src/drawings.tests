@@ -22,6 +22,17 @@ test "the petals of the rose run clockwise from north" {
   }
 }
 
+test "a given wind differs in shape from the player's, and How to play shows both" {
+  tab = open_tab("/")
+  blow(tab, "southwest", "B4")
+  given = tab.attribute(css(".winds [transform='translate(150 250) rotate(225)'] path"), "d")
+  drawn = tab.attribute(css(".winds [transform='translate(150 350) rotate(225)'] path"), "d")
+  expect given != drawn and tab.count(css(".winds .given-arrow")) == 5
+  tab.click("How to play")
+  expect tab.has_text(css(".help"), "A broad, hollow arrow is given. Yours are slim and solid")
+  expect [1, 2].map(n => tab.attribute(css(".sample:nth-of-type({n}) path"), "d")) == [given, drawn]
+}
+
 test "only landfalls have square pins" {
   expect open_tab("/").texts(css(".pin:has(rect)")) == ["4", "5", "3"]
 }

@@ -87,7 +87,7 @@
 }
 
 .arrow { fill: #fff }
-.given .arrow { fill: #9dc0d6 }
+.given-arrow { fill: none; stroke: #b5d3e6; stroke-width: 4; stroke-linejoin: round }
 .blank { fill: #55758f }
 
 .clash circle { fill: #e5484d; stroke: var(--night); stroke-width: 2 }

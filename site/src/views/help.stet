@@ -5,7 +5,7 @@ import widgets/shortcuts
 import ../drawing/marks { arrow_between }
 import ../drawing/point { Point, placed }
 import ../state/keys
-import ./layers { Arrow }
+import ./layers { Arrow, GivenArrow }
 import ./tracks { Godwit, Working }
 
 // The first sea keeps the rules in sight.
@@ -63,8 +63,16 @@ view Rules() {
       "that of a landfall. A bird can pass over land, but stops if it ends a day there. "
       "Select a square, and its note says whose pins are in it."
     </li>
-    <li><b>"Arrows point the way the wind blows. "</b> "The pale blue ones are given."</li>
+    <li>
+      <b>"Arrows point the way the wind blows. "</b>
+      "A broad, hollow arrow" <Sample><GivenArrow/></Sample> " is given. "
+      "Yours" <Sample><Arrow/></Sample> " are slim and solid."
+    </li>
   </ul>
+}
+
+view Sample(children: view()) {
+  <svg class="sample" viewBox="-30 -30 60 60" aria-hidden="true">children()</svg>
 }
 
 view Controls() {

@@ -70,8 +70,9 @@ pub view Winds(sea: Sea, chart: Chart, givens: Chart) {
   <Layer sea={sea} class="winds">
     for square in chart.sea() key square.name() {
       if chart.wind_at(square) is some(wind) {
-        <g class.given={givens.at(square) != :blank} transform={placed(center(square), wind)}>
-          <Arrow/>
+        is_given = givens.at(square) != :blank
+        <g class.given={is_given} transform={placed(center(square), wind)}>
+          if is_given { <GivenArrow/> } else { <Arrow/> }
         </g>
       } else {
         <circle class="blank" cx={center(square).x} cy={center(square).y} r="3"/>
@@ -83,6 +84,11 @@ pub view Winds(sea: Sea, chart: Chart, givens: Chart) {
 // A wind that blows north, around the origin.
 pub view Arrow() {
   <path class="arrow" d="M0-27L14-5L4-9L1.5 26H-1.5L-4-9L-14-5Z"/>
+}
+
+// A given wind is broad and hollow, which shows without color, and in the smallest squares.
+pub view GivenArrow() {
+  <path class="given-arrow" d="M0-27L21-3H9.5V25H-9.5V-3H-21Z"/>
 }
 
 pub view Clashes(sea: Sea, clashes: [Clash]) {
