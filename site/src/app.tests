@@ -126,6 +126,19 @@ test "a bird is astray if any leg misses, and home when all arrive" {
   expect tab.is_visible("Aroha, heading west, home")
 }
 
+test "a bird that can no longer arrive stays flying, and How to play says what that means" {
+  tab = open_tab("/?sea=coral&chart=1")
+  blow(tab, "southeast", "E8")
+  expect tab.name_of(css(".flock .bird-0")).ends_with(", flying")
+  tab.click(css(".flock .bird-0"))
+  expect tab.has_text(css(".flight-log"), "From E9, 2 winds must add up to 4 north and 1 east.")
+  tab.click("How to play")
+  expect tab.has_text(
+    css(".help"),
+    "asks for more than its winds could add up to, an earlier wind is wrong.",
+  )
+}
+
 test "choosing a bird goes to where it waits, and choosing its square follows it" {
   tab = open_tab("/")
   tab.click("Aroha, heading west, flying")

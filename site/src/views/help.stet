@@ -68,6 +68,11 @@ view Rules() {
       "A broad, hollow arrow" <Sample><GivenArrow/></Sample> " is given. "
       "Yours" <Sample><Arrow/></Sample> " are slim and solid."
     </li>
+    <li>
+      <b>"Check the log's sums. "</b>
+      "A bird that can no longer arrive stays flying until its track misses. "
+      "When its log asks for more than its winds could add up to, an earlier wind is wrong."
+    </li>
   </ul>
 }
 
