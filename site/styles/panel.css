@@ -121,9 +121,55 @@
 .finished h3 { color: var(--gold); font-size: 1.4rem; font-style: italic }
 .finished p { color: var(--cream) }
 
-/* On a phone, the controls go straight under the chart. */
+/* On a phone, the rose and the log share the room under the chart, so that all three fit on the
+   screen. The note goes below them, where its length can't push one off. */
 @media (max-width: 56rem) {
-  .panel { padding-top: 0 }
-  .panel > .actions { order: -1 }
-  .panel > .heading { order: 1 }
+  .panel {
+    display: grid;
+    grid-template:
+      "finished finished"
+      "rose log"
+      "tools log" 1fr
+      "hint hint"
+      "note note"
+      "primer primer"
+      "flock flock"
+      "heading heading"
+      / 10rem minmax(0, 1fr);
+    align-items: start;
+    gap: 0 0.75rem;
+    padding-top: 0;
+  }
+
+  .actions,
+  .helm { display: contents }
+
+  .finished { grid-area: finished; margin-bottom: 0.6rem }
+  .rose { grid-area: rose; margin-bottom: 0.4rem; background: var(--panel) }
+  .hint-place { grid-area: hint }
+
+  .tools { grid-area: tools; display: grid; grid-template-columns: auto auto; gap: 0.15rem 0 }
+  .tools button { gap: 0.25rem; padding-inline: 0.35rem; font-size: 0.8125rem }
+
+  .square-note {
+    grid-area: note;
+    align-content: start;
+    min-height: 7.5rem;
+    margin-top: 0.6rem;
+    padding: 0.6rem 0.75rem;
+    border-radius: 12px;
+    background: var(--panel);
+    font-size: 0.875rem;
+  }
+
+  /* Its position lifts it out of the chart's shadow. */
+  .flight-log { position: relative; grid-area: log; font-size: 0.875rem; line-height: 1.3 }
+  .flight-log h3 { font-size: 1.05rem }
+  .flight-log li { grid-template-columns: 2.8rem 1fr }
+  .flight-log small { grid-column: 1 / -1 }
+
+  .panel > :is(.primer, .flock, .heading) { margin-top: 0.8rem }
+  .panel > .primer { grid-area: primer }
+  .flock { grid-area: flock }
+  .heading { grid-area: heading }
 }
