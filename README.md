@@ -52,6 +52,10 @@ Where the brief is silent, the page decides as follows.
 - A wind counts as fixed if it can be worked out one square at a time, from its neighbors and the
   birds that reach it. So nobody has to guess, but a cleverer argument might do without some givens.
 - A finished chart ignores further marks, until you undo or start over.
+- If another tab changes the number of winds while Start over is asking, it asks with the new
+  number. Going to another chart keeps the winds.
+- A finish that couldn't be saved still counts, even if another tab's winds win on that chart. A save
+  that recovers also notes the charts that this tab opened, as the ones to come back to.
 - The keys around S go by where they lie on a QWERTY keyboard, whatever letters they type. H, N and
   the shortcuts go by their letters.
 - For someone who asks for reduced motion, things may fade, but nothing moves. The streams are
@@ -76,6 +80,9 @@ What a player reasons from:
   follows rule 1, and a leg's track goes on for as long as there are winds and days.
 - The square, the days and the totals behind "N winds must add up to" are right. However the blanks
   are filled, the leg arrives just if the bird meets that many winds, and they come to those totals.
+- The pins that are listed for a square are just the birds' fixes there, in the flock's order, each
+  with its day and whether it's a departure, a sighting or a landfall. Any winds that keep rule 1 for
+  a bird's flight bring it there on that day.
 - The clashes that are found are just the neighbors that break rule 2.
 - There's a hint until the chart is won. A wind that it calls wrong is wrong. Otherwise its wind is
   the true one, and the birds that it names wait in its square and, with the neighbors, rule out
@@ -91,6 +98,15 @@ Play, whichever handler acts:
 - The puzzle is the one that the setter gives for the open sea and number. No move changes it, nor
   does Undo or another tab's work, and the compiler checks that only the address opens a chart.
 - Winds that are written as text, for saving or for Undo, read back as the same winds.
+- Nothing starts a chart over until a question has been answered yes. What the question says is only
+  tested.
+
+Saving:
+
+- Merging this tab's unsaved charts with the saved ones replaces only saved winds that this tab drew
+  over, loses no finish, and leaves every other chart alone. It has all of this tab's winds, except
+  on a chart that another tab has changed. Keeping track of what's unsaved and what it was drawn
+  over is only tested, and so are reading and writing the storage.
 
 The proofs stop at the values that the views are given, and at the text that goes to the logbook.
 They're about calls that return, so they don't rule out a panic, or a setter that never finishes.
@@ -108,10 +124,13 @@ They're about calls that return, so they don't rule out a panic, or a setter tha
 - That Undo and Redo bring back the right charts, against a plain list of them.
 - That each control makes the right move, and that each move is saved. That takes in dragging, the
   keys and the focus, addresses, two tabs at once, a tab that has missed another's save, and full
-  storage. test/keyboards.py tries other layouts, and test/crash.py kills the browser in mid-play.
+  storage, where two tabs are compared with a plain model. test/keyboards.py tries other layouts,
+  and test/crash.py kills the browser in mid-play.
   Two tabs that save within a few milliseconds of each other can still lose one of the two moves.
-- All that's drawn and said: the coasts, tracks, clashes, streams and tally, which birds begin a day
-  in a square, and the sentences that put totals and hints into words.
+- That Start over's question counts the right winds, and that no key gets past it.
+- All that's drawn and said: the coasts, tracks, clashes, streams and tally, each sea's count, which
+  birds begin a day in a square, and the sentences that put pins, totals and hints into words.
+- That the chart, the rose and the log fit a phone, for every bird of a chart from each sea.
 - Reduced motion, in Chromium. Page tests watch the flock, and test/motion.py the style sheets.
 
 ## The code
@@ -121,7 +140,7 @@ They're about calls that return, so they don't rule out a panic, or a setter tha
 | rules/ | The rules and their claims. Start at puzzle.stet. reasoning.stet says what "worked out" means |
 | setting/ | The seas, their weather, and the setter |
 | drawing/ | The geometry of coasts, marks and streamlines |
-| state/ | The open chart and its claims, in session.stet. Also strokes, keys, and what's saved |
+| state/ | The open chart and its claims, in session.stet. Also strokes, keys, and what's saved. drafts.stet merges it with other tabs' work |
 | views/ | The markup, whose styles are in site/styles |
 
 Saved winds and links name a chart by its sea and number. If the setter changes, so do the charts,

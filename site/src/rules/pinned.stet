@@ -21,11 +21,15 @@ pub fn pinned_in(square: Square, birds: [Bird]) -> List<Pinned> {
   claim every pin in result {
     0 <= pin.bird < birds.size and is_pin_of(pin, birds[pin.bird].flight, square)
   }
+
   claim every number, bird in birds {
     every fix in bird.flight.fixes {
-      if fix.square == square { any pin in result { pin.bird == number and pin.day == fix.day } }
+      if fix.square == square {
+        any pin in result { pin.bird == number and pin.day == fix.day }
+      }
     }
   }
+
   claim every i in 1..result.size {
     (result[i - 1].bird, result[i - 1].day) < (result[i].bird, result[i].day)
   }

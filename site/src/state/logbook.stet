@@ -27,8 +27,7 @@ live saved = storage.slot("logbook", Logbook {}, on.outside_change: catch_up())
 live charts_writer = storage.slot("charts", Charts {}, area: :unsent)
 live logbook_writer = storage.slot("logbook", Logbook {})
 
-// What this tab hasn't been able to save yet. Each sea has one visit at most, and the latest is
-// last.
+// What this tab hasn't saved yet. The visits are in order, with one to a sea at most.
 var unsaved_winds = Map<Text, Draft>()
 var unsaved_visits = List<(Sea, ChartNumber)>()
 
