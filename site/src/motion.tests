@@ -73,7 +73,7 @@ test "the flock rests at its landfalls just when motion is reduced, whatever cam
       is_reduced = not is_reduced
       tab.set_reduced_motion(is_reduced)
     } else {
-      tab.click(css(".seas a", text: change))
+      tab.click(css(".seas a", showing: change))
     }
 
     // A flock that flies rests too, but for less than three seconds.
