@@ -7,7 +7,8 @@ the last arrow is right, the whole chart streams and the flock flies it again.
 There are six seas, from a small gulf with three birds to the Pacific with twelve, and each has 100
 charts. Drag from a square the way that its wind blows, or use the compass rose or the keyboard.
 Choose a bird to see where your winds take it. A hint says which square can be worked out next, and
-why. Your winds are saved in the browser, and a chart's address can be sent to a friend.
+why. You can try a line in pencil, and cross winds off. Your work is saved in the browser, and a
+chart's address can be sent to a friend.
 
 It's written in Stet, whose pages are experimental. It has only been tried in Chromium.
 
@@ -22,9 +23,10 @@ It's written in Stet, whose pages are experimental. It has only been tried in Ch
   puzzle. How to play says that when a log asks for more than its winds could add up to, an earlier
   wind is wrong.
 - **Givens stay as they are,** even those that trial and error could find.
-- **Start over asks first,** and says how many of your winds it would rub out. The focus starts on
-  "Keep them", which changes nothing, and Escape means the same. While it asks, no key changes the
-  chart. "Rub them out" is one step of Undo.
+- **Start over asks first,** and counts the ink, the pencil and the crosses that it would rub out.
+  It's available whenever there's any, and closes the line too. The focus starts on "Keep them",
+  which changes nothing, and Escape means the same. While it asks, no key changes the chart. "Rub
+  them out" is one step of Undo.
 - **Saving recovers.** Once storage has room, your next move saves all that this tab couldn't, and
   keeps other tabs' work. If two changed the same chart meanwhile, the one that got saved wins, and
   both show it.
@@ -33,8 +35,24 @@ It's written in Stet, whose pages are experimental. It has only been tried in Ch
 - **Pins and givens don't rest on color alone.** A square's note names each bird that's pinned
   there, in the flock's order, with what happens and on which day. A given wind differs from yours
   in shape.
-- **On a phone of 390 by 800,** the whole chart, the rose and the followed bird's log fit on the
-  screen together, when no hint is on show.
+- **On a phone of 390 by 800,** the whole chart, the rose, the followed bird's log and the controls
+  for lines and crosses fit on the screen together, when no hint is on show.
+- **A line is tried in pencil,** one at a time. Pencil goes only where there's no ink or given, and
+  ink can't change meanwhile. The first pencil wind is the guess, which can change only while it's
+  the only one. Tracks, logs, clashes, the rose and the note treat pencil as drawn. The tally counts
+  it apart, and it never finishes a chart.
+- **A line ends in three ways.** "Ink it" turns its pencil to ink, which nothing else does, and keeps
+  its crosses. "Drop it" leaves the ink and the crosses just as they were when it opened. "Rule it
+  out" drops it, crosses off its guess, right or wrong, and selects that square.
+- **Crosses are only notes.** Any wind of a blank square can be crossed off and brought back. Crosses
+  never draw a wind or stop one, and a wind hides its square's until it's rubbed out. The square's
+  note names them, and what's left that suits the neighbors. A finished chart takes no line or cross.
+- **A hint is true, whatever is crossed off.** A wrong wind comes first, then a blank square whose true
+  wind is crossed off, and then a step. There are none while a line is open.
+- **Lines and crosses are undone and saved as winds are.** Opening a line, each change and each
+  ending are one step. Earlier saves are all ink.
+- **Ink, pencil, the guess and givens differ without color,** and to a screen reader. It's always
+  plain whether a line is open, and whether the rose will draw or cross off.
 
 ## The rules
 
@@ -52,8 +70,12 @@ Where the brief is silent, the page decides as follows.
 - A wind counts as fixed if it can be worked out one square at a time, from its neighbors and the
   birds that reach it. So nobody has to guess, but a cleverer argument might do without some givens.
 - A finished chart ignores further marks, until you undo or start over.
-- If another tab changes the number of winds while Start over is asking, it asks with the new
-  number. Going to another chart keeps the winds.
+- While the rose is set to cross off, so are the keys and dragging. Rub out still rubs out a wind.
+  That setting isn't saved or undone, and each chart opens ready to draw.
+- Only ink tints the water and streams. A change of a cross takes a hint away, as one of a wind does.
+- Start over counts the crosses that winds hide, since it clears those too.
+- If another tab changes one of its numbers while Start over is asking, it asks with the new
+  numbers. Going to another chart keeps the winds.
 - A finish that couldn't be saved still counts, even if another tab's winds win on that chart. A save
   that recovers also notes the charts that this tab opened, as the ones to come back to.
 - The keys around S go by where they lie on a QWERTY keyboard, whatever letters they type. H, N and
