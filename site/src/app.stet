@@ -18,9 +18,9 @@ const config = site.Config { base: "./" }
 claim never uses session.Session.new except [play.open, play.current]
 claim never uses play.open except [follow_address]
 
-// Only a move saves winds, since it's made on the newest ones.
-claim never uses logbook.note_winds except [play.make_move]
-claim never uses logbook.save_winds except [play.make_move]
+// Only a move saves work, since it's made on the newest.
+claim never uses logbook.note_work except [play.make_move]
+claim never uses logbook.save_work except [play.make_move]
 
 // No handler starts a chart over until the player has said so.
 claim before play.start_over() { dialog.confirm returned true }

@@ -39,7 +39,9 @@ pub spec fn is_one_change(
   is_crossed: Bool,
 ) -> Bool {
   after.has(square, wind) == is_crossed
-    and every way: Direction { way == wind or after.has(square, way) == before.has(square, way) }
+    and every way: Direction {
+      way == wind or after.has(square, way) == before.has(square, way)
+    }
     and every other: Square { other == square or after.bits(other) == before.bits(other) }
 }
 

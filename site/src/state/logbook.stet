@@ -1,6 +1,7 @@
-// What the browser remembers: the winds on each chart, and which charts were open last.
+// What the browser remembers: the work on each chart, and which charts were open last.
 import json { Json }
 import storage
+import ../rules/work { Work }
 import ../setting/seas { Sea }
 import ../setting/setter { ChartNumber, charts_in_a_sea }
 import ./drafts { Draft, Entry, merged }
@@ -28,7 +29,7 @@ live charts_writer = storage.slot("charts", Charts {}, area: :unsent)
 live logbook_writer = storage.slot("logbook", Logbook {})
 
 // What this tab hasn't saved yet. The visits are in order, with one to a sea at most.
-var unsaved_winds = Map<Text, Draft>()
+var unsaved_work = Map<Text, Draft>()
 var unsaved_visits = List<(Sea, ChartNumber)>()
 
 fn key_of(sea: Sea, number: ChartNumber) -> Text { "{sea.name}-{number}" }
@@ -36,15 +37,15 @@ fn key_of(sea: Sea, number: ChartNumber) -> Text { "{sea.name}-{number}" }
 fn saved_entry(key: Str) -> Entry {
   earlier = @saved.value.entries.get(key) else Entry {}
   latest = @charts.value.entries.get(key) else return earlier
-  Entry { winds: latest.winds, was_finished: latest.was_finished or earlier.was_finished }
+  Entry { ..latest, was_finished: latest.was_finished or earlier.was_finished }
 }
 
 fn entry(sea: Sea, number: ChartNumber) -> Entry {
   key = key_of(sea, number)
-  @unsaved_winds.get(key)?.entry else saved_entry(key)
+  @unsaved_work.get(key)?.entry else saved_entry(key)
 }
 
-pub fn winds_on(sea: Sea, number: ChartNumber) -> Text { entry(sea, number).winds }
+pub fn work_on(sea: Sea, number: ChartNumber) -> Work { entry(sea, number).work() }
 pub fn last_sea() -> Sea { @unsaved_visits.last()?.0 else @saved.value.last_sea }
 
 pub fn last_number(sea: Sea) -> ChartNumber {
@@ -71,8 +72,8 @@ pub fn next_unfinished(sea: Sea, after: ChartNumber) -> ChartNumber? {
 pub fn read_again() { @charts.read_again() }
 
 fn catch_up() {
-  for key in @unsaved_winds.keys() {
-    @unsaved_winds[key] = @unsaved_winds[key].reconciled_with(saved_entry(key))
+  for key in @unsaved_work.keys() {
+    @unsaved_work[key] = @unsaved_work[key].reconciled_with(saved_entry(key))
   }
 
   play.catch_up()
@@ -84,27 +85,27 @@ pub fn note_visit(sea: Sea, number: ChartNumber) {
   save_visits()
 }
 
-pub fn note_winds(sea: Sea, number: ChartNumber, winds: Text, is_won: Bool) {
+pub fn note_work(sea: Sea, number: ChartNumber, work: Work, is_won: Bool) {
   key = key_of(sea, number)
   was_finished = is_won or entry(sea, number).was_finished
-  @unsaved_winds[key] = Draft {
-    entry: Entry { winds, was_finished },
-    replaces: saved_entry(key).winds,
+  @unsaved_work[key] = Draft {
+    entry: Entry.of(work, was_finished),
+    replaces: saved_entry(key).work(),
   }
 }
 
 // Saves all that this tab has noted. Whatever there's no room for waits for the next time.
 pub fn save() {
-  save_winds()
+  save_work()
   save_visits()
 }
 
-fn save_winds() {
-  if @unsaved_winds.is_empty() { return }
+fn save_work() {
+  if @unsaved_work.is_empty() { return }
   @charts.read_again()
-  @charts_writer.set(Charts { entries: merged(@charts.value.entries, @unsaved_winds) })
+  @charts_writer.set(Charts { entries: merged(@charts.value.entries, @unsaved_work) })
   if @charts_writer.has_failed { return }
-  @unsaved_winds.clear()
+  @unsaved_work.clear()
   @charts.read_again()
 }
 

@@ -3,17 +3,19 @@ import widgets/dialog
 import ../rules/bird { birds_on }
 import ../rules/compass { Direction }
 import ../rules/square { Square }
+import ../rules/work { Work }
 import ../setting/seas { Sea }
 import ../setting/setter { ChartNumber }
 import ./logbook
 import ./session { Session }
 
-var current = Session(:hauraki, 1, "")
+var current = Session(:hauraki, 1, Work {})
 var wants_to_start_over = false
 
 pub live sea = @current.sea
 pub live number = @current.number
-pub live game = @current.game
+pub live sheet = @current.sheet
+pub live game = @sheet.game
 pub live selected = @current.selected
 pub live followed = @current.followed
 pub live hint = @current.hint
@@ -28,15 +30,15 @@ pub live birds = birds_on(@shown, @game.puzzle.flights)
 pub live followed_bird = @birds[@followed]
 
 pub fn open(new_sea: Sea, new_number: ChartNumber) {
-  @current = Session(new_sea, new_number, logbook.winds_on(new_sea, new_number))
+  @current = Session(new_sea, new_number, logbook.work_on(new_sea, new_number))
   @wants_to_start_over = false
   logbook.note_visit(new_sea, new_number)
 }
 
-// Takes up the winds that another tab has drawn on this chart.
+// Takes up the work that another tab has done on this chart.
 pub fn catch_up() {
-  saved = logbook.winds_on(@sea, @number)
-  if not saved.is_empty() and saved != @current.winds() { @current.load(saved) }
+  saved = logbook.work_on(@sea, @number)
+  if not saved.winds.is_empty() and saved != @current.work() { @current.load(saved) }
 }
 
 pub fn follow(bird: Int) { @current.follow(bird) }
@@ -84,11 +86,12 @@ task confirm_start_over {
 
 fn start_over() { make_move(session => session.start_over()) }
 
-// A move saves the whole chart, so it first takes up any winds that this tab hasn't heard of.
+// A move saves the whole chart, so it first takes up any work that this tab hasn't heard of.
 fn make_move(move: fn(edit Session)) {
   logbook.read_again()
-  before = @current.winds()
+  before = @current.work()
   move(edit @current)
-  if @current.winds() != before { logbook.note_winds(@sea, @number, @current.winds(), @is_won) }
+  after = @current.work()
+  if after != before { logbook.note_work(@sea, @number, after, @is_won) }
   logbook.save()
 }

@@ -8,15 +8,17 @@ import ../rules/game { Game }
 import ../rules/hint { Hint, is_true_of, next_hint }
 import ../rules/notation { records }
 import ../rules/square { Square }
+import ../rules/work { Work }
+import ../rules/worksheet { Worksheet }
 import ../setting/seas { Sea }
 import ../setting/setter { ChartNumber, set_puzzle }
 
 pub type Session {
   pub readonly sea: Sea,
   pub readonly number: ChartNumber,
-  pub readonly game: Game,
-  // It keeps only the player's winds, so Undo has no way to bring back another puzzle.
-  pub readonly history: undo.History<Text> = undo.History<Text>.new(),
+  pub readonly sheet: Worksheet,
+  // It keeps only the player's work, so Undo has no way to bring back another puzzle.
+  pub readonly history: undo.History<Work> = undo.History<Work>.new(),
   pub readonly selected: Square = Square { column: 0, row: 0 },
   // The number of the bird whose flight is picked out.
   pub readonly followed: Int = 0,
@@ -27,54 +29,62 @@ pub type Session {
 }
   // The puzzle is the one that its sea and number name, and nothing that a player does changes
   // them.
-  claim @game.puzzle == Frozen.of(set_puzzle(@sea, @number))
+  claim @sheet.game.puzzle == Frozen.of(set_puzzle(@sea, @number))
   claim every method {
-    @sea == old @sea and @number == old @number and @game.puzzle == old @game.puzzle
+    @sea == old @sea and @number == old @number and @sheet.game.puzzle == old @sheet.game.puzzle
   }
   // A wind is only tried where it could be drawn.
-  claim if @trial is not none { @game.can_change(@selected) and not @game.is_won() }
+  claim if @trial is not none {
+    @sheet.game.can_change(@selected) and not @sheet.game.is_won()
+  }
   // A hint on show is true of the chart as it is now.
-  claim if @hint is some(shown) { is_true_of(shown, @game) }
-  claim 0 <= @followed < @game.puzzle.flights.size
+  claim if @hint is some(shown) { is_true_of(shown, @sheet.game) }
+  claim 0 <= @followed < @sheet.game.puzzle.flights.size
 
-// Opens a chart with the winds that were saved for it.
-pub fn Session.new(sea: Sea, number: ChartNumber, saved: Str) -> Session {
+// Opens a chart with the work that was saved for it.
+pub fn Session.new(sea: Sea, number: ChartNumber, saved: Work) -> Session {
   claim result.sea == sea and result.number == number
-  claim if saved.size == result.game.winds_to_find() { records(saved, result.game) }
+  claim if saved.winds.size == result.sheet.game.winds_to_find() {
+    records(saved.winds, result.sheet.game)
+  }
 
-  var session = Session { sea, number, game: Game(set_puzzle(sea, number)) }
+  var session = Session { sea, number, sheet: Worksheet(Game(set_puzzle(sea, number))) }
   session.load(saved)
   session.follow(0)
 
   // The player starts where the first step is easiest.
-  if next_hint(session.game, session.selected) is some(first) { session.look_at(first) }
+  if next_hint(session.sheet.game, session.selected) is some(first) { session.look_at(first) }
   session
 }
 
-pub fn Session.can_mark(self) -> Bool { @game.can_change(@selected) and not @game.is_won() }
+pub fn Session.can_mark(self) -> Bool { @sheet.can_mark(@selected) }
 
 // The chart that's drawn.
 pub fn Session.shown(self) -> Chart {
   // It has all the land and the givens, and differs from the game only by the trial wind.
-  claim extends(result, @game.puzzle.givens)
+  claim extends(result, @sheet.game.puzzle.givens)
   claim every square: Square {
     result.at(square)
       == if square == @selected and @trial is some(wind) {
         :wind(wind)
       } else {
-        @game.chart.at(square)
+        @sheet.game.chart.at(square)
       }
   }
 
-  if @trial is some(wind) { @game.chart.with_wind(@selected, wind) } else { @game.chart }
+  if @trial is some(wind) {
+    @sheet.game.chart.with_wind(@selected, wind)
+  } else {
+    @sheet.game.chart
+  }
 }
 
-fn Session.birds(self) -> List<Bird> { birds_on(@game.chart, @game.puzzle.flights) }
+fn Session.birds(self) -> List<Bird> { birds_on(@sheet.game.chart, @sheet.game.puzzle.flights) }
 
 // Picks out a bird, and goes to where it needs a wind.
 pub fn Session.follow(edit self, number: Int) {
-  require 0 <= number < @game.puzzle.flights.size
-  claim @followed == number and @game == old @game
+  require 0 <= number < @sheet.game.puzzle.flights.size
+  claim @followed == number and @sheet.game == old @sheet.game
 
   bird = @birds()[number]
   @trial = none
@@ -84,7 +94,7 @@ pub fn Session.follow(edit self, number: Int) {
 
 // Selects a square. If it's another bird's business and not this one's, that bird is followed.
 pub fn Session.select(edit self, square: Square) {
-  claim @selected == square and @trial is none and @game == old @game
+  claim @selected == square and @trial is none and @sheet.game == old @sheet.game
 
   @trial = none
   @selected = square
@@ -96,91 +106,101 @@ pub fn Session.select(edit self, square: Square) {
 }
 
 pub fn Session.try_out(edit self, wind: Direction?) {
-  claim @game == old @game and @trial == if @can_mark() { wind } else { none }
+  claim @sheet.game == old @sheet.game and @trial == if @can_mark() { wind } else { none }
 
   if @can_mark() { @trial = wind }
 }
 
 // Draws a wind in the selected square, or rubs it out. A finished chart ignores it.
 pub fn Session.mark(edit self, wind: Direction?) {
-  claim if @game.puzzle.givens.at(old @selected) == :blank and not old @game.is_won() {
-    @game.chart.wind_at(old @selected) == wind
+  claim if @sheet.game.puzzle.givens.at(old @selected) == :blank and not old @sheet.game.is_won() {
+    @sheet.game.chart.wind_at(old @selected) == wind
   } else {
-    @game == old @game
+    @sheet.game == old @sheet.game
   }
 
   claim every other: Square {
-    other == old @selected or @game.chart.at(other) == old @game.chart.at(other)
+    other == old @selected or @sheet.game.chart.at(other) == old @sheet.game.chart.at(other)
   }
 
   if not @can_mark() { return }
-  var marked = copy @game
+  var marked = copy @sheet
   marked.mark(@selected, wind)
   @take_step(marked)
 }
 
-pub fn Session.start_over(edit self) {
-  claim @game.chart == @game.puzzle.givens
+// Crosses a wind off in the selected square, or brings it back.
+pub fn Session.set_cross(edit self, wind: Direction, is_crossed: Bool) {
+  claim @sheet.game == old @sheet.game
 
-  var emptied = copy @game
+  if not @sheet.can_cross(@selected) { return }
+  var crossed = copy @sheet
+  crossed.set_cross(@selected, wind, is_crossed)
+  @take_step(crossed)
+}
+
+pub fn Session.start_over(edit self) {
+  claim @sheet.game.chart == @sheet.game.puzzle.givens
+
+  var emptied = copy @sheet
   emptied.start_over()
   @take_step(emptied)
 }
 
 // Makes a change that can be undone. One that changes nothing isn't a step.
-fn Session.take_step(edit self, take changed: Game) {
-  proved require changed.puzzle == @game.puzzle
+fn Session.take_step(edit self, take changed: Worksheet) {
+  proved require changed.game.puzzle == @sheet.game.puzzle
 
-  if changed.chart != @game.chart { @history.record(@winds()) }
-  (@game, @trial, @hint) = (changed, none, none)
+  if changed != @sheet { @history.record(@work()) }
+  (@sheet, @trial, @hint) = (changed, none, none)
 }
 
-// The player's winds, as they're saved.
-pub fn Session.winds(self) -> Text {
-  claim records(result, @game)
+// The player's work, as it's saved.
+pub fn Session.work(self) -> Work {
+  claim records(result.winds, @sheet.game)
 
-  notation.write(@game)
+  work.write(@sheet)
 }
 
 pub fn Session.undo_step(edit self) {
-  var winds = @winds()
-  if @history.undo(edit winds) { @redraw(winds) }
+  var written = @work()
+  if @history.undo(edit written) { @redraw(written) }
 }
 
 pub fn Session.redo_step(edit self) {
-  var winds = @winds()
-  if @history.redo(edit winds) { @redraw(winds) }
+  var written = @work()
+  if @history.redo(edit written) { @redraw(written) }
 }
 
-// Takes up saved winds. They may be another tab's work, so they can't be undone.
-pub fn Session.load(edit self, saved: Str) {
-  claim if saved.size == @game.winds_to_find() { records(saved, @game) }
+// Takes up saved work. It may be another tab's, so it can't be undone.
+pub fn Session.load(edit self, saved: Work) {
+  claim if saved.winds.size == @sheet.game.winds_to_find() { records(saved.winds, @sheet.game) }
 
   @history.clear()
   @redraw(saved)
 }
 
-fn Session.redraw(edit self, winds: Str) {
+fn Session.redraw(edit self, written: Work) {
   (@trial, @hint) = (none, none)
-  notation.restore(edit @game, winds)
+  @sheet = work.restore(@sheet.game, written)
 }
 
 pub fn Session.ask_for_hint(edit self) {
-  claim @game == old @game and (@hint is none) == @game.is_won()
+  claim @sheet.game == old @sheet.game and (@hint is none) == @sheet.game.is_won()
 
-  @hint = next_hint(@game, @selected)
+  @hint = next_hint(@sheet.game, @selected)
   if @hint is some(found) { @look_at(copy found) }
 }
 
 pub fn Session.take_hint(edit self) {
   // Taking a hint draws the true wind, or rubs out a wrong one, and touches no other square.
   claim if old @hint is some(:step(step)) {
-    @game.chart.at(step.square) == @game.puzzle.answer.at(step.square)
+    @sheet.game.chart.at(step.square) == @sheet.game.puzzle.answer.at(step.square)
   }
 
-  claim if old @hint is some(:mistake(square)) { @game.chart.at(square) == :blank }
+  claim if old @hint is some(:mistake(square)) { @sheet.game.chart.at(square) == :blank }
   claim every square: Square {
-    @game.chart.at(square) == old @game.chart.at(square)
+    @sheet.game.chart.at(square) == old @sheet.game.chart.at(square)
       or old @hint is some(taken) and taken.square() == square
   }
 

@@ -7,23 +7,28 @@ type Step =
   | select(Place)
   | try_out(Direction?)
   | mark(Direction?)
+  | set_cross(Direction, Bool)
   | hint
   | start_over
   | undo
   | redo
   | load
 
-test "Undo and Redo agree with a plain list of charts" (steps: List<Step>, is_nearly_won: Bool) {
+test "Undo and Redo agree with a plain list of worksheets" (
+  steps: List<Step>,
+  is_nearly_won: Bool,
+) {
   // With only C1 left, a mark or a hint can finish the chart.
-  saved = if is_nearly_won { ".3243334444555556" } else { "" }
+  saved = Work { winds: if is_nearly_won { ".3243334444555556" } else { "" } }
   var session = Session(:hauraki, 1, saved)
-  opened = copy session.game.chart
-  var charts: List<Chart> = [opened], at = 0
+  opened = copy session.sheet
+  var sheets: List<Worksheet> = [opened], at = 0
   for step in steps {
     match step {
       :select(place) => session.select(named(place.name.upper_ascii()))
       :try_out(wind) => session.try_out(wind)
       :mark(wind) => session.mark(wind)
+      :set_cross(wind, is_crossed) => session.set_cross(wind, is_crossed)
       :hint => {
         session.ask_for_hint()
         session.take_hint()
@@ -36,35 +41,35 @@ test "Undo and Redo agree with a plain list of charts" (steps: List<Step>, is_ne
 
     match step {
       :undo => at = max(at - 1, 0)
-      :redo => at = min(at + 1, charts.size - 1)
-      :load => (charts, at) = ([opened], 0)
-      else => if session.game.chart != charts[at] {
-        charts.truncate(at + 1)
-        charts.push(session.game.chart)
+      :redo => at = min(at + 1, sheets.size - 1)
+      :load => (sheets, at) = ([opened], 0)
+      else => if session.sheet != sheets[at] {
+        sheets.truncate(at + 1)
+        sheets.push(session.sheet)
         at += 1
       }
     }
 
-    expect session.game.chart == charts[at]
+    expect session.sheet == sheets[at]
     expect session.history.can_undo() == (at > 0)
-    expect session.history.can_redo() == (at < charts.size - 1)
+    expect session.history.can_redo() == (at < sheets.size - 1)
   }
 }
 
 test "a trial wind stays behind when the selection moves, and isn't shown on land or a given" {
-  var session = Session(:hauraki, 1, "")
+  var session = Session(:hauraki, 1, Work {})
   session.try_out(:north)
-  expect session.shown().wind_at(named("E1")) == :north and session.game.winds_drawn() == 0
+  expect session.shown().wind_at(named("E1")) == :north and session.sheet.game.winds_drawn() == 0
   session.select(named(each("A1", "G2")))
-  expect session.shown() == session.game.puzzle.givens
+  expect session.shown() == session.sheet.game.puzzle.givens
   session.try_out(:north)
-  expect session.shown() == session.game.puzzle.givens
+  expect session.shown() == session.sheet.game.puzzle.givens
 }
 
 test "the last hint finishes the chart, which then takes no trial wind" {
-  var session = Session(:hauraki, 1, ".3243334444555556")
+  var session = Session(:hauraki, 1, Work { winds: ".3243334444555556" })
   session.ask_for_hint()
   session.take_hint()
   session.try_out(:north)
-  expect session.game.is_won() and session.shown() == session.game.puzzle.answer
+  expect session.sheet.game.is_won() and session.shown() == session.sheet.game.puzzle.answer
 }

@@ -1,0 +1,32 @@
+import random
+import ../setting/seas { Sea }
+import ../setting/setter { ChartNumber, set_puzzle }
+import ./compass { Direction }
+import ./helpers { named, small_puzzle }
+
+test "a worksheet reads back as it was written" (sea: Sea, number: ChartNumber, seed: u32) {
+  set_time_limit(120s)
+  game = Game(set_puzzle(sea, number))
+  var sheet = Worksheet(game), rng = random.new(seed)
+  squares = game.chart.blanks()
+  for _ in 0..rng.below(200) {
+    (square, wind) = (squares[rng.below(squares.size)], Direction.of_eighths(rng.below(8)))
+    if rng.chance(0.2) { sheet.mark(square, wind) } else { sheet.set_cross(square, wind, true) }
+  }
+
+  expect restore(game, write(sheet)) == sheet
+}
+
+test "crosses are two letters to a square, and aren't written when there are none" {
+  var sheet = Worksheet(Game(small_puzzle()))
+  expect write(sheet) == Work { winds: ".." }
+  sheet.set_cross(named("A1"), :north, true)
+  sheet.set_cross(named("B3"), :south, true)
+  sheet.set_cross(named("B3"), :northwest, true)
+  expect write(sheet) == Work { winds: "..", crosses: "abja" }
+}
+
+test "damaged crosses don't cost the ink" {
+  work = Work { winds: "3.", crosses: each("", "ab", "abjaa", "zzzz", "éé") }
+  expect write(restore(Game(small_puzzle()), work)) == Work { winds: "3." }
+}
