@@ -3,6 +3,7 @@
 @import "./styles/chart.css";
 @import "./styles/birds.css";
 @import "./styles/panel.css";
+@import "./styles/pencil.css";
 @import "./styles/help.css";
 
 @palette { color: #e9b75f; gray: cool }

@@ -26,6 +26,14 @@ pub fn blow(tab: BrowserTab, wind: Str, names: Str) {
   }
 }
 
+// Crosses off each of these winds in a square, and sets the rose to draw again.
+pub fn cross_off(tab: BrowserTab, winds: Str, name: Str) {
+  tab.click(square(name))
+  tab.click("Cross off")
+  for wind in winds.words() { tab.click("Cross off {wind}") }
+  tab.click("Draw")
+}
+
 pub fn start_over(tab: BrowserTab) {
   tab.click("Start over")
   tab.click("Rub them out")

@@ -7,6 +7,7 @@ import ./rules/hint { Hint }
 import ./rules/pinned { Event, pinned_in }
 import ./rules/reckoning { Reckoning }
 import ./rules/square { Square }
+import ./rules/worksheet { Worksheet }
 import ./setting/seas { Sea }
 
 // Joins words as a sentence would, as in "N, NE or E".
@@ -16,16 +17,22 @@ pub fn listed(words: [Text], last_link: Str) -> Text {
 }
 
 // The winds in clockwise order, starting so that a run across north stays together.
-pub fn any_of(winds: [Direction]) -> Text {
+fn initials_of(winds: [Direction]) -> List<Text> {
   start = winds.find_where(wind => not winds.has(Direction.of_eighths(Int(wind) - 1))) else 0
-  listed((winds[start..] + winds[..start]).map(wind => "{wind.initials}"), "or")
+  (winds[start..] + winds[..start]).map(wind => "{wind.initials}")
 }
 
+pub fn any_of(winds: [Direction]) -> Text { listed(initials_of(winds), "or") }
+
 // What's in a square, for someone who can't see it.
-pub fn contents(sea: Sea, game: Game, square: Square) -> Text {
+pub fn contents(sea: Sea, sheet: Worksheet, square: Square) -> Text {
+  game = sheet.game
   match game.chart.at(square) {
     :land => sea.place_at(square) else "land"
-    :blank => "blank"
+    :blank => {
+      crossed = sheet.crosses_shown(square).map(wind => "{wind.label}")
+      if crossed.is_empty() { "blank" } else { "blank, with {listed(crossed, "and")} crossed off" }
+    }
     :wind(wind) => if game.can_change(square) { wind.label } else { "{wind.label}, given" }
   }
 }
@@ -44,6 +51,20 @@ pub fn advice(sea: Sea, game: Game, square: Square) -> Text {
     8 => "None of its neighbors has a wind yet."
     else => "Its neighbors allow {any_of(allowed)}."
   }
+}
+
+// A square's crosses, and which of the other winds suit its neighbors.
+pub fn cross_report(sheet: Worksheet, square: Square) -> Text {
+  crossed = sheet.crosses_shown(square)
+  if crossed.is_empty() { return "" }
+  left = sheet.winds_left(square)
+  rest = if left.is_empty() {
+    "Nothing's left that suits its neighbors."
+  } else {
+    "That leaves {any_of(left)}."
+  }
+
+  "You've crossed off {listed(initials_of(crossed), "and")}. {rest}"
 }
 
 // Which birds the chart so far brings to a square.

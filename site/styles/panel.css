@@ -46,7 +46,7 @@
 
 .square-note { display: grid; gap: 0.2rem }
 .square-note .prompt { color: var(--gold) }
-.square-note .pinned p { color: var(--cream) }
+.square-note :is(.pinned p, .crossed-off) { color: var(--cream) }
 .square-note > :empty { display: none }
 
 .rose {
@@ -80,6 +80,12 @@
 .rose .petal[aria-pressed="true"] { background: var(--gold) }
 .rose .petal[aria-pressed="true"] .arrow { fill: var(--night) }
 .rose .eraser { color: var(--mist) }
+.rose .petal:has(.cross) .arrow { opacity: 0.7 }
+
+/* A rose that crosses off is hatched, and its petals are only outlined. */
+.rose.crossing { background: repeating-linear-gradient(45deg, var(--night) 0 5px, #4a2c33 5px 8px) }
+.rose.crossing .petal { border: 1.5px solid #ffd9d0; background: var(--night) }
+.rose.crossing .petal.unlikely { border-color: var(--rule) }
 
 @media (hover: hover) {
   .rose button:enabled:hover { box-shadow: 0 0 0 2px var(--gold) }
@@ -128,6 +134,7 @@
     display: grid;
     grid-template:
       "finished finished"
+      "pencil pencil"
       "rose log"
       "tools log" 1fr
       "hint hint"
@@ -146,6 +153,7 @@
 
   .finished { grid-area: finished; margin-bottom: 0.6rem }
   .rose { grid-area: rose; margin-bottom: 0.4rem; background: var(--panel) }
+  .pencil-case { grid-area: pencil }
   .hint-place { grid-area: hint }
 
   .tools { grid-area: tools; display: grid; grid-template-columns: auto auto; gap: 0.15rem 0 }

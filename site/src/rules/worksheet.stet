@@ -53,6 +53,15 @@ pub fn Worksheet.crosses_shown(self, square: Square) -> List<Direction> {
   if @can_cross(square) { @crosses.at(square) } else { [] }
 }
 
+// The winds that aren't crossed off in a square, and suit its neighbors.
+pub fn Worksheet.winds_left(self, square: Square) -> List<Direction> {
+  claim every wind: Direction {
+    result.has(wind) == (not @crosses.has(square, wind) and @game.chart.allows(square, wind))
+  }
+
+  Direction.all.filter(wind => not @crosses.has(square, wind) and @game.chart.allows(square, wind))
+}
+
 pub fn Worksheet.start_over(edit self) {
   claim @game.chart == @game.puzzle.givens and @crosses == Crosses()
 

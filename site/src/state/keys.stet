@@ -8,6 +8,7 @@ pub type Action =
   | blow(Direction)
   | go(Direction)
   | rub_out
+  | switch_rose
   | next_bird
   | hint
   | undo
@@ -44,6 +45,7 @@ table digit_for(wind: Direction) -> Keys {
 // These are listed in the help. The rest are described there as groups.
 pub const listed_commands: List<Command<Action>> = [
   Command { id: :rub_out, label: "Rub out a wind", keys: "backspace" },
+  Command { id: :switch_rose, label: "Switch between drawing and crossing off", keys: "k" },
   Command { id: :next_bird, label: "Follow the next bird", keys: "n" },
   Command { id: :hint, label: "Ask for a hint", keys: "h" },
   Command { id: :undo, label: "Undo", keys: "mod+z" },
@@ -81,9 +83,10 @@ fn action_for(event: KeyEvent) -> Action? {
 pub fn press(event: KeyEvent) {
   action = action_for(event) else return
   match action {
-    :blow(wind) => play.mark(wind)
+    :blow(wind) => play.pick(wind)
     :go(way) => play.move_selection(way)
-    :rub_out => play.mark(none)
+    :rub_out => play.rub_out()
+    :switch_rose => play.set_crossing(not play.is_crossing)
     :next_bird => play.follow((play.followed + 1) % play.birds.size)
     :hint => play.ask_for_hint()
     :undo => play.undo_step()

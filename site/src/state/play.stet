@@ -22,9 +22,12 @@ pub live hint = @current.hint
 pub live can_undo = @current.history.can_undo()
 pub live can_redo = @current.history.can_redo()
 pub live can_mark = @current.can_mark()
+pub live is_crossing = @current.is_crossing
 pub live shown = @current.shown()
 
 pub live is_won = @game.is_won()
+pub live can_cross = @sheet.can_cross(@selected)
+pub live crosses_here = @sheet.crosses_shown(@selected)
 pub live winds_drawn = @game.winds_drawn()
 pub live birds = birds_on(@shown, @game.puzzle.flights)
 pub live followed_bird = @birds[@followed]
@@ -44,13 +47,21 @@ pub fn catch_up() {
 pub fn follow(bird: Int) { @current.follow(bird) }
 pub fn select(square: Square) { @current.select(square) }
 pub fn try_out(wind: Direction?) { @current.try_out(wind) }
+pub fn set_crossing(is_on: Bool) { @current.set_crossing(is_on) }
 pub fn ask_for_hint() { @current.ask_for_hint() }
 
 pub fn move_selection(way: Direction) {
   if @selected.step(way) is some(next) and @sea.shows(next) { select(next) }
 }
 
-pub fn mark(wind: Direction?) { make_move(session => session.mark(wind)) }
+// Does with a wind whatever the rose is set to do. A key or a stroke does the same.
+pub fn pick(wind: Direction) {
+  if not @is_crossing { return make_move(session => session.mark(wind)) }
+  is_crossed = @crosses_here.has(wind)
+  make_move(session => session.set_cross(wind, not is_crossed))
+}
+
+pub fn rub_out() { make_move(session => session.mark(none)) }
 pub fn take_hint() { make_move(session => session.take_hint()) }
 pub fn undo_step() { make_move(session => session.undo_step()) }
 pub fn redo_step() { make_move(session => session.redo_step()) }

@@ -24,6 +24,8 @@ pub type Session {
   pub readonly followed: Int = 0,
   // A wind that's being tried in the selected square. It's drawn, but isn't part of the game yet.
   pub readonly trial: Direction? = none,
+  // Whether the rose crosses winds off, in place of drawing them.
+  pub readonly is_crossing: Bool = false,
   // The hint that was asked for. It lasts until the chart changes.
   pub readonly hint: Hint? = none,
 }
@@ -37,6 +39,7 @@ pub type Session {
   claim if @trial is not none {
     @sheet.game.can_change(@selected) and not @sheet.game.is_won()
   }
+  claim if @is_crossing { @trial is none }
   // A hint on show is true of the chart as it is now.
   claim if @hint is some(shown) { is_true_of(shown, @sheet.game) }
   claim 0 <= @followed < @sheet.game.puzzle.flights.size
@@ -106,9 +109,16 @@ pub fn Session.select(edit self, square: Square) {
 }
 
 pub fn Session.try_out(edit self, wind: Direction?) {
-  claim @sheet.game == old @sheet.game and @trial == if @can_mark() { wind } else { none }
+  claim @sheet.game == old @sheet.game
+    and @trial == if @can_mark() and not @is_crossing { wind } else { none }
 
-  if @can_mark() { @trial = wind }
+  if @can_mark() and not @is_crossing { @trial = wind }
+}
+
+pub fn Session.set_crossing(edit self, is_crossing: Bool) {
+  claim @is_crossing == is_crossing and @sheet == old @sheet
+
+  (@trial, @is_crossing) = (none, is_crossing)
 }
 
 // Draws a wind in the selected square, or rubs it out. A finished chart ignores it.

@@ -35,7 +35,7 @@ pub fn extend(event: PointerEvent) {
 }
 
 pub fn finish(event: PointerEvent) {
-  if wind_drawn(event) is some(wind) { play.mark(wind) }
+  if wind_drawn(event) is some(wind) { play.pick(wind) }
   cancel()
 }
 

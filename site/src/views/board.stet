@@ -2,7 +2,7 @@
 import ../rules/square { column_name }
 import ../state/play
 import ./finale { Migration }
-import ./layers { Clashes, Land, Streams, Water, Winds }
+import ./layers { Clashes, CrossedOff, Land, Streams, Water, Winds }
 import ./squares { Squares }
 import ./tracks { Tracks }
 
@@ -23,6 +23,7 @@ pub view Board() {
       <Land sea={@sea}/>
       <Winds sea={@sea} chart={play.shown} givens={play.game.puzzle.givens}/>
       if play.is_won { <Migration/> } else { <Tracks/> }
+      <CrossedOff sea={@sea} sheet={play.sheet} shown={play.shown}/>
       <Clashes sea={@sea} clashes={play.game.clashes()}/>
       <Squares/>
     </div>

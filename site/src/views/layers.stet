@@ -7,6 +7,7 @@ import ../rules/chart { Chart }
 import ../rules/compass { Direction }
 import ../rules/game { Clash }
 import ../rules/square { Square }
+import ../rules/worksheet { Worksheet }
 import ../setting/seas { Sea }
 
 pub view Layer(sea: Sea, children: view(), ...svg) {
@@ -89,6 +90,28 @@ pub view Arrow() {
 // A given wind is broad and hollow, which shows without color, and in the smallest squares.
 pub view GivenArrow() {
   <path class="given-arrow" d="M0-27L21-3H9.5V25H-9.5V-3H-21Z"/>
+}
+
+// Each cross lies the way that its wind blows from the middle of its square, as on the rose.
+// `shown` may have a trial wind, which hides them as a drawn one does.
+pub view CrossedOff(sea: Sea, sheet: Worksheet, shown: Chart) {
+  <Layer sea={sea} class="crosses">
+    for square in shown.blanks() key square.name() {
+      for wind in sheet.crosses_shown(square) {
+        <g transform="{placed(center(square), wind)} translate(0 -24) rotate({Int(wind) * -45})">
+          <Cross reach={6.0}/>
+        </g>
+      }
+    }
+  </Layer>
+}
+
+// A cross around the origin. Its dark edge lifts it off a bird or an arrow.
+pub view Cross(reach: F64) {
+  strokes = "M{-reach} {-reach}L{reach} {reach}M{reach} {-reach}L{-reach} {reach}"
+
+  <path class="cross-edge" d={strokes}/>
+  <path class="cross" d={strokes}/>
 }
 
 pub view Clashes(sea: Sea, clashes: [Clash]) {

@@ -5,6 +5,7 @@ import ./finale { Congratulations }
 import ./flock { FlightLog, Flock }
 import ./help { Primer }
 import ./hints { HintCard }
+import ./pencil { PencilCase }
 import ./rose { Rose, SquareNote }
 import ./voyage { ChartStepper }
 
@@ -12,6 +13,7 @@ pub view Panel() {
   <aside class="panel">
     <Heading/>
     if play.sea == :hauraki and not play.is_won { <Primer/> }
+    if not play.is_won { <PencilCase/> }
     <div class="actions" aria-live="polite">
       if play.is_won {
         <Congratulations/>

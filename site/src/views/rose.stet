@@ -3,45 +3,71 @@ import icons { Icon }
 import ../rules/compass { Direction }
 import ../state/play
 import ../words
-import ./layers { Arrow }
+import ./layers { Arrow, Cross }
 
 pub view Rose() {
-  <div class="rose" role="group" aria-label="Wind in {play.selected.name()}">
+  <div
+    class="rose"
+    class.crossing={play.is_crossing}
+    role="group"
+    aria-label="Wind in {play.selected.name()}"
+  >
     for wind in Direction.all { <Petal wind={wind}/> }
     <button
       class="plain eraser"
       aria-label="Rub out"
       disabled={not play.can_mark}
-      on.click={play.mark(none)}
+      on.click={play.rub_out()}
     >
       <Icon name={icons.eraser}/>
     </button>
   </div>
 }
 
+table petal_label(wind: Str, is_crossing: Bool, is_crossed: Bool) -> Text {
+  _ | false | false => "Blow {wind}"
+  _ | false | true  => "Blow {wind}, crossed off"
+  _ | true  | false => "Cross off {wind}"
+  _ | true  | true  => "Bring back {wind}"
+}
+
 view Petal(wind: Direction) {
+  live is_crossed = play.crosses_here.has(wind)
+
   <button
     class="plain petal"
     class.unlikely={not play.game.chart.allows(play.selected, wind)}
     style.--turn="{Int(wind) * 45}deg"
-    aria-label="Blow {wind.label}"
-    aria-pressed={play.game.chart.wind_at(play.selected) == wind}
-    disabled={not play.can_mark}
+    aria-label={petal_label(wind.label, play.is_crossing, @is_crossed)}
+    aria-pressed={if not play.is_crossing { play.game.chart.wind_at(play.selected) == wind }}
+    disabled={not if play.is_crossing { play.can_cross } else { play.can_mark }}
     on.pointerenter={play.try_out(wind)}
     on.pointerleave={play.try_out(none)}
-    on.click={play.mark(wind)}
+    on.click={play.pick(wind)}
   >
-    <svg viewBox="-40 -40 80 80" aria-hidden="true"><Arrow/></svg>
+    <svg viewBox="-40 -40 80 80" aria-hidden="true">
+      <Arrow/>
+      if @is_crossed { <Cross reach={19.0}/> }
+    </svg>
   </button>
 }
 
 pub view SquareNote() {
   <div class="square-note">
     <h3>"Square {play.selected.name()}"</h3>
-    if play.can_mark and play.game.winds_drawn() == 0 {
+    if play.is_crossing {
+      <p class="prompt">
+        if play.can_cross {
+          "Pick a wind to cross it off or bring it back."
+        } else {
+          "Only a blank square takes crosses."
+        }
+      </p>
+    } else if play.can_mark and play.game.winds_drawn() == 0 {
       <p class="prompt">"Pick its wind on the rose, or drag one out of the square."</p>
     }
     <p class="advice">{words.advice(play.sea, play.game, play.selected)}</p>
+    <p class="crossed-off">{words.cross_report(play.sheet, play.selected)}</p>
     <div class="pinned">
       for report in words.pin_reports(play.birds, play.selected) { <p>{report}</p> }
     </div>

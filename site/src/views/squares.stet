@@ -27,7 +27,7 @@ view SquareButton(square: Square) {
     id="square-{square.name()}"
     class="plain"
     class.hinted={play.hint is some(hint) and hint.square() == square}
-    aria-label="{square.name()}: {words.contents(play.sea, play.game, square)}"
+    aria-label="{square.name()}: {words.contents(play.sea, play.sheet, square)}"
     aria-current={if @is_selected { "true" }}
     tabindex={if @is_selected { 0 } else { -1 }}
     on.click={play.select(square)}

@@ -1,0 +1,87 @@
+// Crossing winds off.
+import test_tabs { css, open_tab }
+import ./playing { all_but_finish, blow, contents, cross_off, square, text_of }
+
+with test_tabs
+
+test "the note names the crosses and what's left, and a wind hides them until it's rubbed out" {
+  tab = open_tab("/")
+  cross_off(tab, "south southwest", "C2")
+  expect text_of(tab, ".crossed-off") == "You've crossed off S and SW. That leaves W."
+  expect text_of(tab, ".tally") == "0 of 17 winds"
+  cross_off(tab, "west", "C2")
+  expect text_of(tab, ".crossed-off")
+    == "You've crossed off S, SW and W. Nothing's left that suits its neighbors."
+  tab.click("Blow south, crossed off")
+  expect contents(tab, "C2") == "south" and tab.count(css(".cross")) == 0
+  expect not tab.has_text(css(".square-note"), "crossed off")
+  tab.click("Rub out")
+  expect contents(tab, "C2") == "blank, with south, southwest and west crossed off"
+  expect tab.count(css(".crosses .cross")) == 3 and tab.count(css(".rose .cross")) == 3
+}
+
+test "a cross lies the way that its wind blows, on the chart and on the rose" {
+  tab = open_tab("/")
+  cross_off(tab, "southeast", "D2")
+  expect tab.attribute(css(".crosses > g"), "transform")
+    == "translate(350 150) rotate(135) translate(0 -24) rotate(-135)"
+  expect tab.name_of(css(".petal:has(.cross)")) == "Blow southeast, crossed off"
+}
+
+test "each change of a cross is one step of Undo, and is saved" {
+  tab = open_tab("/")
+  cross_off(tab, "north west", "D3")
+  tab.click("Cross off")
+  tab.click("Bring back north")
+  expect contents(tab, "D3") == "blank, with west crossed off"
+  tab.click("Undo")
+  expect contents(open_tab("/"), "D3") == "blank, with north and west crossed off"
+  tab.click("Undo")
+  tab.reload()
+  expect contents(tab, "D3") == "blank, with north crossed off"
+}
+
+test "the rose says what it will do, and the keys do the same" {
+  tab = open_tab("/")
+  pressed = ".rose-setting [aria-pressed='true']"
+  expect text_of(tab, pressed) == "Draw" and tab.count(css(".rose.crossing")) == 0
+  for key in "k w 6 d x".words() { tab.press(key) }
+  expect text_of(tab, pressed) == "Cross off" and tab.count(css(".rose.crossing")) == 1
+  expect contents(tab, "E1") == "blank, with north and south crossed off"
+  for key in "k w".words() { tab.press(key) }
+  expect text_of(tab, pressed) == "Draw" and contents(tab, "E1") == "north"
+}
+
+test "while the rose crosses off, neither pointing nor dragging draws a wind" {
+  tab = open_tab("/")
+  tab.click("Cross off")
+  tab.hover("Cross off east")
+  expect tab.count(css(".winds .blank")) == 17
+  tab.point_at(square("D2"), 30.0, 30.0)
+  tab.pointer_down()
+  tab.point_at(square("D2"), 130.0, -60.0)
+  expect tab.count(css(".winds .blank")) == 17
+  tab.pointer_up()
+  expect contents(tab, "D2") == "blank, with northeast crossed off"
+}
+
+test "only a blank square takes crosses" {
+  tab = open_tab("/")
+  tab.press("d")
+  tab.click(square(each("E1", "G2", "A1")))
+  for key in "k w".words() { tab.press(key) }
+  expect tab.is_disabled("Cross off north")
+  expect text_of(tab, ".prompt") == "Only a blank square takes crosses."
+  tab.click("Undo")
+  expect tab.is_disabled("Undo")
+}
+
+test "crosses don't keep a chart from being finished, and then it takes no more" {
+  tab = open_tab("/")
+  all_but_finish(tab)
+  cross_off(tab, "south", "C1")
+  tab.press("x")
+  expect tab.count(css(".finished")) == 1 and not tab.is_visible("Cross off")
+  for key in "k w ctrl+z".words() { tab.press(key) }
+  expect contents(tab, "C1") == "blank, with south crossed off"
+}
