@@ -1,5 +1,5 @@
 import test_tabs { css, open_tab }
-import ./playing { blow, contents, square, text_of }
+import ./playing { blow, contents, cross_off, square, text_of }
 
 with test_tabs
 
@@ -37,4 +37,35 @@ test "a hint uses the neighbors when they're enough" {
   tab.click(square("C2"))
   tab.click("Hint")
   expect text_of(tab, ".hint p") == "Only one wind suits all the neighbors of C2."
+}
+
+test "a wrong wind comes first, then a true wind that's crossed off, and then a step" {
+  tab = open_tab("/")
+  cross_off(tab, "southeast south", "F2")
+  blow(tab, "north", "D1")
+  tab.click("Hint")
+  expect text_of(tab, ".hint p") == "The wind in D1 isn't right."
+  tab.click("Rub it out")
+  tab.click("Hint")
+  expect text_of(tab, ".hint p") == "The true wind of F2 is crossed off."
+  tab.click("Bring it back")
+  expect contents(tab, "F2") == "blank, with south crossed off"
+  tab.click("Hint")
+  expect text_of(tab, ".hint p")
+    == "With every wind kept smooth, only one in E1 lets Comet reach E2 on day 1."
+}
+
+test "a hint about a cross goes away with that cross" {
+  tab = open_tab("/")
+  for key in "k d h".words() { tab.press(key) }
+  expect text_of(tab, ".hint p") == "The true wind of E1 is crossed off."
+  tab.press(each("d", "ctrl+z"))
+  expect contents(tab, "E1") == "blank" and tab.count(css(".hint")) == 0
+}
+
+test "a hint draws its wind even while the rose crosses off" {
+  tab = open_tab("/")
+  for key in "k h".words() { tab.press(key) }
+  tab.click("Draw it")
+  expect contents(tab, "E1") == "east"
 }

@@ -119,6 +119,7 @@ fn squares(count: Int, forward: Str, backward: Str) -> Text? {
 // A hint says where to look and why, and keeps the wind itself back.
 pub fn explain(hint: Hint, birds: [Bird]) -> Text {
   place = hint.square().name()
+  if hint is :crossed_off(_, _) { return "The true wind of {place} is crossed off." }
   :step(step) = hint else return "The wind in {place} isn't right."
   if step.legs.is_empty() { return "Only one wind suits all the neighbors of {place}." }
   goals = step.legs.map(leg => {

@@ -1,5 +1,7 @@
 // The next thing that a player could do, and why.
 import ./chart { Chart, completes }
+import ./compass { Direction }
+import ./crosses { Crosses }
 import ./deduction { Deduction, deductions, only_choice, finishes }
 import ./flight { Leg }
 import ./game { Game }
@@ -8,13 +10,15 @@ import ./reasoning { fixes, waits_in }
 import ./square { Square }
 import ./track
 
-pub type Hint = mistake(Square) | step(Deduction)
+pub type Hint = mistake(Square) | crossed_off(Square, Direction) | step(Deduction)
 
 // A hint that's true never leads the player wrong.
-pub spec fn is_true_of(hint: Hint, game: Game) -> Bool {
+pub spec fn is_true_of(hint: Hint, game: Game, crosses: Crosses) -> Bool {
   (chart, answer) = (game.chart, game.puzzle.answer)
   match hint {
     :mistake(square) => chart.at(square) is :wind(_) and chart.at(square) != answer.at(square)
+    :crossed_off(square, wind) =>
+      chart.at(square) == :blank and answer.at(square) == :wind(wind) and crosses.has(square, wind)
     :step(step) => chart.at(step.square) == :blank
       and answer.at(step.square) == :wind(step.wind)
       // Every wind that it reasons from is right.
@@ -27,15 +31,36 @@ pub spec fn is_true_of(hint: Hint, game: Game) -> Bool {
   }
 }
 
-// A wrong wind comes first, since nothing can be deduced from it. Then it's the easiest step.
-pub fn next_hint(game: Game, near: Square) -> Hint? {
+spec fn has_wrong_wind(game: Game) -> Bool {
+  any square: Square { is_true_of(:mistake(square), game, Crosses()) }
+}
+
+spec fn has_wrong_cross(game: Game, crosses: Crosses) -> Bool {
+  any square: Square {
+    game.chart.at(square) == :blank
+      and game.puzzle.answer.at(square) is :wind(wind)
+      and crosses.has(square, wind)
+  }
+}
+
+// A wrong wind comes first, since nothing can be deduced from it, and then a wrong cross. Otherwise
+// it's the easiest step.
+pub fn next_hint(game: Game, crosses: Crosses, near: Square) -> Hint? {
   // There's a hint until the chart is won.
   claim (result is none) == game.is_won()
-  claim if result is some(hint) { is_true_of(hint, game) }
+  claim if result is some(hint) { is_true_of(hint, game, crosses) }
+  claim (result is some(:mistake(_))) == has_wrong_wind(game)
+  claim if result is some(:step(_)) { not has_wrong_cross(game, crosses) }
 
   (chart, answer) = (game.chart, game.puzzle.answer)
   mistakes = Square.all().filter(it => chart.at(it) != :blank and chart.at(it) != answer.at(it))
   if mistakes.min_by(it => it.distance_to(near)) is some(square) { return :mistake(square) }
+
+  wrongly_crossed =
+    chart.blanks().filter(it => answer.at(it) is :wind(wind) and crosses.has(it, wind))
+  if wrongly_crossed.min_by(it => it.distance_to(near)) is some(square) {
+    return :crossed_off(square, try answer.wind_at(square))
+  }
 
   legs = game.puzzle.legs
   prove finishes(answer, chart, legs)
@@ -48,7 +73,7 @@ pub fn next_hint(game: Game, near: Square) -> Hint? {
 
 pub fn Hint.square(self) -> Square {
   match self {
-    :mistake(square) => square
+    :mistake(square) | :crossed_off(square, _) => square
     :step(step) => step.square
   }
 }

@@ -4,6 +4,7 @@ import extra/undo
 import ../rules/bird { Bird, birds_on, flier }
 import ../rules/chart { Chart, extends }
 import ../rules/compass { Direction }
+import ../rules/crosses { is_one_change }
 import ../rules/game { Game }
 import ../rules/hint { Hint, is_true_of, next_hint }
 import ../rules/notation { records }
@@ -41,7 +42,7 @@ pub type Session {
   }
   claim if @is_crossing { @trial is none }
   // A hint on show is true of the chart as it is now.
-  claim if @hint is some(shown) { is_true_of(shown, @sheet.game) }
+  claim if @hint is some(shown) { is_true_of(shown, @sheet.game, @sheet.crosses) }
   claim 0 <= @followed < @sheet.game.puzzle.flights.size
 
 // Opens a chart with the work that was saved for it.
@@ -56,7 +57,7 @@ pub fn Session.new(sea: Sea, number: ChartNumber, saved: Work) -> Session {
   session.follow(0)
 
   // The player starts where the first step is easiest.
-  if next_hint(session.sheet.game, session.selected) is some(first) { session.look_at(first) }
+  if session.find_hint() is some(first) { session.look_at(first) }
   session
 }
 
@@ -195,10 +196,12 @@ fn Session.redraw(edit self, written: Work) {
   @sheet = work.restore(@sheet.game, written)
 }
 
+fn Session.find_hint(self) -> Hint? { next_hint(@sheet.game, @sheet.crosses, @selected) }
+
 pub fn Session.ask_for_hint(edit self) {
   claim @sheet.game == old @sheet.game and (@hint is none) == @sheet.game.is_won()
 
-  @hint = next_hint(@sheet.game, @selected)
+  @hint = @find_hint()
   if @hint is some(found) { @look_at(copy found) }
 }
 
@@ -214,9 +217,21 @@ pub fn Session.take_hint(edit self) {
       or old @hint is some(taken) and taken.square() == square
   }
 
+  // Or else it brings back the true wind, and that's all. No other hint touches a cross.
+  claim if old @hint is some(:crossed_off(square, wind)) {
+    @sheet.game == old @sheet.game
+      and is_one_change(old @sheet.crosses, @sheet.crosses, square, wind, false)
+  } else {
+    @sheet.crosses == old @sheet.crosses
+  }
+
   taken = copy @hint else return
   @look_at(taken)
-  @mark(if taken is :step(step) { step.wind } else { none })
+  match taken {
+    :mistake(_) => @mark(none)
+    :crossed_off(_, wind) => @set_cross(wind, false)
+    :step(step) => @mark(step.wind)
+  }
 }
 
 fn Session.look_at(edit self, found: Hint) {

@@ -8,7 +8,11 @@ pub view HintCard() {
       <div class="hint">
         <p>{words.explain(hint, play.birds)}</p>
         <button class="small" on.click={play.take_hint()}>
-          if hint is :mistake(_) { "Rub it out" } else { "Draw it" }
+          match hint {
+            :mistake(_) => "Rub it out"
+            :crossed_off(_, _) => "Bring it back"
+            :step(_) => "Draw it"
+          }
         </button>
       </div>
     }
