@@ -2,40 +2,107 @@
 import ./compass { Direction }
 import ./crosses { Crosses, is_one_change }
 import ./game { Game }
+import ./line { Ending, Line }
 import ./square { Square }
 
-pub type Worksheet { pub readonly game: Game, pub readonly crosses: Crosses }
+pub type Worksheet {
+  pub readonly game: Game,
+  pub readonly crosses: Crosses,
+  pub readonly line: Line?,
+}
   claim are_at_sea(@crosses, @game)
+  claim if @line is some(line) { is_on(line, @game) and line.fits(@game) }
   claim every method { @game.puzzle == old @game.puzzle }
+  // Nothing that's done in a line touches the ink, or the crosses that dropping it brings back.
+  claim every method except [end_line, start_over] {
+    if old @line is some(before) {
+      @game == old @game and @line is some(after) and after.crosses_before == before.crosses_before
+    }
+  }
 
 // Land and given winds have no crosses.
 pub spec fn are_at_sea(crosses: Crosses, game: Game) -> Bool {
   every square: Square { game.can_change(square) or crosses.bits(square) == 0 }
 }
 
-pub fn Worksheet.new(take game: Game, take crosses: Crosses = Crosses()) -> Worksheet {
-  proved require are_at_sea(crosses, game)
-
-  Worksheet { game, crosses }
+pub spec fn is_on(line: Line, game: Game) -> Bool {
+  line.game.puzzle == game.puzzle and are_at_sea(line.crosses_before, game)
 }
 
+// A line that doesn't fit the game's ink is left out.
+pub fn Worksheet.new(
+  take game: Game,
+  take crosses: Crosses = Crosses(),
+  take line: Line? = none,
+) -> Worksheet {
+  proved require are_at_sea(crosses, game) and if line is some(open) { is_on(open, game) }
+
+  fits = line is some(open) and open.fits(game)
+  Worksheet { game, crosses, line: if fits { line } else { none } }
+}
+
+// The game with its pencil as well as its ink.
+pub fn Worksheet.drawn(self) -> read Game {
+  if @line is some(line) { line.game } else { @game }
+}
+
+pub fn Worksheet.pencil(self) -> List<Square> {
+  if @line is some(line) { line.pencil(@game) } else { [] }
+}
+
+pub fn Worksheet.guess(self) -> (Square, Direction)? {
+  line = try @line
+  square = try line.guess
+  (square, try line.game.chart.wind_at(square))
+}
+
+// In a line, ink is fixed, and so is the guess while other pencil rests on it.
 pub fn Worksheet.can_mark(self, square: Square) -> Bool {
-  @game.can_change(square) and not @game.is_won()
+  claim result
+    == if @line is some(line) {
+      @game.chart.at(square) == :blank
+        and (line.guess != square or every other: Square {
+          other == square or line.game.chart.at(other) == @game.chart.at(other)
+        })
+    } else {
+      @game.puzzle.givens.at(square) == :blank and not @game.is_won()
+    }
+
+  line = @line else return @game.can_change(square) and not @game.is_won()
+  @game.chart.at(square) == :blank and (line.guess != square or @pencil().all(it => it == square))
 }
 
 // Draws a wind in a square, or rubs it out. Its crosses wait underneath.
 pub fn Worksheet.mark(edit self, square: Square, wind: Direction?) {
-  claim @crosses == old @crosses
+  claim @crosses == old @crosses and (@line is none) == (old @line is none)
+  claim if old @can_mark(square) {
+    @drawn().chart.wind_at(square) == wind
+  } else {
+    self == old self
+  }
 
-  if @can_mark(square) { @game.mark(square, wind) }
+  claim every other: Square {
+    other == square or @drawn().chart.at(other) == old @drawn().chart.at(other)
+  }
+
+  // The first pencil wind is the guess, for as long as there's any pencil.
+  claim if old @line?.guess is some(first) and @line?.guess is some(guess) { guess == first }
+
+  if not @can_mark(square) { return }
+  if edit @line is some(line) {
+    line.game.mark(square, wind)
+    if line.guess is none or line.guess == square { line.guess = wind.map(_ => square) }
+  } else {
+    @game.mark(square, wind)
+  }
 }
 
-pub fn Worksheet.can_cross(self, square: Square) -> Bool { @game.chart.at(square) == :blank }
+pub fn Worksheet.can_cross(self, square: Square) -> Bool { @drawn().chart.at(square) == :blank }
 
 // Crosses a wind off in a blank square, or brings it back.
 pub fn Worksheet.set_cross(edit self, square: Square, wind: Direction, is_crossed: Bool) {
-  claim @game == old @game
-  claim if @game.chart.at(square) == :blank {
+  claim @game == old @game and @line == old @line
+  claim if @drawn().chart.at(square) == :blank {
     is_one_change(old @crosses, @crosses, square, wind, is_crossed)
   } else {
     @crosses == old @crosses
@@ -47,7 +114,7 @@ pub fn Worksheet.set_cross(edit self, square: Square, wind: Direction, is_crosse
 // A wind hides its square's crosses.
 pub fn Worksheet.crosses_shown(self, square: Square) -> List<Direction> {
   claim every wind: Direction {
-    result.has(wind) == (@crosses.has(square, wind) and @game.chart.at(square) == :blank)
+    result.has(wind) == (@crosses.has(square, wind) and @drawn().chart.at(square) == :blank)
   }
 
   if @can_cross(square) { @crosses.at(square) } else { [] }
@@ -56,15 +123,55 @@ pub fn Worksheet.crosses_shown(self, square: Square) -> List<Direction> {
 // The winds that aren't crossed off in a square, and suit its neighbors.
 pub fn Worksheet.winds_left(self, square: Square) -> List<Direction> {
   claim every wind: Direction {
-    result.has(wind) == (not @crosses.has(square, wind) and @game.chart.allows(square, wind))
+    result.has(wind) == (not @crosses.has(square, wind) and @drawn().chart.allows(square, wind))
   }
 
-  Direction.all.filter(wind => not @crosses.has(square, wind) and @game.chart.allows(square, wind))
+  Direction.all.filter(
+    wind => not @crosses.has(square, wind) and @drawn().chart.allows(square, wind)
+  )
+}
+
+// There's one line at a time, and a finished chart takes none.
+pub fn Worksheet.open_line(edit self) {
+  claim @game == old @game and @crosses == old @crosses
+  claim if old @line is none and not @game.is_won() {
+    @line == Line { game: @game, guess: none, crosses_before: @crosses }
+  } else {
+    @line == old @line
+  }
+
+  if @line is not none or @game.is_won() { return }
+  @line = Line { game: @game, guess: none, crosses_before: @crosses }
+}
+
+pub fn Worksheet.can_end_line(self, ending: Ending) -> Bool {
+  @line is some(line) and (ending != :rule_out or line.guess is not none)
+}
+
+pub fn Worksheet.end_line(edit self, ending: Ending) {
+  claim if old @line is some(line) and (ending != :rule_out or line.guess is not none) {
+    @line is none and match ending {
+      :ink => @game == line.game and @crosses == old @crosses
+      :drop => @game == old @game and @crosses == line.crosses_before
+      :rule_out => @game == old @game
+        and line.guess is some(square)
+        and line.game.chart.at(square) is :wind(wind)
+        and is_one_change(line.crosses_before, @crosses, square, wind, true)
+    }
+  } else {
+    self == old self
+  }
+
+  if not @can_end_line(ending) { return }
+  guess = @guess()
+  line = @line.take() else return
+  if ending == :ink { @game = line.game } else { @crosses = line.crosses_before }
+  if ending == :rule_out and guess is some((square, wind)) { @crosses.set(square, wind, true) }
 }
 
 pub fn Worksheet.start_over(edit self) {
-  claim @game.chart == @game.puzzle.givens and @crosses == Crosses()
+  claim @game.chart == @game.puzzle.givens and @crosses == Crosses() and @line is none
 
+  (@crosses, @line) = (Crosses(), none)
   @game.start_over()
-  @crosses = Crosses()
 }

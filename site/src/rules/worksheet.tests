@@ -1,5 +1,7 @@
+import random
 import ../setting/setter { set_puzzle }
 import ./helpers { named, small_puzzle }
+import ./notation
 
 fn first_chart() -> Worksheet { Worksheet(Game(set_puzzle(:hauraki, 1))) }
 
@@ -28,4 +30,120 @@ test "land, a given and a finished chart take no cross" {
   sheet.mark(named("B3"), :south)
   sheet.set_cross(named(each("B1", "A3", "B3")), :north, true)
   expect sheet.game.is_won() and sheet.crosses.count() == 0
+}
+
+test "the guess can change only while it's the only pencil, and then the next wind is the guess" {
+  var sheet = first_chart()
+  sheet.open_line()
+  sheet.mark(named("F2"), :south)
+  sheet.mark(named("F2"), :southwest)
+  sheet.mark(named("C1"), :south)
+  sheet.mark(named("F2"), each(none, some(Direction.east)))
+  expect sheet.guess() == (named("F2"), Direction.southwest)
+  sheet.mark(named("C1"), none)
+  sheet.mark(named("F2"), none)
+  expect sheet.guess() is none and not sheet.can_end_line(:rule_out)
+  sheet.mark(named("D3"), :west)
+  expect sheet.guess() == (named("D3"), Direction.west)
+}
+
+test "ruling out a guess that was crossed off already leaves it crossed off" {
+  var sheet = first_chart()
+  sheet.set_cross(named("F2"), :south, true)
+  before = copy sheet
+  sheet.open_line()
+  sheet.mark(named("F2"), :south)
+  sheet.end_line(:rule_out)
+  expect sheet == before
+}
+
+// The ticket's rules, with lists. The first pencil wind is the guess.
+data Model {
+  ink: List<(Square, Direction)> = [],
+  pencil: List<(Square, Direction)>? = none,
+  crosses: List<(Square, Direction)> = [],
+  crosses_before: List<(Square, Direction)> = [],
+}
+
+fn Model.wind_at(self, square: Square) -> Direction? {
+  (@ink + (@pencil else [])).first_where(it => it.0 == square)?.1
+}
+
+fn Model.is_finished(self) -> Bool {
+  @ink.has((named("C1"), :south))
+    and @ink.has((named("D1"), :southeast))
+    and @ink.has((named("E1"), :east))
+}
+
+fn Model.mark(edit self, square: Square, wind: Direction?) {
+  if @is_finished() { return }
+  if edit @pencil is some(pencil) {
+    if @ink.any(it => it.0 == square) or pencil.size > 1 and pencil[0].0 == square { return }
+    pencil.retain(it => it.0 != square)
+    if wind is some(drawn) { pencil.push((square, drawn)) }
+  } else {
+    @ink.retain(it => it.0 != square)
+    if wind is some(drawn) { @ink.push((square, drawn)) }
+  }
+}
+
+fn Model.end_line(edit self, ending: Ending) {
+  pencil = copy @pencil else return
+  match ending {
+    :ink => @ink += pencil
+    :drop => @crosses = @crosses_before
+    :rule_out => @crosses = @crosses_before + [pencil.first() else return]
+  }
+
+  @pencil = none
+}
+
+test "lines and crosses agree with a plain model" (seed: u32) {
+  set_time_limit(120s)
+
+  // With three blanks and three winds, moves often meet in a square, and finish the chart.
+  squares = [named("C1"), named("D1"), named("E1")]
+  winds = [Direction.south, :southeast, :east]
+  var game = first_chart().game, model = Model {}, rng = random.new(seed)
+  notation.restore(edit game, "...43334444555556")
+  var sheet = Worksheet(game)
+  for _ in 0..60 {
+    (square, wind) = (squares[rng.below(3)], winds[rng.below(3)])
+    match rng.below(10) {
+      0 | 1 => {
+        sheet.open_line()
+        if model.pencil is none and not model.is_finished() {
+          (model.pencil, model.crosses_before) = ([], model.crosses)
+        }
+      }
+      2 => {
+        ending = Ending.all[rng.below(3)]
+        sheet.end_line(ending)
+        model.end_line(ending)
+      }
+      3 | 4 => {
+        is_crossed = rng.chance(0.6)
+        sheet.set_cross(square, wind, is_crossed)
+        if model.wind_at(square) is none {
+          model.crosses.retain(it => it != (square, wind))
+          if is_crossed { model.crosses.push((square, wind)) }
+        }
+      }
+      else => {
+        drawn = if rng.chance(0.7) { some(wind) } else { none }
+        sheet.mark(square, drawn)
+        model.mark(square, drawn)
+      }
+    }
+
+    expect (sheet.line is none) == (model.pencil is none)
+      and sheet.game.is_won() == model.is_finished()
+    expect sheet.guess() == (model.pencil else []).first()
+    expect sheet.crosses.count() == Set.of(model.crosses).size
+    for at in squares {
+      expect sheet.game.chart.wind_at(at) == model.ink.first_where(it => it.0 == at)?.1
+      expect sheet.drawn().chart.wind_at(at) == model.wind_at(at)
+      expect sheet.crosses.at(at) == Direction.all.filter(way => model.crosses.has((at, way)))
+    }
+  }
 }
