@@ -1,16 +1,27 @@
 // A worksheet written as short text, for saving and for Undo.
+import json { Json }
 import ./crosses { Crosses }
 import ./game { Game }
+import ./line { Line }
 import ./notation { records }
-import ./worksheet { Worksheet, are_at_sea }
+import ./worksheet { Worksheet, are_at_sea, is_on }
 
 // `winds` is just the ink, as every release has written it.
-pub data Work { winds: Text = "", crosses: Text? = none }
+pub data Work { winds: Text = "", crosses: Text? = none, line: WrittenLine? = none }
+
+// `winds` has the pencil and the ink. `guess` is the position of the guess's letter in it.
+pub data WrittenLine { winds: Text = "", guess: Int? = none, crosses_before: Text? = none }
+
+pub WrittenLine is Json
 
 pub fn write(sheet: Worksheet) -> Work {
   claim records(result.winds, sheet.game)
 
-  Work { winds: notation.write(sheet.game), crosses: write_crosses(sheet.crosses, sheet.game) }
+  Work {
+    winds: notation.write(sheet.game),
+    crosses: write_crosses(sheet.crosses, sheet.game),
+    line: sheet.line.map(line => write_line(line)),
+  }
 }
 
 // The worksheet that has this work on a game's puzzle.
@@ -19,7 +30,28 @@ pub fn restore(take game: Game, work: Work) -> Worksheet {
   claim if work.winds.size == game.winds_to_find() { records(work.winds, result.game) }
 
   notation.restore(edit game, work.winds)
-  Worksheet(game, crosses: read_crosses(work.crosses, game))
+  line = work.line.map(written => read_line(written, game))
+  Worksheet(game, crosses: read_crosses(work.crosses, game), line: line)
+}
+
+fn write_line(line: Line) -> WrittenLine {
+  WrittenLine {
+    winds: notation.write(line.game),
+    guess: if line.guess is some(square) {
+      line.game.puzzle.givens.blanks().find(square)
+    } else {
+      none
+    },
+    crosses_before: write_crosses(line.crosses_before, line.game),
+  }
+}
+
+fn read_line(written: WrittenLine, take game: Game) -> Line {
+  claim is_on(result, game)
+
+  notation.restore(edit game, written.winds)
+  guess = if written.guess is some(at) { game.puzzle.givens.blanks().get(at) } else { none }
+  Line { game, guess, crosses_before: read_crosses(written.crosses_before, game) }
 }
 
 // Each square that began blank gets two letters from a to p, which hold four of its bits each.

@@ -11,6 +11,7 @@ test "a worksheet reads back as it was written" (sea: Sea, number: ChartNumber, 
   squares = game.chart.blanks()
   for _ in 0..rng.below(200) {
     (square, wind) = (squares[rng.below(squares.size)], Direction.of_eighths(rng.below(8)))
+    if rng.chance(0.01) { sheet.open_line() }
     if rng.chance(0.2) { sheet.mark(square, wind) } else { sheet.set_cross(square, wind, true) }
   }
 
@@ -29,4 +30,30 @@ test "crosses are two letters to a square, and aren't written when there are non
 test "damaged crosses don't cost the ink" {
   work = Work { winds: "3.", crosses: each("", "ab", "abjaa", "zzzz", "éé") }
   expect write(restore(Game(small_puzzle()), work)) == Work { winds: "3." }
+}
+
+test "pencil is written apart from the ink, so that no release can take it for ink" {
+  var sheet = Worksheet(Game(small_puzzle()))
+  sheet.set_cross(named("A1"), :north, true)
+  sheet.open_line()
+  sheet.set_cross(named("A1"), :north, false)
+  sheet.mark(named("B3"), :west)
+  line = WrittenLine { winds: ".6", guess: 1, crosses_before: "abaa" }
+  expect write(sheet) == Work { winds: "..", line }
+}
+
+test "a saved line that doesn't fit the ink is left out, and the ink is kept" {
+  (ink, winds, guess) = each(
+    ("3.", "26", some(1)),
+    ("3.", ".6", some(1)),
+    ("3.", "36", some(0)),
+    ("3.", "36", some(-1)),
+    ("3.", "36", some(2)),
+    ("3.", "36", none),
+    ("3.", "", none),
+    ("34", "34", none),
+  )
+
+  work = Work { winds: ink, line: WrittenLine { winds, guess } }
+  expect write(restore(Game(small_puzzle()), work)) == Work { winds: ink }
 }

@@ -13,12 +13,14 @@ pub type Worksheet {
   claim are_at_sea(@crosses, @game)
   claim if @line is some(line) { is_on(line, @game) and line.fits(@game) }
   claim every method { @game.puzzle == old @game.puzzle }
-  // Nothing that's done in a line touches the ink, or the crosses that dropping it brings back.
-  claim every method except [end_line, start_over] {
-    if old @line is some(before) {
-      @game == old @game and @line is some(after) and after.crosses_before == before.crosses_before
-    }
+  claim every method except [end_line, start_over] { keeps_line_open(old self, self) }
+
+// If a line was open then it still is, over the same ink, and with the same crosses to go back to.
+pub spec fn keeps_line_open(before: Worksheet, after: Worksheet) -> Bool {
+  if before.line is some(line) {
+    after.game == before.game and after.line?.crosses_before == line.crosses_before
   }
+}
 
 // Land and given winds have no crosses.
 pub spec fn are_at_sea(crosses: Crosses, game: Game) -> Bool {
@@ -148,19 +150,24 @@ pub fn Worksheet.can_end_line(self, ending: Ending) -> Bool {
   @line is some(line) and (ending != :rule_out or line.guess is not none)
 }
 
-pub fn Worksheet.end_line(edit self, ending: Ending) {
-  claim if old @line is some(line) and (ending != :rule_out or line.guess is not none) {
-    @line is none and match ending {
-      :ink => @game == line.game and @crosses == old @crosses
-      :drop => @game == old @game and @crosses == line.crosses_before
-      :rule_out => @game == old @game
+// What each ending does. One that has no line, or no guess to rule out, does nothing.
+pub spec fn ends_line(before: Worksheet, after: Worksheet, ending: Ending) -> Bool {
+  if before.line is some(line) and (ending != :rule_out or line.guess is not none) {
+    after.line is none and match ending {
+      :ink => after.game == line.game and after.crosses == before.crosses
+      :drop => after.game == before.game and after.crosses == line.crosses_before
+      :rule_out => after.game == before.game
         and line.guess is some(square)
         and line.game.chart.at(square) is :wind(wind)
-        and is_one_change(line.crosses_before, @crosses, square, wind, true)
+        and is_one_change(line.crosses_before, after.crosses, square, wind, true)
     }
   } else {
-    self == old self
+    after == before
   }
+}
+
+pub fn Worksheet.end_line(edit self, ending: Ending) {
+  claim ends_line(old self, self, ending)
 
   if not @can_end_line(ending) { return }
   guess = @guess()

@@ -1,16 +1,21 @@
 // What a tab has drawn and not yet saved, and how that joins what other tabs have saved meanwhile.
-import ../rules/work { Work }
+import ../rules/work { Work, WrittenLine }
 
 // A chart's Work, as it's saved. A chart stays finished even if it's started over.
-pub data Entry { winds: Text = "", was_finished: Bool = false, crosses: Text? = none }
+pub data Entry {
+  winds: Text = "",
+  was_finished: Bool = false,
+  crosses: Text? = none,
+  line: WrittenLine? = none,
+}
 
 pub fn Entry.of(work: Work, was_finished: Bool) -> Entry {
   claim result.work() == work and result.was_finished == was_finished
 
-  Entry { winds: work.winds, was_finished, crosses: work.crosses }
+  Entry { winds: work.winds, was_finished, crosses: work.crosses, line: work.line }
 }
 
-pub fn Entry.work(self) -> Work { Work { winds: @winds, crosses: @crosses } }
+pub fn Entry.work(self) -> Work { Work { winds: @winds, crosses: @crosses, line: @line } }
 
 // An entry that's waiting to be saved, with the saved work that it's to replace.
 pub data Draft { entry: Entry, replaces: Work }

@@ -4,13 +4,14 @@ import extra/undo
 import ../rules/bird { Bird, birds_on, flier }
 import ../rules/chart { Chart, extends }
 import ../rules/compass { Direction }
-import ../rules/crosses { is_one_change }
+import ../rules/crosses { Crosses, is_one_change }
 import ../rules/game { Game }
 import ../rules/hint { Hint, is_true_of, next_hint }
+import ../rules/line { Ending }
 import ../rules/notation { records }
 import ../rules/square { Square }
 import ../rules/work { Work }
-import ../rules/worksheet { Worksheet }
+import ../rules/worksheet { Worksheet, ends_line, keeps_line_open }
 import ../setting/seas { Sea }
 import ../setting/setter { ChartNumber, set_puzzle }
 
@@ -37,12 +38,15 @@ pub type Session {
     @sea == old @sea and @number == old @number and @sheet.game.puzzle == old @sheet.game.puzzle
   }
   // A wind is only tried where it could be drawn.
-  claim if @trial is not none {
-    @sheet.game.can_change(@selected) and not @sheet.game.is_won()
+  claim if @trial is not none { @sheet.can_mark(@selected) and not @is_crossing }
+  // A hint on show is true of the chart as it is now, and there's none while a line is open.
+  claim if @hint is some(shown) {
+    is_true_of(shown, @sheet.game, @sheet.crosses) and @sheet.line is none
   }
-  claim if @is_crossing { @trial is none }
-  // A hint on show is true of the chart as it is now.
-  claim if @hint is some(shown) { is_true_of(shown, @sheet.game, @sheet.crosses) }
+  // No move in a line touches the ink, or the crosses that dropping it brings back.
+  claim every pub method except [end_line, start_over, undo_step, redo_step, load] {
+    keeps_line_open(old @sheet, @sheet)
+  }
   claim 0 <= @followed < @sheet.game.puzzle.flights.size
 
 // Opens a chart with the work that was saved for it.
@@ -56,8 +60,11 @@ pub fn Session.new(sea: Sea, number: ChartNumber, saved: Work) -> Session {
   session.load(saved)
   session.follow(0)
 
-  // The player starts where the first step is easiest.
-  if session.find_hint() is some(first) { session.look_at(first) }
+  // The player starts where the first step is easiest. That mustn't give away a wrong cross.
+  if next_hint(session.sheet.game, Crosses(), session.selected) is some(first) {
+    session.look_at(first)
+  }
+
   session
 }
 
@@ -65,30 +72,27 @@ pub fn Session.can_mark(self) -> Bool { @sheet.can_mark(@selected) }
 
 // The chart that's drawn.
 pub fn Session.shown(self) -> Chart {
-  // It has all the land and the givens, and differs from the game only by the trial wind.
+  // It has all the land and the givens, and differs from the ink and pencil only by the trial wind.
   claim extends(result, @sheet.game.puzzle.givens)
   claim every square: Square {
     result.at(square)
       == if square == @selected and @trial is some(wind) {
         :wind(wind)
       } else {
-        @sheet.game.chart.at(square)
+        @sheet.drawn().chart.at(square)
       }
   }
 
-  if @trial is some(wind) {
-    @sheet.game.chart.with_wind(@selected, wind)
-  } else {
-    @sheet.game.chart
-  }
+  chart = @sheet.drawn().chart
+  if @trial is some(wind) { chart.with_wind(@selected, wind) } else { chart }
 }
 
-fn Session.birds(self) -> List<Bird> { birds_on(@sheet.game.chart, @sheet.game.puzzle.flights) }
+fn Session.birds(self) -> List<Bird> { birds_on(@sheet.drawn().chart, @sheet.game.puzzle.flights) }
 
 // Picks out a bird, and goes to where it needs a wind.
 pub fn Session.follow(edit self, number: Int) {
   require 0 <= number < @sheet.game.puzzle.flights.size
-  claim @followed == number and @sheet.game == old @sheet.game
+  claim @followed == number and @sheet == old @sheet
 
   bird = @birds()[number]
   @trial = none
@@ -98,7 +102,7 @@ pub fn Session.follow(edit self, number: Int) {
 
 // Selects a square. If it's another bird's business and not this one's, that bird is followed.
 pub fn Session.select(edit self, square: Square) {
-  claim @selected == square and @trial is none and @sheet.game == old @sheet.game
+  claim @selected == square and @trial is none and @sheet == old @sheet
 
   @trial = none
   @selected = square
@@ -110,7 +114,7 @@ pub fn Session.select(edit self, square: Square) {
 }
 
 pub fn Session.try_out(edit self, wind: Direction?) {
-  claim @sheet.game == old @sheet.game
+  claim @sheet == old @sheet
     and @trial == if @can_mark() and not @is_crossing { wind } else { none }
 
   if @can_mark() and not @is_crossing { @trial = wind }
@@ -122,17 +126,19 @@ pub fn Session.set_crossing(edit self, is_crossing: Bool) {
   (@trial, @is_crossing) = (none, is_crossing)
 }
 
-// Draws a wind in the selected square, or rubs it out. A finished chart ignores it.
+// Draws a wind in the selected square, or rubs it out. In a line, it's in pencil.
 pub fn Session.mark(edit self, wind: Direction?) {
-  claim if @sheet.game.puzzle.givens.at(old @selected) == :blank and not old @sheet.game.is_won() {
-    @sheet.game.chart.wind_at(old @selected) == wind
+  claim if old @can_mark() {
+    @sheet.drawn().chart.wind_at(old @selected) == wind
   } else {
-    @sheet.game == old @sheet.game
+    @sheet == old @sheet
   }
 
   claim every other: Square {
-    other == old @selected or @sheet.game.chart.at(other) == old @sheet.game.chart.at(other)
+    other == old @selected or @sheet.drawn().chart.at(other) == old @sheet.drawn().chart.at(other)
   }
+
+  claim @sheet.crosses == old @sheet.crosses and (@sheet.line is none) == (old @sheet.line is none)
 
   if not @can_mark() { return }
   var marked = copy @sheet
@@ -142,7 +148,7 @@ pub fn Session.mark(edit self, wind: Direction?) {
 
 // Crosses a wind off in the selected square, or brings it back.
 pub fn Session.set_cross(edit self, wind: Direction, is_crossed: Bool) {
-  claim @sheet.game == old @sheet.game
+  claim @sheet.game == old @sheet.game and @sheet.line == old @sheet.line
 
   if not @sheet.can_cross(@selected) { return }
   var crossed = copy @sheet
@@ -150,8 +156,33 @@ pub fn Session.set_cross(edit self, wind: Direction, is_crossed: Bool) {
   @take_step(crossed)
 }
 
+pub fn Session.open_line(edit self) {
+  claim @sheet.game == old @sheet.game and @sheet.crosses == old @sheet.crosses
+  claim (@sheet.line is none) == @sheet.game.is_won()
+  claim if old @sheet.line is none and @sheet.line is some(line) {
+    line.crosses_before == @sheet.crosses
+  }
+
+  var opened = copy @sheet
+  opened.open_line()
+  @take_step(opened)
+}
+
+pub fn Session.end_line(edit self, ending: Ending) {
+  claim ends_line(old @sheet, @sheet, ending)
+  claim if ending == :rule_out and old @sheet.line?.guess is some(square) { @selected == square }
+
+  if not @sheet.can_end_line(ending) { return }
+  guess = @sheet.guess()
+  var ended = copy @sheet
+  ended.end_line(ending)
+  @take_step(ended)
+  if ending == :rule_out and guess is some((square, _)) { @select(square) }
+}
+
 pub fn Session.start_over(edit self) {
   claim @sheet.game.chart == @sheet.game.puzzle.givens
+  claim @sheet.crosses == Crosses() and @sheet.line is none
 
   var emptied = copy @sheet
   emptied.start_over()
@@ -196,12 +227,12 @@ fn Session.redraw(edit self, written: Work) {
   @sheet = work.restore(@sheet.game, written)
 }
 
-fn Session.find_hint(self) -> Hint? { next_hint(@sheet.game, @sheet.crosses, @selected) }
-
 pub fn Session.ask_for_hint(edit self) {
-  claim @sheet.game == old @sheet.game and (@hint is none) == @sheet.game.is_won()
+  claim @sheet == old @sheet
+  claim (@hint is none) == (@sheet.game.is_won() or @sheet.line is not none)
 
-  @hint = @find_hint()
+  if @sheet.line is not none { return }
+  @hint = next_hint(@sheet.game, @sheet.crosses, @selected)
   if @hint is some(found) { @look_at(copy found) }
 }
 

@@ -8,11 +8,32 @@ type Step =
   | try_out(Direction?)
   | mark(Direction?)
   | set_cross(Direction, Bool)
+  | open_line
+  | end_line(Ending)
   | hint
   | start_over
   | undo
   | redo
   | load
+
+fn act(edit session: Session, step: Step, saved: Work) {
+  match step {
+    :select(place) => session.select(named(place.name.upper_ascii()))
+    :try_out(wind) => session.try_out(wind)
+    :mark(wind) => session.mark(wind)
+    :set_cross(wind, is_crossed) => session.set_cross(wind, is_crossed)
+    :open_line => session.open_line()
+    :end_line(ending) => session.end_line(ending)
+    :hint => {
+      session.ask_for_hint()
+      session.take_hint()
+    }
+    :start_over => session.start_over()
+    :undo => session.undo_step()
+    :redo => session.redo_step()
+    :load => session.load(saved)
+  }
+}
 
 test "Undo and Redo agree with a plain list of worksheets" (
   steps: List<Step>,
@@ -24,21 +45,7 @@ test "Undo and Redo agree with a plain list of worksheets" (
   opened = copy session.sheet
   var sheets: List<Worksheet> = [opened], at = 0
   for step in steps {
-    match step {
-      :select(place) => session.select(named(place.name.upper_ascii()))
-      :try_out(wind) => session.try_out(wind)
-      :mark(wind) => session.mark(wind)
-      :set_cross(wind, is_crossed) => session.set_cross(wind, is_crossed)
-      :hint => {
-        session.ask_for_hint()
-        session.take_hint()
-      }
-      :start_over => session.start_over()
-      :undo => session.undo_step()
-      :redo => session.redo_step()
-      :load => session.load(saved)
-    }
-
+    act(edit session, step, saved)
     match step {
       :undo => at = max(at - 1, 0)
       :redo => at = min(at + 1, sheets.size - 1)
@@ -72,4 +79,46 @@ test "the last hint finishes the chart, which then takes no trial wind" {
   session.take_hint()
   session.try_out(:north)
   expect session.sheet.game.is_won() and session.shown() == session.sheet.game.puzzle.answer
+}
+
+test "whatever is done in a line, even Undo or a reload, dropping it puts everything back" (
+  first: List<Step>,
+  in_line: List<Step>,
+) {
+  var session = Session(:hauraki, 1, Work {})
+  for step in first { act(edit session, step, Work {}) }
+  session.end_line(:ink)
+  before = copy session.sheet
+  session.open_line()
+  for step in in_line {
+    if step is :end_line(_) | :start_over { continue }
+    act(edit session, step, session.work())
+
+    // Undo may have gone back past the line's opening.
+    if session.sheet.line is none { session.redo_step() }
+    expect session.sheet.game == before.game and session.hint is none
+  }
+
+  session.end_line(:drop)
+  expect session.sheet == before
+}
+
+test "a trial wind isn't shown over ink in a line, or over a guess that's fixed" {
+  var session = Session(:hauraki, 1, Work { winds: "..2.............." })
+  session.open_line()
+  for name in ["F2", "C1"] {
+    session.select(named(name))
+    session.mark(:south)
+  }
+
+  session.select(named(each("E1", "F2")))
+  session.try_out(:north)
+  expect session.shown() == session.sheet.drawn().chart
+}
+
+test "where a chart opens doesn't give away that a cross is wrong" {
+  var session = Session(:hauraki, 1, Work {})
+  session.select(named("C1"))
+  session.set_cross(:south, true)
+  expect Session(:hauraki, 1, session.work()).selected == named("E1")
 }
