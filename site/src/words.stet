@@ -26,14 +26,36 @@ pub fn any_of(winds: [Direction]) -> Text { listed(initials_of(winds), "or") }
 
 // What's in a square, for someone who can't see it.
 pub fn contents(sea: Sea, sheet: Worksheet, square: Square) -> Text {
-  game = sheet.game
-  match game.chart.at(square) {
+  match sheet.drawn().chart.at(square) {
     :land => sea.place_at(square) else "land"
     :blank => {
       crossed = sheet.crosses_shown(square).map(wind => "{wind.label}")
       if crossed.is_empty() { "blank" } else { "blank, with {listed(crossed, "and")} crossed off" }
     }
-    :wind(wind) => if game.can_change(square) { wind.label } else { "{wind.label}, given" }
+    :wind(wind) => match sheet.medium_at(square) {
+      :given => "{wind.label}, given"
+      :ink => wind.label
+      :pencil => "{wind.label}, in pencil"
+      :guess => "{wind.label}, in pencil, the line's guess"
+    }
+  }
+}
+
+pub fn line_status(sheet: Worksheet) -> Text {
+  if sheet.line is none { return "No line is open." }
+  (square, wind) = sheet.guess() else return "Line open. Draw its guess."
+  "Line open. Guess: {wind.initials} in {square.name()}"
+}
+
+// What an open line means for a square's wind, and why it can't be changed, if it can't.
+pub fn line_report(sheet: Worksheet, square: Square) -> Str {
+  if sheet.line is none or sheet.drawn().chart.wind_at(square) is none { return "" }
+  match sheet.medium_at(square) {
+    :given => ""
+    :ink => "This wind is in ink, so it can't change while a line is open."
+    :pencil => "This wind is in pencil."
+    :guess if sheet.can_mark(square) => "This is the line's guess."
+    :guess => "This is the line's guess. It can't change while other pencil winds rest on it."
   }
 }
 

@@ -35,6 +35,8 @@
   box-shadow: 0 0 0 1px var(--rule), 0 1rem 3rem #0008;
 }
 
+.layers.in-line { outline: 2px dashed var(--graphite); outline-offset: 1px }
+
 .layers > * {
   position: absolute;
   inset: 0;
@@ -88,6 +90,9 @@
 
 .arrow { fill: #fff }
 .given-arrow { fill: none; stroke: #b5d3e6; stroke-width: 4; stroke-linejoin: round }
+.pencil-arrow { fill: none; stroke: var(--graphite); stroke-width: 5; stroke-linecap: round; stroke-linejoin: round }
+.guess-disk { fill: var(--graphite) }
+.guess-disk + .pencil-arrow { stroke: var(--night); stroke-width: 6 }
 .blank { fill: #55758f }
 
 .cross,

@@ -7,6 +7,7 @@
   --rule: #24405a;
   --cream: #f6efdf;
   --mist: #a3b8c9;
+  --graphite: #d5dbe0;
   --gold: #f0c36d;
   --calm: #8ce0b0;
   --alarm: #ff7078;

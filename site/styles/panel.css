@@ -46,7 +46,7 @@
 
 .square-note { display: grid; gap: 0.2rem }
 .square-note .prompt { color: var(--gold) }
-.square-note :is(.pinned p, .crossed-off) { color: var(--cream) }
+.square-note :is(.pinned p, .crossed-off, .line-report) { color: var(--cream) }
 .square-note > :empty { display: none }
 
 .rose {
@@ -77,10 +77,12 @@
 .rose .petal svg { width: 100%; height: 100% }
 .rose .petal.unlikely { background: none }
 .rose .petal.unlikely .arrow { fill: #587389 }
+.rose .petal.unlikely .pencil-arrow { stroke: #587389 }
 .rose .petal[aria-pressed="true"] { background: var(--gold) }
 .rose .petal[aria-pressed="true"] .arrow { fill: var(--night) }
+.rose .petal[aria-pressed="true"] .pencil-arrow { stroke: var(--night) }
 .rose .eraser { color: var(--mist) }
-.rose .petal:has(.cross) .arrow { opacity: 0.7 }
+.rose .petal:has(.cross) :is(.arrow, .pencil-arrow) { opacity: 0.7 }
 
 /* A rose that crosses off is hatched, and its petals are only outlined. */
 .rose.crossing { background: repeating-linear-gradient(45deg, var(--night) 0 5px, #4a2c33 5px 8px) }

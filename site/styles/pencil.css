@@ -1,6 +1,8 @@
 /* The tools for thinking with. The rose's setting is over the rose. */
 
+/* Its position lifts it out of the chart's shadow. */
 .pencil-case {
+  position: relative;
   display: grid;
   grid-template-columns: 10rem minmax(0, 1fr);
   gap: 0.75rem;
@@ -13,7 +15,7 @@
 .pencil-case button {
   flex: auto;
   justify-content: center;
-  min-height: 2.5rem;
+  min-height: 2.35rem;
   padding: 0 0.2rem;
   font-size: inherit;
   text-align: center;
@@ -24,7 +26,10 @@
 .rose-setting button { border-radius: 8px; color: var(--mist) }
 .rose-setting button[aria-pressed="true"] { background: var(--cream); color: var(--night); font-weight: 600 }
 
+.line-tools .choices { gap: 0.25rem }
+.line-tools.open p { color: var(--cream); font-weight: 600 }
+.line-tools.open button { border: 1px dashed var(--graphite) }
+
 @media (max-width: 56rem) {
-  /* Its position lifts it out of the chart's shadow. */
-  .pencil-case { position: relative; margin: -0.35rem 0 0.4rem }
+  .pencil-case { margin: -0.35rem 0 0.25rem }
 }

@@ -58,6 +58,16 @@ pub fn Worksheet.guess(self) -> (Square, Direction)? {
   (square, try line.game.chart.wind_at(square))
 }
 
+pub type Medium = given | ink | pencil | guess
+
+// What a square's wind is drawn in. For a blank, it's what a wind there would be drawn in.
+pub fn Worksheet.medium_at(self, square: Square) -> Medium {
+  if not @game.can_change(square) { return :given }
+  line = @line else return :ink
+  if @game.chart.at(square) != :blank { return :ink }
+  if line.guess is none or line.guess == square { :guess } else { :pencil }
+}
+
 // In a line, ink is fixed, and so is the guess while other pencil rests on it.
 pub fn Worksheet.can_mark(self, square: Square) -> Bool {
   claim result

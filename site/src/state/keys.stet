@@ -1,6 +1,7 @@
 // The keyboard.
 import widgets/shortcuts { Command, Keys }
 import ../rules/compass { Direction }
+import ../rules/line { Ending }
 import ./play
 import ./stroke
 
@@ -9,6 +10,8 @@ pub type Action =
   | go(Direction)
   | rub_out
   | switch_rose
+  | open_line
+  | end_line(Ending)
   | next_bird
   | hint
   | undo
@@ -46,6 +49,10 @@ table digit_for(wind: Direction) -> Keys {
 pub const listed_commands: List<Command<Action>> = [
   Command { id: :rub_out, label: "Rub out a wind", keys: "backspace" },
   Command { id: :switch_rose, label: "Switch between drawing and crossing off", keys: "k" },
+  Command { id: :open_line, label: "Try a line", keys: "t" },
+  Command { id: :end_line(:ink), label: "Ink the line", keys: "i" },
+  Command { id: :end_line(:drop), label: "Drop the line", keys: "p" },
+  Command { id: :end_line(:rule_out), label: "Rule out the line's guess", keys: "l" },
   Command { id: :next_bird, label: "Follow the next bird", keys: "n" },
   Command { id: :hint, label: "Ask for a hint", keys: "h" },
   Command { id: :undo, label: "Undo", keys: "mod+z" },
@@ -87,6 +94,8 @@ pub fn press(event: KeyEvent) {
     :go(way) => play.move_selection(way)
     :rub_out => play.rub_out()
     :switch_rose => play.set_crossing(not play.is_crossing)
+    :open_line => play.open_line()
+    :end_line(ending) => play.end_line(ending)
     :next_bird => play.follow((play.followed + 1) % play.birds.size)
     :hint => play.ask_for_hint()
     :undo => play.undo_step()
@@ -94,6 +103,8 @@ pub fn press(event: KeyEvent) {
     :cancel => stroke.cancel()
   }
 
-  // The focus goes with the selection, so that a screen reader says where it is.
-  if action is :go(_) | :next_bird { Window.focus("square-{play.selected.name()}") }
+  if action is :go(_) | :next_bird { focus_selection() }
 }
+
+// The focus goes with the selection, so that a screen reader says where it is.
+pub fn focus_selection() { Window.focus("square-{play.selected.name()}") }

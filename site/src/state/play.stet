@@ -2,6 +2,7 @@
 import widgets/dialog
 import ../rules/bird { birds_on }
 import ../rules/compass { Direction }
+import ../rules/line { Ending }
 import ../rules/square { Square }
 import ../rules/work { Work }
 import ../setting/seas { Sea }
@@ -25,10 +26,13 @@ pub live can_mark = @current.can_mark()
 pub live is_crossing = @current.is_crossing
 pub live shown = @current.shown()
 
+pub live drawn = @sheet.drawn()
+pub live is_line_open = @sheet.line is not none
 pub live is_won = @game.is_won()
 pub live can_cross = @sheet.can_cross(@selected)
 pub live crosses_here = @sheet.crosses_shown(@selected)
 pub live winds_drawn = @game.winds_drawn()
+pub live winds_in_pencil = @sheet.pencil().size
 pub live birds = birds_on(@shown, @game.puzzle.flights)
 pub live followed_bird = @birds[@followed]
 
@@ -62,6 +66,8 @@ pub fn pick(wind: Direction) {
 }
 
 pub fn rub_out() { make_move(session => session.mark(none)) }
+pub fn open_line() { make_move(session => session.open_line()) }
+pub fn end_line(ending: Ending) { make_move(session => session.end_line(ending)) }
 pub fn take_hint() { make_move(session => session.take_hint()) }
 pub fn undo_step() { make_move(session => session.undo_step()) }
 pub fn redo_step() { make_move(session => session.redo_step()) }

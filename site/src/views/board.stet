@@ -16,15 +16,15 @@ pub view Board() {
     <div class="ruler down" aria-hidden="true">
       for row in 1..=@sea.rows() { <span>"{row}"</span> }
     </div>
-    <div class="layers" class.won={play.is_won}>
+    <div class="layers" class.won={play.is_won} class.in-line={play.is_line_open}>
       <Water sea={@sea} chart={play.game.chart}/>
       // Winning starts the streams afresh, or those that had died down would all resume in step.
       <Streams key={play.is_won} sea={@sea} chart={play.game.chart}/>
       <Land sea={@sea}/>
-      <Winds sea={@sea} chart={play.shown} givens={play.game.puzzle.givens}/>
+      <Winds sea={@sea} chart={play.shown} sheet={play.sheet}/>
       if play.is_won { <Migration/> } else { <Tracks/> }
       <CrossedOff sea={@sea} sheet={play.sheet} shown={play.shown}/>
-      <Clashes sea={@sea} clashes={play.game.clashes()}/>
+      <Clashes sea={@sea} clashes={play.drawn.clashes()}/>
       <Squares/>
     </div>
   </div>

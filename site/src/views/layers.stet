@@ -67,13 +67,18 @@ fn graticule(sea: Sea) -> Text {
   (meridians + parallels).join("")
 }
 
-pub view Winds(sea: Sea, chart: Chart, givens: Chart) {
+pub view Winds(sea: Sea, chart: Chart, sheet: Worksheet) {
   <Layer sea={sea} class="winds">
     for square in chart.sea() key square.name() {
       if chart.wind_at(square) is some(wind) {
-        is_given = givens.at(square) != :blank
-        <g class.given={is_given} transform={placed(center(square), wind)}>
-          if is_given { <GivenArrow/> } else { <Arrow/> }
+        medium = sheet.medium_at(square)
+        <g class={medium.name} transform={placed(center(square), wind)}>
+          match medium {
+            :given => <GivenArrow/>
+            :ink => <Arrow/>
+            :pencil => <PencilArrow/>
+            :guess => <GuessArrow/>
+          }
         </g>
       } else {
         <circle class="blank" cx={center(square).x} cy={center(square).y} r="3"/>
@@ -90,6 +95,17 @@ pub view Arrow() {
 // A given wind is broad and hollow, which shows without color, and in the smallest squares.
 pub view GivenArrow() {
   <path class="given-arrow" d="M0-27L21-3H9.5V25H-9.5V-3H-21Z"/>
+}
+
+// A wind in pencil is only sketched, with an open head and a broken shaft.
+pub view PencilArrow() {
+  <path class="pencil-arrow" d="M-15-9L0-25L15-9M0-25V-9M0 2V7M0 18V25"/>
+}
+
+// A line's guess is in pencil on a pale disk, which nothing else on the sea has at that size.
+pub view GuessArrow() {
+  <circle class="guess-disk" r="33"/>
+  <PencilArrow/>
 }
 
 // Each cross lies the way that its wind blows from the middle of its square, as on the rose.

@@ -36,13 +36,16 @@ view Heading() {
     <ChartStepper/>
     <p class="season">{play.sea.season}</p>
     <progress aria-label="Winds drawn" value={@drawn} max={@total}></progress>
-    <span class="tally">"{@drawn} of {@total} winds"</span>
+    <span class="tally">
+      "{@drawn} of {@total} winds"
+      if play.winds_in_pencil > 0 { ", {play.winds_in_pencil} in pencil" }
+    </span>
   </header>
 }
 
 view Tools() {
   <div class="tools">
-    <button disabled={play.is_won} on.click={play.ask_for_hint()}>
+    <button disabled={play.is_won or play.is_line_open} on.click={play.ask_for_hint()}>
       <Icon name={icons.lightbulb}/>"Hint"
     </button>
     <button class="ghost" disabled={not play.can_undo} on.click={play.undo_step()}>

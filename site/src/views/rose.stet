@@ -3,7 +3,7 @@ import icons { Icon }
 import ../rules/compass { Direction }
 import ../state/play
 import ../words
-import ./layers { Arrow, Cross }
+import ./layers { Arrow, Cross, PencilArrow }
 
 pub view Rose() {
   <div
@@ -36,17 +36,17 @@ view Petal(wind: Direction) {
 
   <button
     class="plain petal"
-    class.unlikely={not play.game.chart.allows(play.selected, wind)}
+    class.unlikely={not play.drawn.chart.allows(play.selected, wind)}
     style.--turn="{Int(wind) * 45}deg"
     aria-label={petal_label(wind.label, play.is_crossing, @is_crossed)}
-    aria-pressed={if not play.is_crossing { play.game.chart.wind_at(play.selected) == wind }}
+    aria-pressed={if not play.is_crossing { play.drawn.chart.wind_at(play.selected) == wind }}
     disabled={not if play.is_crossing { play.can_cross } else { play.can_mark }}
     on.pointerenter={play.try_out(wind)}
     on.pointerleave={play.try_out(none)}
     on.click={play.pick(wind)}
   >
     <svg viewBox="-40 -40 80 80" aria-hidden="true">
-      <Arrow/>
+      if play.is_line_open { <PencilArrow/> } else { <Arrow/> }
       if @is_crossed { <Cross reach={19.0}/> }
     </svg>
   </button>
@@ -63,10 +63,11 @@ pub view SquareNote() {
           "Only a blank square takes crosses."
         }
       </p>
-    } else if play.can_mark and play.game.winds_drawn() == 0 {
+    } else if play.can_mark and play.drawn.winds_drawn() == 0 {
       <p class="prompt">"Pick its wind on the rose, or drag one out of the square."</p>
     }
-    <p class="advice">{words.advice(play.sea, play.game, play.selected)}</p>
+    <p class="line-report">{words.line_report(play.sheet, play.selected)}</p>
+    <p class="advice">{words.advice(play.sea, play.drawn, play.selected)}</p>
     <p class="crossed-off">{words.cross_report(play.sheet, play.selected)}</p>
     <div class="pinned">
       for report in words.pin_reports(play.birds, play.selected) { <p>{report}</p> }
