@@ -1,6 +1,6 @@
 // The question that Start over asks.
 import test_tabs { BrowserTab, css, open_tab }
-import ./playing { blow, contents, start_over, text_of }
+import ./playing { blow, contents, cross_off, start_over, text_of }
 
 with test_tabs
 
@@ -76,7 +76,7 @@ test "while it asks, no key changes the chart, wherever the focus is" {
     else => {}
   }
 
-  for key in "d 4 s backspace delete ctrl+z ctrl+shift+z n down c h".words() {
+  for key in "t k d k i p l d 4 s backspace delete ctrl+z ctrl+shift+z n down c h".words() {
     tab.press(key)
     expect contents(tab, "E1") == "north" and text_of(tab, ".square-note h3") == "Square E1"
   }
@@ -118,4 +118,43 @@ test "the question doesn't follow the player to another chart" {
   expect question(tab) == "" and text_of(tab, ".tally") == "2 of 17 winds"
   tab.forward()
   expect question(tab) == "" and text_of(tab, ".tally") == "1 of 20 winds"
+}
+
+test "it counts ink, pencil and crosses, clears them all, and closes the line" {
+  tab = open_tab("/")
+  cross_off(tab, "north", "D3")
+  tab.click("Start over")
+  expect question(tab) == "This would rub out 1 cross that you've drawn."
+  tab.click("Keep them")
+  blow(tab, "east", "E1")
+  tab.click("Try a line")
+  blow(tab, "south", "C1 C2")
+  before = ["E1", "C1", "C2", "D3"].map(name => contents(tab, name))
+  tab.click("Start over")
+  expect question(tab) == "This would rub out 1 wind, 2 in pencil and 1 cross that you've drawn."
+  tab.click("Rub them out")
+  expect tab.count(css(".winds .blank")) == 17 and tab.count(css(".cross")) == 0
+  expect tab.is_visible("Try a line") and tab.is_disabled("Start over")
+  tab.click("Undo")
+  expect ["E1", "C1", "C2", "D3"].map(name => contents(tab, name)) == before
+  expect tab.is_visible("Line open. Guess: S in C1")
+}
+
+test "pencil alone is enough to start over from, and an empty line isn't" {
+  tab = open_tab("/")
+  tab.click("Try a line")
+  expect tab.is_disabled("Start over")
+  tab.press("w")
+  tab.click("Start over")
+  expect question(tab) == "This would rub out 1 wind in pencil that you've drawn."
+}
+
+test "the question counts hidden crosses, and keeps count of another tab's notes" {
+  (first, second) = (open_tab("/"), open_tab("/"))
+  for key in "k w e k d".words() { first.press(key) }
+  first.click("Start over")
+  expect question(first) == "This would rub out 1 wind and 2 crosses that you've drawn."
+  for key in "t down x".words() { second.press(key) }
+  expect question(first)
+    == "This would rub out 1 wind, 1 in pencil and 2 crosses that you've drawn."
 }

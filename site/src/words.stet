@@ -7,7 +7,7 @@ import ./rules/hint { Hint }
 import ./rules/pinned { Event, pinned_in }
 import ./rules/reckoning { Reckoning }
 import ./rules/square { Square }
-import ./rules/worksheet { Worksheet }
+import ./rules/worksheet { Counts, Worksheet }
 import ./setting/seas { Sea }
 
 // Joins words as a sentence would, as in "N, NE or E".
@@ -87,6 +87,19 @@ pub fn cross_report(sheet: Worksheet, square: Square) -> Text {
   }
 
   "You've crossed off {listed(initials_of(crossed), "and")}. {rest}"
+}
+
+// Each kind of mark that there is, as in "1 wind, 2 in pencil and 1 cross".
+pub fn marks(counts: Counts) -> Text {
+  Counts { ink, pencil, crosses } = counts
+  var kinds = List<Text>()
+  if ink > 0 { kinds.push(ink.with_noun("wind", "winds")) }
+  if pencil > 0 {
+    kinds.push("{if ink > 0 { "{pencil}" } else { pencil.with_noun("wind", "winds") }} in pencil")
+  }
+
+  if crosses > 0 { kinds.push(crosses.with_noun("cross", "crosses")) }
+  listed(kinds, "and")
 }
 
 // Which birds the chart so far brings to a square.

@@ -10,6 +10,10 @@ expect any_of([:east]) == "E"
 expect any_of([:east, :southeast]) == "E or SE"
 expect any_of([:north, :northeast, :northwest]) == "NW, N or NE"
 
+expect marks(Counts { ink: 0, pencil: 1, crosses: 0 }) == "1 wind in pencil"
+expect marks(Counts { ink: 0, pencil: 2, crosses: 3 }) == "2 winds in pencil and 3 crosses"
+expect marks(Counts { ink: 2, pencil: 1, crosses: 0 }) == "2 winds and 1 in pencil"
+
 test "the log takes the heading out of what's left to fly" {
   leg = flight_of(:east, "A4 0, D4 3").legs()[0]
   expect work_left(reckon(leg, named("A4"), 3)) == "From A4, 3 winds must cancel out."

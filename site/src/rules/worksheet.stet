@@ -186,6 +186,13 @@ pub fn Worksheet.end_line(edit self, ending: Ending) {
   if ending == :rule_out and guess is some((square, wind)) { @crosses.set(square, wind, true) }
 }
 
+// How many marks there are of each kind. That takes in the crosses that winds hide.
+pub data Counts { ink: Int, pencil: Int, crosses: Int }
+
+pub fn Worksheet.counts(self) -> Counts {
+  Counts { ink: @game.winds_drawn(), pencil: @pencil().size, crosses: @crosses.count() }
+}
+
 pub fn Worksheet.start_over(edit self) {
   claim @game.chart == @game.puzzle.givens and @crosses == Crosses() and @line is none
 

@@ -7,6 +7,7 @@ import ../rules/square { Square }
 import ../rules/work { Work }
 import ../setting/seas { Sea }
 import ../setting/setter { ChartNumber }
+import ../words
 import ./logbook
 import ./session { Session }
 
@@ -31,8 +32,8 @@ pub live is_line_open = @sheet.line is not none
 pub live is_won = @game.is_won()
 pub live can_cross = @sheet.can_cross(@selected)
 pub live crosses_here = @sheet.crosses_shown(@selected)
-pub live winds_drawn = @game.winds_drawn()
-pub live winds_in_pencil = @sheet.pencil().size
+pub live counts = @sheet.counts()
+pub live can_start_over = @counts.ink + @counts.pencil + @counts.crosses > 0
 pub live birds = birds_on(@shown, @game.puzzle.flights)
 pub live followed_bird = @birds[@followed]
 
@@ -77,16 +78,16 @@ pub fn ask_to_start_over() {
   @wants_to_start_over = true
 }
 
-// The question counts the winds, so it's put again if another tab changes their number.
+// The question counts the marks, so it's put again if another tab changes their numbers.
 task confirm_start_over {
   run while @wants_to_start_over
-  restart on @winds_drawn
+  restart on @counts
 
-  counted = @winds_drawn
-  is_agreed = counted > 0
+  counted = @counts
+  is_agreed = @can_start_over
     and await dialog.confirm(
       "Start over?",
-      detail: "This would rub out {counted.with_noun("wind", "winds")} that you've drawn.",
+      detail: "This would rub out {words.marks(counted)} that you've drawn.",
       accept: "Rub them out",
       decline: "Keep them",
       is_destructive: true,
@@ -94,7 +95,7 @@ task confirm_start_over {
 
   if is_agreed {
     logbook.read_again()
-    if @winds_drawn != counted { return }
+    if @counts != counted { return }
     start_over()
   }
 

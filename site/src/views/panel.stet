@@ -38,7 +38,7 @@ view Heading() {
     <progress aria-label="Winds drawn" value={@drawn} max={@total}></progress>
     <span class="tally">
       "{@drawn} of {@total} winds"
-      if play.winds_in_pencil > 0 { ", {play.winds_in_pencil} in pencil" }
+      if play.counts.pencil > 0 { ", {play.counts.pencil} in pencil" }
     </span>
   </header>
 }
@@ -54,7 +54,7 @@ view Tools() {
     <button class="ghost" disabled={not play.can_redo} on.click={play.redo_step()}>
       <Icon name={icons.redo_2}/>"Redo"
     </button>
-    <button class="ghost" disabled={play.winds_drawn == 0} on.click={play.ask_to_start_over()}>
+    <button class="ghost" disabled={not play.can_start_over} on.click={play.ask_to_start_over()}>
       <Icon name={icons.rotate_ccw}/>"Start over"
     </button>
   </div>
