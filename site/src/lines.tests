@@ -38,7 +38,7 @@ test "pencil counts as drawn but for the tally, and ruling out its guess crosses
   tab.click("Undo")
   expect ["F2", "E3", "E1"].map(name => contents(tab, name))
     == [guessed_south, "southeast, in pencil", "east, in pencil"]
-  expect status(tab) == "Line open. Guess: S in F2"
+  expect status(tab) == "Line open: S in F2?"
   tab.click("Drop it")
   expect contents(tab, "F2") == "blank"
 }
@@ -58,7 +58,7 @@ test "a line leaves the ink alone, outlasts a reload, and is dropped with its cr
   cross_off(tab, "north", "D3")
   blow(tab, "south", "C1")
   tab.reload()
-  expect status(tab) == "Line open. Guess: S in C1" and tab.is_disabled("Hint")
+  expect status(tab) == "Line open: S in C1?" and tab.is_disabled("Hint")
   expect text_of(tab, ".tally") == "1 of 17 winds, 1 in pencil"
   expect (contents(tab, "C2"), contents(tab, "D3")) == ("blank", "blank, with north crossed off")
   tab.click("Drop it")
@@ -100,7 +100,7 @@ test "an empty line has nothing to rule out, and opening it is a step" {
   tab.press_in("Try a line", "enter")
   expect tab.is_focused(square("E1")) and tab.is_disabled("Rule it out")
   for key in ["l", "t"] { tab.press(key) }
-  expect status(tab) == "Line open. Draw its guess." and tab.count(css(".layers.in-line")) == 1
+  expect status(tab) == "Line open: draw a guess." and tab.count(css(".layers.in-line")) == 1
   tab.click("Undo")
   expect status(tab) == "No line is open." and tab.is_disabled("Undo")
 }

@@ -12,7 +12,7 @@ test "two tabs share a line and its crosses, even after storage has been full" {
   (first, second) = (open_tab("/"), open_tab("/"))
   first.click("Try a line")
   blow(first, "south", "F2")
-  expect second.is_visible("Line open. Guess: S in F2")
+  expect second.is_visible("Line open: S in F2?")
   first.set_storage_full(true)
   blow(first, "southeast", "E3")
   expect text_of(second, ".tally") == "0 of 17 winds, 1 in pencil"
@@ -52,7 +52,7 @@ test "a line stays with its own chart, even while it can't be saved" {
   tab.click("Next chart")
   expect tab.is_visible("No line is open.") and tab.count(css(".cross, .rose.crossing")) == 0
   tab.back()
-  expect tab.is_visible("Line open. Guess: E in E1")
+  expect tab.is_visible("Line open: E in E1?")
   tab.click("Drop it")
   expect contents(tab, "E1") == "blank, with north crossed off"
 }

@@ -137,7 +137,7 @@ test "it counts ink, pencil and crosses, clears them all, and closes the line" {
   expect tab.is_visible("Try a line") and tab.is_disabled("Start over")
   tab.click("Undo")
   expect ["E1", "C1", "C2", "D3"].map(name => contents(tab, name)) == before
-  expect tab.is_visible("Line open. Guess: S in C1")
+  expect tab.is_visible("Line open: S in C1?")
 }
 
 test "pencil alone is enough to start over from, and an empty line isn't" {

@@ -43,8 +43,8 @@ pub fn contents(sea: Sea, sheet: Worksheet, square: Square) -> Text {
 
 pub fn line_status(sheet: Worksheet) -> Text {
   if sheet.line is none { return "No line is open." }
-  (square, wind) = sheet.guess() else return "Line open. Draw its guess."
-  "Line open. Guess: {wind.initials} in {square.name()}"
+  (square, wind) = sheet.guess() else return "Line open: draw a guess."
+  "Line open: {wind.initials} in {square.name()}?"
 }
 
 // What an open line means for a square's wind, and why it can't be changed, if it can't.

@@ -109,6 +109,7 @@
   gap: 0.75rem;
   margin-top: 0.6rem;
   padding: 0.6rem 0.75rem;
+  scroll-margin-bottom: 0.3rem;
   border: 1px dashed var(--gold);
   border-radius: 10px;
 }

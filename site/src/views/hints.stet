@@ -3,9 +3,16 @@ import ../state/play
 import ../words
 
 pub view HintCard() {
+  // On a phone, the card may be below the screen.
+  task come_into_sight {
+    restart on play.hint
+
+    if play.hint is not none { Window.scroll_into_view("hint") }
+  }
+
   <div class="hint-place" role="status">
     if play.hint is some(hint) {
-      <div class="hint">
+      <div id="hint" class="hint">
         <p>{words.explain(hint, play.birds)}</p>
         <button class="small" on.click={play.take_hint()}>
           match hint {
