@@ -30,7 +30,8 @@ test "a given wind differs in shape from the player's, and How to play shows bot
   expect given != drawn and tab.count(css(".winds .given-arrow")) == 5
   tab.click("How to play")
   expect tab.has_text(css(".help"), "A broad, hollow arrow is given. Yours are slim and solid")
-  expect [1, 2].map(n => tab.attribute(css(".sample:nth-of-type({n}) path"), "d")) == [given, drawn]
+  expect [1, 2].map(n => tab.attribute(css("li .sample:nth-of-type({n}) path"), "d"))
+    == [given, drawn]
 }
 
 test "only landfalls have square pins" {

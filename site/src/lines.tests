@@ -127,3 +127,16 @@ test "what's left in a square suits its neighbors in pencil too" {
   tab.click(square("E1"))
   expect text_of(tab, ".crossed-off") == "You've crossed off E. That leaves SE or S."
 }
+
+test "How to play explains lines and crosses, with their marks and their keys" {
+  tab = open_tab("/")
+  tab.click("How to play")
+  expect text_of(tab, ".help h3") == "Drawing a wind | Trying a line | Crossing off | Keys"
+  expect [".pencil-arrow", ".guess-disk", ".cross"].map(it => tab.count(css(".help {it}")))
+    == [2, 1, 1]
+  for control in ["Try a line", "Ink it", "Drop it", "Rule it out", "Cross off", "Draw"] {
+    expect tab.texts(css(".help b")).has(control)
+  }
+
+  expect tab.has_text(css(".help .shortcuts"), "Switch between drawing and crossing off")
+}

@@ -13,7 +13,7 @@ dialog h2,
 dialog h2 { font-size: 1.6rem }
 .help h3 { font-size: 1.15rem }
 .help p { color: inherit }
-.help .sample { display: inline; width: 1.5em; margin-inline-start: 0.2em; vertical-align: middle }
+.help .sample { display: inline; width: 1.65em; margin-inline-start: 0.2em; vertical-align: middle }
 .help li + li { margin-top: 0.4rem }
 .help ul { padding-inline-start: 1.1rem }
 

@@ -5,7 +5,7 @@ import widgets/shortcuts
 import ../drawing/marks { arrow_between }
 import ../drawing/point { Point, placed }
 import ../state/keys
-import ./layers { Arrow, GivenArrow }
+import ./layers { Arrow, Cross, GivenArrow, GuessArrow, PencilArrow }
 import ./tracks { Godwit, Working }
 
 // The first sea keeps the rules in sight.
@@ -77,7 +77,7 @@ view Rules() {
 }
 
 view Sample(children: view()) {
-  <svg class="sample" viewBox="-30 -30 60 60" aria-hidden="true">children()</svg>
+  <svg class="sample" viewBox="-33 -33 66 66" aria-hidden="true">children()</svg>
 }
 
 view Controls() {
@@ -87,6 +87,27 @@ view Controls() {
     "On a keyboard, move with the arrows, and blow with the eight keys around S, or around 5 on "
     "the number pad. Whatever your layout, the letters lie as on QWERTY."
   </p>
+  <h3>"Trying a line"</h3>
+  <p>
+    <b>"Try a line"</b> " lets you look ahead in pencil" <Sample><PencilArrow/></Sample>
+    ", which the birds fly as if it were ink. Meanwhile your ink can't change, and there are no "
+    "hints. The first pencil wind is the line's guess" <Sample><GuessArrow/></Sample>
+    ", which can change only while it's the only one."
+  </p>
+  <p>
+    <b>"Ink it"</b> " turns the pencil to ink. "
+    <b>"Drop it"</b> " puts everything back as it was, crosses included. "
+    <b>"Rule it out"</b>
+    " drops the line and crosses off its guess, without checking that you're right."
+  </p>
+  <h3>"Crossing off"</h3>
+  <p>
+    "Set the rose to " <b>"Cross off"</b> ", and pick a wind in a blank square to cross it off, or "
+    "again to bring it back. Dragging and the keys do the same, until you set it to " <b>"Draw"</b>
+    ". Each cross" <Sample><Cross reach={14.0}/></Sample> " lies the way that its wind blows. "
+    "Crosses are only notes, and a wind hides them until it's rubbed out."
+  </p>
+  <h3>"Keys"</h3>
   <shortcuts.Sheet commands={keys.listed_commands}/>
 }
 
