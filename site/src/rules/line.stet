@@ -24,7 +24,20 @@ pub fn Line.pencil(self, ink: Game) -> List<Square> {
 
 // Whether the line could be open over this ink. The chart isn't finished, the line leaves the ink
 // as it is, and if there's any pencil, then one square of it is the guess.
+pub spec fn is_open_over(line: Line, ink: Game) -> Bool {
+  not ink.is_won()
+    and every square: Square {
+      line.game.chart.at(square) == ink.chart.at(square)
+        or ink.chart.at(square) == :blank and line.guess is not none
+    }
+    and if line.guess is some(guess) {
+      ink.chart.at(guess) == :blank and line.game.chart.at(guess) != :blank
+    }
+}
+
 pub fn Line.fits(self, ink: Game) -> Bool {
+  claim result == is_open_over(self, ink)
+
   pencil = @pencil(ink)
   not ink.is_won()
     and Square.all().all(it => pencil.has(it) or @game.chart.at(it) == ink.chart.at(it))

@@ -1,6 +1,7 @@
 // A worksheet written as short text, for saving and for Undo.
 import json { Json }
-import ./crosses { Crosses }
+import ./chart { same_squares_make_same_chart }
+import ./crosses { Crosses, same_squares_make_same_crosses }
 import ./game { Game }
 import ./line { Line }
 import ./notation { records }
@@ -55,10 +56,29 @@ fn read_line(written: WrittenLine, take game: Game) -> Line {
 }
 
 // Each square that began blank gets two letters from a to p, which hold four of its bits each.
+spec fn records_crosses(written: Text?, crosses: Crosses, game: Game) -> Bool {
+  squares = game.puzzle.givens.blanks()
+  if written is some(text) {
+    text.size == 2 * squares.size and every i, square in squares {
+      bits_of(text[2 * i], text[2 * i + 1]) == crosses.bits(square)
+    }
+  } else {
+    crosses == Crosses()
+  }
+}
+
 fn write_crosses(crosses: Crosses, game: Game) -> Text? {
+  claim records_crosses(result, crosses, game)
+
   if crosses == Crosses() { return none }
   var text = ""
-  for square in game.puzzle.givens.blanks() {
+  squares = game.puzzle.givens.blanks()
+  for i, square in squares {
+    invariant text.size == 2 * i
+    invariant every done in 0..i {
+      bits_of(text[2 * done], text[2 * done + 1]) == crosses.bits(squares[done])
+    }
+
     text.push('a' + crosses.bits(square) / 16)
     text.push('a' + crosses.bits(square) % 16)
   }
@@ -73,14 +93,67 @@ fn bits_of(high: u8, low: u8) -> u8 {
 // Text of the wrong length isn't about this chart.
 fn read_crosses(written: Text?, game: Game) -> Crosses {
   claim are_at_sea(result, game)
+  claim if written is not some(text) or text.size == 2 * game.winds_to_find() {
+    records_crosses(written, result, game)
+  }
 
   var crosses = Crosses()
   text = written else return crosses
   squares = game.puzzle.givens.blanks()
   if text.size != 2 * squares.size { return crosses }
   for i, square in squares {
+    invariant are_at_sea(crosses, game)
+    invariant every done in 0..i {
+      bits_of(text[2 * done], text[2 * done + 1]) == crosses.bits(squares[done])
+    }
+
     crosses.set_bits(square, bits_of(text[2 * i], text[2 * i + 1]))
   }
 
   crosses
+}
+
+// Ink, pencil, the guess and both sets of crosses read back as they were written.
+pub proof fn reads_back(saved: Worksheet, later: Game) {
+  require saved.game.puzzle == later.puzzle
+  claim restore(later, write(saved)) == saved
+
+  work = write(saved)
+  restored = restore(later, work)
+  text_records_one_chart(work.winds, saved.game, restored.game)
+  text_records_one_set_of_crosses(work.crosses, saved.crosses, restored.crosses, saved.game)
+  if saved.line is some(line) { line_reads_back(line, saved.game) }
+}
+
+proof fn line_reads_back(line: Line, game: Game) {
+  require is_on(line, game) and if line.guess is some(square) { game.can_change(square) }
+  claim read_line(write_line(line), game) == line
+
+  written = write_line(line)
+  restored = read_line(written, game)
+  text_records_one_chart(written.winds, line.game, restored.game)
+  text_records_one_set_of_crosses(
+    written.crosses_before, line.crosses_before, restored.crosses_before, game,
+  )
+}
+
+proof fn text_records_one_chart(text: Str, a: Game, b: Game) {
+  require a.puzzle == b.puzzle and records(text, a) and records(text, b)
+  claim a == b
+
+  prove every square in a.puzzle.givens.blanks() {
+    a.chart.wind_at(square) == b.chart.wind_at(square)
+  }
+
+  same_squares_make_same_chart(a.chart, b.chart)
+}
+
+proof fn text_records_one_set_of_crosses(written: Text?, a: Crosses, b: Crosses, game: Game) {
+  require are_at_sea(a, game) and records_crosses(written, a, game)
+  require are_at_sea(b, game) and records_crosses(written, b, game)
+  claim a == b
+
+  prove every square in game.puzzle.givens.blanks() { a.bits(square) == b.bits(square) }
+
+  same_squares_make_same_crosses(a, b)
 }

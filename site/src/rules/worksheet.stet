@@ -2,7 +2,7 @@
 import ./compass { Direction }
 import ./crosses { Crosses, is_one_change }
 import ./game { Game }
-import ./line { Ending, Line }
+import ./line { Ending, Line, is_open_over }
 import ./square { Square }
 
 pub type Worksheet {
@@ -11,7 +11,7 @@ pub type Worksheet {
   pub readonly line: Line?,
 }
   claim are_at_sea(@crosses, @game)
-  claim if @line is some(line) { is_on(line, @game) and line.fits(@game) }
+  claim if @line is some(line) { is_on(line, @game) and is_open_over(line, @game) }
   claim every method { @game.puzzle == old @game.puzzle }
   claim every method except [end_line, start_over] { keeps_line_open(old self, self) }
 
