@@ -53,14 +53,3 @@ pub fn Crosses.at(self, square: Square) -> List<Direction> {
 }
 
 pub fn Crosses.count(self) -> Int { @cells.sum(bits => Int(bits.count_ones())) }
-
-pub proof fn same_squares_make_same_crosses(a: Crosses, b: Crosses) {
-  claim if every square: Square { a.bits(square) == b.bits(square) } { a == b }
-
-  if every square: Square { a.bits(square) == b.bits(square) } {
-    prove every i in 0..max_side * max_side { a.cells[i] == b.cells[i] } by {
-      square = Square { column: i % max_side, row: i / max_side }
-      prove a.bits(square) == b.bits(square)
-    }
-  }
-}

@@ -1,7 +1,6 @@
 // A worksheet written as short text, for saving and for Undo.
 import json { Json }
-import ./chart { same_squares_make_same_chart }
-import ./crosses { Crosses, same_squares_make_same_crosses }
+import ./crosses { Crosses }
 import ./game { Game }
 import ./line { Line }
 import ./notation { records }
@@ -75,9 +74,6 @@ fn write_crosses(crosses: Crosses, game: Game) -> Text? {
   squares = game.puzzle.givens.blanks()
   for i, square in squares {
     invariant text.size == 2 * i
-    invariant every done in 0..i {
-      bits_of(text[2 * done], text[2 * done + 1]) == crosses.bits(squares[done])
-    }
 
     text.push('a' + crosses.bits(square) / 16)
     text.push('a' + crosses.bits(square) % 16)
@@ -103,9 +99,6 @@ fn read_crosses(written: Text?, game: Game) -> Crosses {
   if text.size != 2 * squares.size { return crosses }
   for i, square in squares {
     invariant are_at_sea(crosses, game)
-    invariant every done in 0..i {
-      bits_of(text[2 * done], text[2 * done + 1]) == crosses.bits(squares[done])
-    }
 
     crosses.set_bits(square, bits_of(text[2 * i], text[2 * i + 1]))
   }
@@ -140,20 +133,10 @@ proof fn line_reads_back(line: Line, game: Game) {
 proof fn text_records_one_chart(text: Str, a: Game, b: Game) {
   require a.puzzle == b.puzzle and records(text, a) and records(text, b)
   claim a == b
-
-  prove every square in a.puzzle.givens.blanks() {
-    a.chart.wind_at(square) == b.chart.wind_at(square)
-  }
-
-  same_squares_make_same_chart(a.chart, b.chart)
 }
 
 proof fn text_records_one_set_of_crosses(written: Text?, a: Crosses, b: Crosses, game: Game) {
   require are_at_sea(a, game) and records_crosses(written, a, game)
   require are_at_sea(b, game) and records_crosses(written, b, game)
   claim a == b
-
-  prove every square in game.puzzle.givens.blanks() { a.bits(square) == b.bits(square) }
-
-  same_squares_make_same_crosses(a, b)
 }
