@@ -107,7 +107,7 @@ test "a finish that couldn't be saved still counts when another tab's winds win"
 type Step = draw | turn_page | fill_or_make_room | reload
 
 // A tab on one of the first two charts, with the winds that it couldn't save, by chart.
-data Player { tab: BrowserTab, chart: Int = 1, unsaved: Map<Int, Str> = Map() }
+data Player { tab: BrowserTab, chart: Int = 1, unsaved: Map<Int, Text> = Map() }
 
 // Draws are the likeliest, so that tabs often have several to save, and meet on one chart.
 const steps: List<Step> = List.filled(9, Step.draw)
@@ -115,11 +115,27 @@ const steps: List<Step> = List.filled(9, Step.draw)
   + List.filled(4, Step.fill_or_make_room)
   + [Step.reload]
 
+type Tool = ink | pencil | cross
+
+// Changes D3, where `shown` should be now, and returns what should be there afterward.
+fn use_on_d3(tab: BrowserTab, tool: Tool, wind: Str, shown: Str) -> Text {
+  tab.press_in(square("D3"), "enter")
+  if tool == :cross {
+    for key in ["k", "w", "k"] { tab.press(key) }
+    return if shown == "blank" { "blank, with north crossed off" } else { "blank" }
+  }
+
+  if tool == :pencil { tab.press("t") }
+  tab.press_in("Blow {wind}", "enter")
+  if tool == :pencil { "{wind}, in pencil, the line's guess" } else { wind }
+}
+
 test "whatever two tabs do as storage fills and empties, they show and save the right winds" {
   set_time_limit(120s)
-  var rng = random.new(each(1, 2, 3))
+  (seed, tool) = each((1, Tool.ink), (2, :ink), (3, :ink), (4, :pencil), (5, :cross))
+  var rng = random.new(seed)
   var players = [Player { tab: open_tab("/?chart=1") }, Player { tab: open_tab("/?chart=1") }]
-  var saved = Map<Int, Str>(), is_full = false
+  var saved = Map<Int, Text>(), is_full = false
 
   // These tabs never move, so they show just what's saved. D3 starts blank on both charts.
   onlookers = [open_tab("/?chart=1"), open_tab("/?chart=2")]
@@ -129,9 +145,8 @@ test "whatever two tabs do as storage fills and empties, they show and save the 
     match steps[rng.below(steps.size)] {
       :draw => {
         wind = Direction.of_eighths(rng.below(8)).label
-        tab.press_in(square("D3"), "enter")
-        tab.press_in("Blow {wind}", "enter")
-        players[who].unsaved[chart] = wind
+        shown = players[who].unsaved.get(chart) else saved.get(chart) else "blank"
+        players[who].unsaved[chart] = use_on_d3(tab, tool, wind, shown)
         if not is_full {
           for number, drawn in replace(edit players[who].unsaved, Map()) {
             if saved.get(number) != drawn { _ = players[1 - who].unsaved.swap_remove(number) }
