@@ -119,6 +119,18 @@ test "each ending has a key, and only inking keeps the line's crosses" {
   expect status(tab) == "No line is open." and tab.is_focused(css(".squares [aria-current]"))
 }
 
+test "the keys go on working when a line disables or removes the button that has the focus" {
+  tab = open_tab("/")
+
+  // Asking for a size moves the test to Chromium, which has its own rules for the focus.
+  expect tab.bounding_box("Hint").width > 0.0
+  tab.press_in(each("Hint", "Try a line"), "t")
+  tab.press("d")
+  tab.press_in("Drop it", "i")
+  for key in ["down", "c"] { tab.press(key) }
+  expect (contents(tab, "E1"), contents(tab, "E2")) == ("east", "southeast")
+}
+
 test "what's left in a square suits its neighbors in pencil too" {
   tab = open_tab("/")
   cross_off(tab, "east", "E1")

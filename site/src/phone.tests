@@ -49,6 +49,17 @@ test "the whole chart, the rose and each bird's whole log fit together, at their
   }
 }
 
+test "on The Pacific 2, a line's controls and each bird's log fit without scrolling" {
+  tab = open_on_phone("/?sea=pacific&chart=2", true)
+  tab.tap("Try a line")
+  for _ in 0..12 {
+    tab.press("n")
+    for box in tab.bounding_boxes(css(".masthead, .board, .pencil-case, .rose, .flight-log")) {
+      expect box.y >= 0.0 and box.y + box.height <= F64(screen_height)
+    }
+  }
+}
+
 test "the longest note pushes nothing off the screen, and nothing overlaps, even with a hint" {
   tab = open_on_phone("/?sea=coral&chart=26", true)
   tab.click("Hint")
