@@ -149,6 +149,11 @@ pub fn Session.mark(edit self, wind: Direction?) {
 // Crosses a wind off in the selected square, or brings it back.
 pub fn Session.set_cross(edit self, wind: Direction, is_crossed: Bool) {
   claim @sheet.game == old @sheet.game and @sheet.line == old @sheet.line
+  claim if @sheet.drawn().chart.at(@selected) == :blank {
+    is_one_change(old @sheet.crosses, @sheet.crosses, @selected, wind, is_crossed)
+  } else {
+    @sheet.crosses == old @sheet.crosses
+  }
 
   if not @sheet.can_cross(@selected) { return }
   var crossed = copy @sheet
