@@ -41,14 +41,15 @@ It's written in Stet, whose pages are experimental. It has only been tried in Ch
   ink can't change meanwhile. The first pencil wind is the guess, which can change only while it's
   the only one. Tracks, logs, clashes, the rose and the note treat pencil as drawn. The tally counts
   it apart, and it never finishes a chart.
-- **A line ends in three ways.** "Ink it" turns its pencil to ink, which nothing else does, and keeps
-  its crosses. "Drop it" leaves the ink and the crosses just as they were when it opened. "Rule it
-  out" drops it, crosses off its guess, right or wrong, and selects that square.
-- **Crosses are only notes.** Any wind of a blank square can be crossed off and brought back. Crosses
-  never draw a wind or stop one, and a wind hides its square's until it's rubbed out. The square's
-  note names them, and what's left that suits the neighbors. A finished chart takes no line or cross.
-- **A hint is true, whatever is crossed off.** A wrong wind comes first, then a blank square whose true
-  wind is crossed off, and then a step. There are none while a line is open.
+- **A line ends in three ways.** "Ink it" turns its pencil to ink, which nothing else does, and
+  keeps its crosses. "Drop it" leaves the ink and the crosses just as they were when it opened.
+  "Rule it out" drops it, crosses off its guess, right or wrong, and selects that square.
+- **Crosses are only notes.** Any wind of a blank square can be crossed off and brought back.
+  Crosses never draw a wind or stop one, and a wind hides its square's until it's rubbed out. The
+  square's note names them, and what's left that suits the neighbors. A finished chart takes no line
+  or cross.
+- **A hint is true, whatever is crossed off.** A wrong wind comes first, then a blank square whose
+  true wind is crossed off, and then a step. There are none while a line is open.
 - **Lines and crosses are undone and saved as winds are.** Opening a line, each change and each
   ending are one step. Earlier saves are all ink.
 - **Ink, pencil, the guess and givens differ without color,** and to a screen reader. It's always
@@ -72,14 +73,20 @@ Where the brief is silent, the page decides as follows.
 - A finished chart ignores further marks, until you undo or start over.
 - While the rose is set to cross off, so are the keys and dragging. Rub out still rubs out a wind.
   That setting isn't saved or undone, and each chart opens ready to draw.
-- Only ink tints the water and streams. A change of a cross takes a hint away, as one of a wind does.
-- Start over counts the crosses that winds hide, since it clears those too.
+- Only ink tints the water and streams. A change of a cross takes a hint away, as one of a wind
+  does.
+- Start over counts the crosses that winds hide, since it clears those too. A line that has no
+  pencil yet gives it nothing to count, and the tally doesn't mention it.
+- A hint scrolls into sight, since on a phone it may be below the screen.
+- A saved line that doesn't fit its chart's ink is left out, and the ink is kept. A tab that still
+  has an earlier release open sees only the ink, and its next move drops every chart's line and
+  crosses.
 - If another tab changes one of its numbers while Start over is asking, it asks with the new
   numbers. Going to another chart keeps the winds.
-- A finish that couldn't be saved still counts, even if another tab's winds win on that chart. A save
-  that recovers also notes the charts that this tab opened, as the ones to come back to.
-- The keys around S go by where they lie on a QWERTY keyboard, whatever letters they type. H, N and
-  the shortcuts go by their letters.
+- A finish that couldn't be saved still counts, even if another tab's winds win on that chart. A
+  save that recovers also notes the charts that this tab opened, as the ones to come back to.
+- The keys around S go by where they lie on a QWERTY keyboard, whatever letters they type. The
+  other shortcuts go by their letters. K sets the rose, T tries a line, and I, P and L end it.
 - For someone who asks for reduced motion, things may fade, but nothing moves. The streams are
   still lines, and the flock rests at its landfalls.
 
@@ -103,30 +110,46 @@ What a player reasons from:
 - The square, the days and the totals behind "N winds must add up to" are right. However the blanks
   are filled, the leg arrives just if the bird meets that many winds, and they come to those totals.
 - The pins that are listed for a square are just the birds' fixes there, in the flock's order, each
-  with its day and whether it's a departure, a sighting or a landfall. Any winds that keep rule 1 for
-  a bird's flight bring it there on that day.
+  with its day and whether it's a departure, a sighting or a landfall. Any winds that keep rule 1
+  for a bird's flight bring it there on that day.
 - The clashes that are found are just the neighbors that break rule 2.
-- There's a hint until the chart is won. A wind that it calls wrong is wrong. Otherwise its wind is
-  the true one, and the birds that it names wait in its square and, with the neighbors, rule out
-  every other. Taking a hint draws that wind or rubs out the wrong one, and changes no other square.
+- There's a hint until the chart is won, except in a line. It names a wrong wind just when there is
+  one. Next it names a blank square whose true wind is crossed off, if there is one. Otherwise its
+  wind is the true one, and the birds that it names wait in its square and, with the neighbors, rule
+  out every other, with no help from crosses. Taking a hint rubs out the wrong wind, removes that
+  one cross or draws the true wind, and changes nothing else on the chart.
 
 Play, whichever handler acts:
 
-- A player can't change the land or a given wind, and wins just when the chart keeps the rules. A
-  mark in any other square is drawn, unless the chart is finished.
+- A player can't change the land or a given wind, and wins just when the ink keeps the rules. A
+  mark in any other square is drawn, unless the chart is finished, or a line is open and the square
+  has ink, or the guess while there's other pencil.
 - The chart that's shown is the player's own, but for a trial wind in the selected square. That
-  never covers land or a given.
+  only covers a square that could be marked.
 - A hint on show is true of the chart as it is now, not counting a trial wind.
 - The puzzle is the one that the setter gives for the open sea and number. No move changes it, nor
   does Undo or another tab's work, and the compiler checks that only the address opens a chart.
-- Winds that are written as text, for saving or for Undo, read back as the same winds.
+- Ink, pencil, the guess and crosses that are written as text, for saving or for Undo, read back the
+  same. So do the crosses that dropping a line would bring back.
 - Nothing starts a chart over until a question has been answered yes. What the question says is only
   tested.
 
+Lines and crosses:
+
+- Whatever moves are made in a line, dropping it leaves the ink and the crosses as they were when it
+  opened. Ruling it out does the same, but for a cross on its guess, and selects that square. Inking
+  it makes its pencil ink and keeps its crosses, and no other move turns pencil to ink. Undo, Redo
+  and other tabs bring back a whole chart, and that it's the right one is only tested.
+- A finished chart has no line, and pencil never lies over ink. A line has a guess just when it has
+  pencil, and no mark moves the guess to another square.
+- Crossing off or bringing back changes that one cross, in a blank square, and no wind. Drawing or
+  rubbing out changes no cross. The crosses that are listed for a square are its own, unless a wind
+  hides them, and what's left is just the other winds that suit its neighbors, pencil included.
+
 Saving:
 
-- Merging this tab's unsaved charts with the saved ones replaces only saved winds that this tab drew
-  over, loses no finish, and leaves every other chart alone. It has all of this tab's winds, except
+- Merging this tab's unsaved charts with the saved ones replaces only saved work that this tab drew
+  over, loses no finish, and leaves every other chart alone. It has all of this tab's work, except
   on a chart that another tab has changed. Keeping track of what's unsaved and what it was drawn
   over is only tested, and so are reading and writing the storage.
 
@@ -137,29 +160,31 @@ They're about calls that return, so they don't rule out a panic, or a setter tha
 
 - On all 600 charts: that the setter finishes, that a puzzle's land is that of its sea's map, that
   its birds set out from beside a coast and come down on that land, and that the solver needs each
-  wind that's given. For ten charts, a plain search that doesn't use the solver finds the same single
-  answer.
+  wind that's given. For ten charts, a plain search that doesn't use the solver finds the same
+  single answer.
 - That a sea and a number give the puzzle that they always have. A digest covers every wind, given
   and flight of the 600, in native code. The page's own JavaScript is tested on a logbook from the
   first release, with a chart from each sea.
 - That a hint is an easy step, and spares you birds that it doesn't need.
-- That Undo and Redo bring back the right charts, against a plain list of them.
+- That Undo and Redo bring back the right ink, line and crosses, against a plain list of them.
 - That each control makes the right move, and that each move is saved. That takes in dragging, the
   keys and the focus, addresses, two tabs at once, a tab that has missed another's save, and full
   storage, where two tabs are compared with a plain model. test/keyboards.py tries other layouts,
   and test/crash.py kills the browser in mid-play.
   Two tabs that save within a few milliseconds of each other can still lose one of the two moves.
-- That Start over's question counts the right winds, and that no key gets past it.
+- That Start over's question counts the right ink, pencil and crosses, and that no key gets past it.
 - All that's drawn and said: the coasts, tracks, clashes, streams and tally, each sea's count, which
-  birds begin a day in a square, and the sentences that put pins, totals and hints into words.
-- That the chart, the rose and the log fit a phone, for every bird of a chart from each sea.
+  birds begin a day in a square, which kind of arrow a wind gets, and the sentences that put pins,
+  totals, crosses and hints into words.
+- That the chart, the rose, the log and the controls for lines and crosses fit a phone, for every
+  bird of a chart from each sea, with and without a line.
 - Reduced motion, in Chromium. Page tests watch the flock, and test/motion.py the style sheets.
 
 ## The code
 
 | In site/src | What it has |
 |-|-|
-| rules/ | The rules and their claims. Start at puzzle.stet. reasoning.stet says what "worked out" means |
+| rules/ | The rules and their claims. Start at puzzle.stet. reasoning.stet says what "worked out" means. worksheet.stet has lines and crosses, and work.stet writes them down |
 | setting/ | The seas, their weather, and the setter |
 | drawing/ | The geometry of coasts, marks and streamlines |
 | state/ | The open chart and its claims, in session.stet. Also strokes, keys, and what's saved. drafts.stet merges it with other tabs' work |
@@ -168,7 +193,8 @@ They're about calls that return, so they don't rule out a panic, or a setter tha
 Saved winds and links name a chart by its sea and number. If the setter changes, so do the charts,
 and `key_of` in state/logbook.stet has to change with it.
 
-The page uses Stet's look, icons, dialog, shortcuts and undo. It leaves out extra/zoomable, since
-a drag on the chart draws a wind and can't also pan, and the browser's own pinch still zooms. It
+The page uses Stet's look, icons, dialog, shortcuts and undo. It leaves out extra/zoomable, since a
+drag on the chart draws a wind and can't also pan, and the browser's own pinch still zooms. It
 leaves out toasts and tooltips too, because a hint has to stay in sight while you think, and a
-finger can't hover.
+finger can't hover. Draw and Cross off are two pressed buttons and not tabs, since they have no
+panels, and the arrow keys belong to the chart.
