@@ -7,8 +7,8 @@ the last arrow is right, the whole chart streams and the flock flies it again.
 There are six seas, from a small gulf with three birds to the Pacific with twelve, and each has 100
 charts. Drag from a square the way that its wind blows, or use the compass rose or the keyboard.
 Choose a bird to see where your winds take it. A hint says which square can be worked out next, and
-why. You can try a line in pencil, and cross winds off. Your work is saved in the browser, and a
-chart's address can be sent to a friend.
+why. Fill in draws the winds that their neighbors settle. You can try a line in pencil, and cross
+winds off. Your work is saved in the browser, and a chart's address can be sent to a friend.
 
 It's written in Stet, whose pages are experimental. It has only been tried in Chromium.
 
@@ -35,8 +35,8 @@ It's written in Stet, whose pages are experimental. It has only been tried in Ch
 - **Pins and givens don't rest on color alone.** A square's note names each bird that's pinned
   there, in the flock's order, with what happens and on which day. A given wind differs from yours
   in shape.
-- **On a phone of 390 by 800,** the whole chart, the rose, the followed bird's log and the controls
-  for lines and crosses fit on the screen together, when no hint is on show.
+- **On a phone of 390 by 800,** the whole chart, the rose, the followed bird's log, Fill in and the
+  controls for lines and crosses fit on the screen together, when no hint is on show.
 - **A line is tried in pencil,** one at a time. Pencil goes only where there's no ink or given, and
   ink can't change meanwhile. The first pencil wind is the guess, which can change only while it's
   the only one. Tracks, logs, clashes, the rose and the note treat pencil as drawn. The tally counts
@@ -54,6 +54,13 @@ It's written in Stet, whose pages are experimental. It has only been tried in Ch
   ending are one step. Earlier saves are all ink.
 - **Ink, pencil, the guess and givens differ without color,** and to a screen reader. It's always
   plain whether a line is open, and whether the rose will draw or cross off.
+- **Fill in goes by the neighbors alone.** It draws the wind of the first blank square, in reading
+  order, whose neighbors allow only one, and looks again until there's none. It pays no heed to
+  birds, crosses or the answer. It never changes a wind or adds a clash, and if all your winds are
+  right, so are those that it draws.
+- **What Fill in draws are ordinary winds.** A press is one step of Undo. It takes a hint away, and
+  leaves the selection and the rose's setting alone. It's available just when it would draw a wind.
+- **A cross is an X,** on all eight of the rose's winds.
 
 ## The rules
 
@@ -73,6 +80,8 @@ Where the brief is silent, the page decides as follows.
 - A finished chart ignores further marks, until you undo or start over.
 - While the rose is set to cross off, so are the keys and dragging. Rub out still rubs out a wind.
   That setting isn't saved or undone, and each chart opens ready to draw.
+- In a line, Fill in reads the pencil as well as the ink, and draws in pencil, as you would. If the
+  line has no guess yet, the first wind that it draws is the guess.
 - Only ink tints the water and streams. A change of a cross takes a hint away, as one of a wind
   does.
 - Start over counts the crosses that winds hide, since it clears those too. A line that has no
@@ -86,7 +95,8 @@ Where the brief is silent, the page decides as follows.
 - A finish that couldn't be saved still counts, even if another tab's winds win on that chart. A
   save that recovers also notes the charts that this tab opened, as the ones to come back to.
 - The keys around S go by where they lie on a QWERTY keyboard, whatever letters they type. The
-  other shortcuts go by their letters. K sets the rose, T tries a line, and I, P and L end it.
+  other shortcuts go by their letters. F fills in, K sets the rose, T tries a line, and I, P and L
+  end it.
 - For someone who asks for reduced motion, things may fade, but nothing moves. The streams are
   still lines, and the flock rests at its landfalls.
 
