@@ -51,7 +51,7 @@ pub fn Game.is_won(self) -> Bool {
   @chart == @puzzle.answer
 }
 
-spec fn are_at_odds(chart: Chart, a: Square, b: Square) -> Bool {
+pub spec fn are_at_odds(chart: Chart, a: Square, b: Square) -> Bool {
   a.touches(b)
     and chart.at(a) is :wind(first)
     and chart.at(b) is :wind(second)

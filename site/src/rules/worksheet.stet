@@ -1,8 +1,10 @@
 // All that a player has put on a chart: the game, whose winds are in ink, and the notes beside it.
+import ./chart { Chart, completes, extends }
 import ./compass { Direction }
 import ./crosses { Crosses, is_one_change }
-import ./game { Game }
+import ./game { Game, are_at_odds }
 import ./line { Ending, Line, is_open_over }
+import ./settled { first_settled, has_settled_square }
 import ./square { Square }
 
 pub type Worksheet {
@@ -106,6 +108,34 @@ pub fn Worksheet.mark(edit self, square: Square, wind: Direction?) {
     if line.guess is none or line.guess == square { line.guess = wind.map(_ => square) }
   } else {
     @game.mark(square, wind)
+  }
+}
+
+pub fn Worksheet.can_fill_in(self) -> Bool {
+  claim result == has_settled_square(@drawn().chart)
+
+  first_settled(@drawn().chart) is not none
+}
+
+// What filling in may do to a chart. It changes no wind that's there, and adds no clash. If all the
+// winds were right, they still are.
+pub spec fn does_no_harm(before: Chart, after: Chart, answer: Chart) -> Bool {
+  extends(after, before)
+    and every a: Square {
+      every b: Square { are_at_odds(before, a, b) or not are_at_odds(after, a, b) }
+    }
+    and if completes(answer, before) { completes(answer, after) }
+}
+
+// Draws the winds that the neighbors settle, one at a time, just as the player would.
+pub fn Worksheet.fill_in(edit self) {
+  claim does_no_harm(old @drawn().chart, @drawn().chart, @game.puzzle.answer)
+  claim not has_settled_square(@drawn().chart)
+  claim @crosses == old @crosses and (@line is none) == (old @line is none)
+
+  loop {
+    (square, wind) = first_settled(@drawn().chart) else return
+    @mark(square, wind)
   }
 }
 

@@ -1,4 +1,5 @@
 import random
+import ../setting/seas { Sea }
 import ../setting/setter { set_puzzle }
 import ./helpers { named, small_puzzle }
 import ./notation
@@ -55,6 +56,62 @@ test "ruling out a guess that was crossed off already leaves it crossed off" {
   sheet.mark(named("F2"), :south)
   sheet.end_line(:rule_out)
   expect sheet == before
+}
+
+test "filling in an empty line makes its first wind the guess, and a later fill keeps that" {
+  var sheet = first_chart()
+  sheet.mark(named("D1"), :southeast)
+  sheet.mark(named("D4"), :northwest)
+  sheet.open_line()
+  sheet.fill_in()
+  expect sheet.pencil() == [named("C1"), named("C2"), named("C4")]
+  sheet.mark(named("E1"), :east)
+  sheet.fill_in()
+  expect sheet.pencil().has(named("F2")) and sheet.guess() == (named("C1"), Direction.south)
+}
+
+// Fill in, from the ticket's words. It returns the winds in the order that they're drawn.
+fn plainly_filled(take chart: Chart) -> List<(Square, Direction)> {
+  var drawn = List<(Square, Direction)>()
+  loop {
+    var settled = List<(Square, Direction)>()
+    for square in chart.blanks() {
+      beside = Direction.all.filter_map(way => chart.wind_at(try square.step(way)))
+      suited = Direction.all.filter(
+        wind => beside.all(it => (Int(it) - Int(wind)).floor_mod(8) is 7 | 0 | 1)
+      )
+      if suited.size == 1 { settled.push((square, suited[0])) }
+    }
+
+    (square, wind) = settled.min_by(it => (it.0.row, it.0.column)) else return drawn
+    chart.set(square, :wind(wind))
+    drawn.push((square, wind))
+  }
+}
+
+test "filling in agrees with a plain model, among right and wrong winds, crosses and pencil" (
+  sea: Sea,
+  seed: u32,
+  is_in_line: Bool,
+) {
+  set_time_limit(120s)
+  var sheet = Worksheet(Game(set_puzzle(sea, 1))), rng = random.new(seed)
+  for square in sheet.game.chart.blanks() {
+    true_wind = sheet.game.puzzle.answer.wind_at(square) else panic("the answer has a blank")
+    match rng.below(12) {
+      0 | 1 | 2 => sheet.mark(square, true_wind)
+      3 => sheet.mark(square, Direction.of_eighths(Int(true_wind) + rng.below(5) - 2))
+      4 | 5 => sheet.set_cross(square, true_wind, true)
+      else => {}
+    }
+  }
+
+  if is_in_line { sheet.open_line() }
+  var by_hand = copy sheet
+  for (square, wind) in plainly_filled(sheet.game.chart) { by_hand.mark(square, wind) }
+  expect sheet.can_fill_in() == (by_hand != sheet)
+  sheet.fill_in()
+  expect sheet == by_hand
 }
 
 // The ticket's rules, with lists. The first pencil wind is the guess.
