@@ -9,9 +9,10 @@ import ../rules/game { Game }
 import ../rules/hint { Hint, is_true_of, next_hint }
 import ../rules/line { Ending }
 import ../rules/notation { records }
+import ../rules/settled { has_settled_square }
 import ../rules/square { Square }
 import ../rules/work { Work }
-import ../rules/worksheet { Worksheet, ends_line, keeps_line_open }
+import ../rules/worksheet { Worksheet, does_no_harm, ends_line, keeps_line_open }
 import ../setting/seas { Sea }
 import ../setting/setter { ChartNumber, set_puzzle }
 
@@ -144,6 +145,20 @@ pub fn Session.mark(edit self, wind: Direction?) {
   var marked = copy @sheet
   marked.mark(@selected, wind)
   @take_step(marked)
+}
+
+// Draws all that the neighbors settle, as one step. In a line, it's in pencil.
+pub fn Session.fill_in(edit self) {
+  claim does_no_harm(old @sheet.drawn().chart, @sheet.drawn().chart, @sheet.game.puzzle.answer)
+  claim not has_settled_square(@sheet.drawn().chart)
+  claim @sheet.crosses == old @sheet.crosses and (@sheet.line is none) == (old @sheet.line is none)
+  claim @selected == old @selected and @is_crossing == old @is_crossing
+  claim if old @sheet.can_fill_in() { @hint is none } else { identical(self, old self) }
+
+  if not @sheet.can_fill_in() { return }
+  var filled = copy @sheet
+  filled.fill_in()
+  @take_step(filled)
 }
 
 // Crosses a wind off in the selected square, or brings it back.

@@ -7,6 +7,7 @@ type Step =
   | select(Place)
   | try_out(Direction?)
   | mark(Direction?)
+  | fill_in
   | set_cross(Direction, Bool)
   | open_line
   | end_line(Ending)
@@ -21,6 +22,7 @@ fn act(edit session: Session, step: Step, saved: Work) {
     :select(place) => session.select(named(place.name.upper_ascii()))
     :try_out(wind) => session.try_out(wind)
     :mark(wind) => session.mark(wind)
+    :fill_in => session.fill_in()
     :set_cross(wind, is_crossed) => session.set_cross(wind, is_crossed)
     :open_line => session.open_line()
     :end_line(ending) => session.end_line(ending)
@@ -114,6 +116,17 @@ test "a trial wind isn't shown over ink in a line, or over a guess that's fixed"
   session.select(named(each("E1", "F2")))
   session.try_out(:north)
   expect session.shown() == session.sheet.drawn().chart
+}
+
+test "Fill in pays no heed to a trial wind" {
+  var session = Session(:hauraki, 1, Work {})
+  session.try_out(:east)
+  session.fill_in()
+  expect session.sheet.game.winds_drawn() == 0 and not session.history.can_undo()
+  session.mark(:east)
+  session.try_out(:west)
+  session.fill_in()
+  expect ["E1", "F2"].map(it => session.shown().wind_at(named(it))) == [:east, :southeast]
 }
 
 test "where a chart opens doesn't give away that a cross is wrong" {
