@@ -9,6 +9,7 @@ pub type Action =
   | blow(Direction)
   | go(Direction)
   | rub_out
+  | fill_in
   | switch_rose
   | open_line
   | end_line(Ending)
@@ -48,6 +49,7 @@ table digit_for(wind: Direction) -> Keys {
 // These are listed in the help. The rest are described there as groups.
 pub const listed_commands: List<Command<Action>> = [
   Command { id: :rub_out, label: "Rub out a wind", keys: "backspace" },
+  Command { id: :fill_in, label: "Fill in what the neighbors settle", keys: "f" },
   Command { id: :switch_rose, label: "Switch between drawing and crossing off", keys: "k" },
   Command { id: :open_line, label: "Try a line", keys: "t" },
   Command { id: :end_line(:ink), label: "Ink the line", keys: "i" },
@@ -93,6 +95,7 @@ pub fn press(event: KeyEvent) {
     :blow(wind) => play.pick(wind)
     :go(way) => play.move_selection(way)
     :rub_out => play.rub_out()
+    :fill_in => play.fill_in()
     :switch_rose => play.set_crossing(not play.is_crossing)
     :open_line => play.open_line()
     :end_line(ending) => play.end_line(ending)

@@ -31,6 +31,7 @@ pub live drawn = @sheet.drawn()
 pub live is_line_open = @sheet.line is not none
 pub live is_won = @game.is_won()
 pub live can_cross = @sheet.can_cross(@selected)
+pub live can_fill_in = @sheet.can_fill_in()
 pub live crosses_here = @sheet.crosses_shown(@selected)
 pub live counts = @sheet.counts()
 pub live can_start_over = @counts.ink + @counts.pencil + @counts.crosses > 0
@@ -67,6 +68,7 @@ pub fn pick(wind: Direction) {
 }
 
 pub fn rub_out() { make_move(session => session.mark(none)) }
+pub fn fill_in() { make_move(session => session.fill_in()) }
 pub fn open_line() { make_move(session => session.open_line()) }
 pub fn end_line(ending: Ending) { make_move(session => session.end_line(ending)) }
 pub fn take_hint() { make_move(session => session.take_hint()) }

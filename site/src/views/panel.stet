@@ -1,5 +1,6 @@
 // Everything beside the chart.
 import icons { Icon }
+import ../state/keys
 import ../state/play
 import ./finale { Congratulations }
 import ./flock { FlightLog, Flock }
@@ -47,6 +48,16 @@ view Tools() {
   <div class="tools">
     <button disabled={play.is_won or play.is_line_open} on.click={play.ask_for_hint()}>
       <Icon name={icons.lightbulb}/>"Hint"
+    </button>
+    // A press always disables it, so it hands the focus to the chart.
+    <button
+      disabled={not play.can_fill_in}
+      on.click={
+        play.fill_in()
+        keys.focus_selection()
+      }
+    >
+      <Icon name={icons.paint_bucket}/>"Fill in"
     </button>
     <button class="ghost" disabled={not play.can_undo} on.click={play.undo_step()}>
       <Icon name={icons.undo_2}/>"Undo"
