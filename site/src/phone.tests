@@ -1,6 +1,6 @@
 // What fits on a phone's screen.
 import test_tabs { BrowserTab, css, open_blank_tab }
-import ./playing { contents, square }
+import ./playing { contents, square, text_of }
 
 with test_tabs
 
@@ -55,6 +55,19 @@ test "on The Pacific 2, a line's controls and each bird's log fit without scroll
   for _ in 0..12 {
     tab.press("n")
     for box in tab.bounding_boxes(css(".masthead, .board, .pencil-case, .rose, .flight-log")) {
+      expect box.y >= 0.0 and box.y + box.height <= F64(screen_height)
+    }
+  }
+}
+
+test "on The Pacific 37, a tap fills in, and Fill in fits unscrolled with each bird's log" {
+  tab = open_on_phone("/?sea=pacific&chart=37", true)
+  tab.tap("Fill in")
+  expect "L8 J10 K10 L10".split_text(" ").all(name => contents(tab, name) == "south")
+  expect text_of(tab, ".tally") == "4 of 75 winds"
+  for _ in 0..12 {
+    tab.press("n")
+    for box in tab.bounding_boxes(css(".masthead, .board, .rose, .tools button, .flight-log")) {
       expect box.y >= 0.0 and box.y + box.height <= F64(screen_height)
     }
   }

@@ -97,10 +97,10 @@
   display: flex;
   flex-wrap: wrap;
   justify-content: space-between;
-  gap: 0.25rem;
+  gap: 0.15rem;
 }
 
-.tools button { padding-inline: 0.6rem }
+.tools button { gap: 0.25rem; padding-inline: 0.5rem; font-size: 0.875rem }
 
 .hint {
   display: flex;
@@ -159,8 +159,11 @@
   .pencil-case { grid-area: pencil }
   .hint-place { grid-area: hint }
 
-  .tools { grid-area: tools; display: grid; grid-template-columns: auto auto; gap: 0.15rem 0 }
-  .tools button { gap: 0.25rem; padding-inline: 0.35rem; font-size: 0.8125rem }
+  /* Hint and Fill in share a row. The other three fit in a second, without their icons. */
+  .tools { grid-area: tools }
+  .tools button { flex: 45%; padding-inline: 0.2rem; font-size: 0.8125rem }
+  .tools .ghost { flex: auto }
+  .tools .ghost svg { display: none }
 
   .square-note {
     grid-area: note;
