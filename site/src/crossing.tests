@@ -28,6 +28,15 @@ test "a cross lies the way that its wind blows, on the chart and on the rose" {
   expect tab.name_of(css(".petal:has(.cross)")) == "Blow southeast, crossed off"
 }
 
+test "a cross on the rose is an X for all eight winds" {
+  tab = open_tab("/")
+  for key in "k w e d c x z a q".words() { tab.press(key) }
+
+  // A box is measured round the turned shape, so that of a plus would be larger than north's X.
+  boxes = tab.bounding_boxes(css(".rose .cross"))
+  expect boxes.size == 8 and boxes.all(box => (box.width - boxes[0].width).abs() < 0.5)
+}
+
 test "each change of a cross is one step of Undo, and is saved" {
   tab = open_tab("/")
   cross_off(tab, "north west", "D3")

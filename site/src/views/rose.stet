@@ -47,7 +47,8 @@ view Petal(wind: Direction) {
   >
     <svg viewBox="-40 -40 80 80" aria-hidden="true">
       if play.is_line_open { <PencilArrow/> } else { <Arrow/> }
-      if @is_crossed { <Cross reach={19.0}/> }
+      // The petal is turned, so its cross is turned back to stay an X.
+      if @is_crossed { <g transform="rotate({Int(wind) * -45})"><Cross reach={19.0}/></g> }
     </svg>
   </button>
 }
