@@ -146,3 +146,10 @@ test "its key does nothing behind a dialog" {
   tab.press("f")
   expect winds_drawn(tab) == "E1 east; F2 southeast"
 }
+
+test "How to play explains Fill in, and lists its key" {
+  tab = open_tab("/")
+  tab.click("How to play")
+  expect tab.has_text(css(".help"), "Fill in draws the wind of each blank square whose neighbors")
+  expect tab.has_text(css(".help .shortcuts"), "Fill in what the neighbors settle")
+}

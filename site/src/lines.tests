@@ -143,7 +143,8 @@ test "what's left in a square suits its neighbors in pencil too" {
 test "How to play explains lines and crosses, with their marks and their keys" {
   tab = open_tab("/")
   tab.click("How to play")
-  expect text_of(tab, ".help h3") == "Drawing a wind | Trying a line | Crossing off | Keys"
+  expect text_of(tab, ".help h3")
+    == "Drawing a wind | Filling in | Trying a line | Crossing off | Keys"
   expect [".pencil-arrow", ".guess-disk", ".cross"].map(it => tab.count(css(".help {it}")))
     == [2, 1, 1]
   for control in ["Try a line", "Ink it", "Drop it", "Rule it out", "Cross off", "Draw"] {

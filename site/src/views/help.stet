@@ -87,6 +87,13 @@ view Controls() {
     "On a keyboard, move with the arrows, and blow with the eight keys around S, or around 5 on "
     "the number pad. Whatever your layout, the letters lie as on QWERTY."
   </p>
+  <h3>"Filling in"</h3>
+  <p>
+    <b>"Fill in"</b> " draws the wind of each blank square whose neighbors allow only one, taking "
+    "the first in reading order and looking again, until there's none. It pays no heed to birds or "
+    "crosses, so a wrong wind may lead to more. In a line it draws in pencil. One Undo takes it "
+    "all back."
+  </p>
   <h3>"Trying a line"</h3>
   <p>
     <b>"Try a line"</b> " lets you look ahead in pencil" <Sample><PencilArrow/></Sample>

@@ -48,7 +48,9 @@ view Petal(wind: Direction) {
     <svg viewBox="-40 -40 80 80" aria-hidden="true">
       if play.is_line_open { <PencilArrow/> } else { <Arrow/> }
       // The petal is turned, so its cross is turned back to stay an X.
-      if @is_crossed { <g transform="rotate({Int(wind) * -45})"><Cross reach={19.0}/></g> }
+      if @is_crossed {
+        <g transform="rotate({Int(wind) * -45})"><Cross reach={19.0}/></g>
+      }
     </svg>
   </button>
 }
