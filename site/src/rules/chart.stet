@@ -102,6 +102,15 @@ pub fn Chart.with_wind(self, square: Square, wind: Direction) -> Chart {
   changed
 }
 
+pub proof fn more_winds_allow_no_more(fuller: Chart, chart: Chart) {
+  require extends(fuller, chart)
+  claim every square: Square {
+    every wind: Direction {
+      chart.allows(square, wind) or not fuller.allows(square, wind)
+    }
+  }
+}
+
 pub proof fn same_squares_make_same_chart(a: Chart, b: Chart) {
   claim if every square: Square { a.at(square) == b.at(square) } { a == b }
 

@@ -1,5 +1,5 @@
 // The blank squares whose neighbors allow only one wind.
-import ./chart { Chart }
+import ./chart { Chart, completes, is_smooth }
 import ./compass { Direction }
 import ./square { Square }
 
@@ -10,6 +10,15 @@ pub spec fn is_settled(chart: Chart, square: Square, wind: Direction) -> Bool {
 pub spec fn has_settled_square(chart: Chart) -> Bool {
   any square: Square {
     any wind: Direction { is_settled(chart, square, wind) }
+  }
+}
+
+pub proof fn a_settled_wind_is_true(full: Chart, chart: Chart, square: Square, wind: Direction) {
+  require is_smooth(full) and is_settled(chart, square, wind)
+  claim if completes(full, chart) { full.at(square) == :wind(wind) }
+
+  if completes(full, chart) and full.at(square) is :wind(true_wind) {
+    prove chart.allows(square, true_wind)
   }
 }
 

@@ -1,10 +1,10 @@
 // All that a player has put on a chart: the game, whose winds are in ink, and the notes beside it.
-import ./chart { Chart, completes, extends }
+import ./chart { Chart, completes, extends, more_winds_allow_no_more }
 import ./compass { Direction }
 import ./crosses { Crosses, is_one_change }
 import ./game { Game, are_at_odds }
 import ./line { Ending, Line, is_open_over }
-import ./settled { first_settled, has_settled_square }
+import ./settled { a_settled_wind_is_true, first_settled, has_settled_square }
 import ./square { Square }
 
 pub type Worksheet {
@@ -127,15 +127,31 @@ pub spec fn does_no_harm(before: Chart, after: Chart, answer: Chart) -> Bool {
     and if completes(answer, before) { completes(answer, after) }
 }
 
+// Whether no other wind would suit the neighbors, wherever a wind has been added.
+spec fn draws_only_choices(before: Chart, after: Chart) -> Bool {
+  every square: Square {
+    if before.at(square) == :blank and after.at(square) is :wind(wind) {
+      every way: Direction { way == wind or not after.allows(square, way) }
+    }
+  }
+}
+
 // Draws the winds that the neighbors settle, one at a time, just as the player would.
 pub fn Worksheet.fill_in(edit self) {
   claim does_no_harm(old @drawn().chart, @drawn().chart, @game.puzzle.answer)
+  claim draws_only_choices(old @drawn().chart, @drawn().chart)
   claim not has_settled_square(@drawn().chart)
   claim @crosses == old @crosses and (@line is none) == (old @line is none)
 
   loop {
+    invariant does_no_harm(old @drawn().chart, @drawn().chart, @game.puzzle.answer)
+    invariant draws_only_choices(old @drawn().chart, @drawn().chart)
+
     (square, wind) = first_settled(@drawn().chart) else return
+    proof a_settled_wind_is_true(@game.puzzle.answer, @drawn().chart, square, wind)
+    spec before = @drawn().chart
     @mark(square, wind)
+    proof more_winds_allow_no_more(@drawn().chart, before)
   }
 }
 
