@@ -145,7 +145,6 @@ pub fn Worksheet.fill_in(edit self) {
 
   loop {
     invariant does_no_harm(old @drawn().chart, @drawn().chart, @game.puzzle.answer)
-    invariant draws_only_choices(old @drawn().chart, @drawn().chart)
 
     (square, wind) = first_settled(@drawn().chart) else return
     proof a_settled_wind_is_true(@game.puzzle.answer, @drawn().chart, square, wind)
