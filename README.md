@@ -96,7 +96,7 @@ Where the brief is silent, the page decides as follows.
   save that recovers also notes the charts that this tab opened, as the ones to come back to.
 - The keys around S go by where they lie on a QWERTY keyboard, whatever letters they type. The
   other shortcuts go by their letters. F fills in, K sets the rose, T tries a line, and I, P and L
-  end it.
+  end it. Where a layout puts one of those letters around S, as Colemak does F, it blows the wind.
 - For someone who asks for reduced motion, things may fade, but nothing moves. The streams are
   still lines, and the flock rests at its landfalls.
 
@@ -156,6 +156,17 @@ Lines and crosses:
   rubbing out changes no cross. The crosses that are listed for a square are its own, unless a wind
   hides them, and what's left is just the other winds that suit its neighbors, pencil included.
 
+Fill in:
+
+- It never changes a wind, the land or a cross, and never adds a clash. If all the ink and pencil is
+  right, so is every wind that it draws. In a line it leaves the ink alone.
+- It's available just when some blank square's neighbors allow only one wind, and it leaves no such
+  square. Where it has drawn, no other wind would suit the neighbors.
+- The search that it repeats finds the first such square in reading order. That it draws just what
+  that search finds, one wind at a time, is only tested.
+- It takes a hint away, and leaves the selected square and the rose's setting alone. When it isn't
+  available, it changes nothing at all.
+
 Saving:
 
 - Merging this tab's unsaved charts with the saved ones replaces only saved work that this tab drew
@@ -176,7 +187,9 @@ They're about calls that return, so they don't rule out a panic, or a setter tha
   and flight of the 600, in native code. The page's own JavaScript is tested on a logbook from the
   first release, with a chart from each sea.
 - That a hint is an easy step, and spares you birds that it doesn't need.
-- That Undo and Redo bring back the right ink, line and crosses, against a plain list of them.
+- That Fill in ends, and draws the same winds and guess as a plain model, on a chart from each sea.
+- That Undo and Redo bring back the right ink, line and crosses, against a plain list of them, and
+  that Fill in is one step.
 - That each control makes the right move, and that each move is saved. That takes in dragging, the
   keys and the focus, addresses, two tabs at once, a tab that has missed another's save, and full
   storage, where two tabs are compared with a plain model. test/keyboards.py tries other layouts,
@@ -186,15 +199,15 @@ They're about calls that return, so they don't rule out a panic, or a setter tha
 - All that's drawn and said: the coasts, tracks, clashes, streams and tally, each sea's count, which
   birds begin a day in a square, which kind of arrow a wind gets, and the sentences that put pins,
   totals, crosses and hints into words.
-- That the chart, the rose, the log and the controls for lines and crosses fit a phone, for every
-  bird of a chart from each sea, with and without a line.
+- That the chart, the rose, the log, Fill in and the controls for lines and crosses fit a phone, for
+  every bird of a chart from each sea, with and without a line.
 - Reduced motion, in Chromium. Page tests watch the flock, and test/motion.py the style sheets.
 
 ## The code
 
 | In site/src | What it has |
 |-|-|
-| rules/ | The rules and their claims. Start at puzzle.stet. reasoning.stet says what "worked out" means. worksheet.stet has lines and crosses, and work.stet writes them down |
+| rules/ | The rules and their claims. Start at puzzle.stet. reasoning.stet says what "worked out" means. worksheet.stet has lines and crosses, and work.stet writes them down. settled.stet finds the squares for Fill in |
 | setting/ | The seas, their weather, and the setter |
 | drawing/ | The geometry of coasts, marks and streamlines |
 | state/ | The open chart and its claims, in session.stet. Also strokes, keys, and what's saved. drafts.stet merges it with other tabs' work |
