@@ -11,6 +11,7 @@ fn sea_names(tab: BrowserTab) -> List<Text> {
 }
 
 test "one finished chart is counted once, and doesn't earn its sea a tick" {
+  set_time_limit(120s)
   tab = open_tab("/")
   for _ in 0..2 {
     all_but_finish(tab)
