@@ -102,59 +102,75 @@ Where the brief is silent, the page decides as follows.
 
 ## What's proved
 
+The proofs cover the rules, and what each move does to the open chart. The page around them is only
+tested: that each control makes the right move, that what's drawn and said comes from the right
+chart, and that your work is stored and fetched. Nor do the proofs rule out a panic, or a step that
+never ends.
+
+Below, a *fix* is a bird's departure, sighting or landfall, and a *leg* is its flight from one fix
+to the next. A bird *waits* in the first blank square that a leg brings it to, if it has days left.
+
 The puzzles:
 
-- Every puzzle has an answer that keeps its givens and rules 1 and 2, and no other chart does. Its
-  flights keep rule 3 and end off the sea, which takes in both the land and what's past the frame.
+- Every puzzle has one answer, and no other chart keeps its givens and rules 1 and 2. Its flights
+  keep rule 3, and none ends at sea. That they end on the map's land, and not past its edge, is only
+  tested.
 - Nobody has to guess. Whichever right winds you've drawn, if any blanks are left, there's one where
   all the winds but one clash with a neighbor or leave a waiting bird no way to its next fix.
-- The setter isn't proved. Each puzzle that it proposes is checked at run time, and the proof is
-  that whatever passes has these properties.
+- The setter, which makes up the puzzles, isn't proved. Each puzzle is checked as it's made, and the
+  proof is that whatever passes has these properties. Nothing checks that two charts differ,
+  and some in Hauraki Gulf don't, as REVIEWS.md says.
 
 What a player reasons from:
 
-- A bird is home just when the winds bring it to every fix on its day. It's astray just when a leg
-  neither arrives nor waits in a blank square, and then no way of filling the blanks could bring it
-  in. Otherwise it's flying, which doesn't promise that it can still arrive. Each day of its track
-  follows rule 1, and a leg's track goes on for as long as there are winds and days.
+- A bird is home just when the winds bring it to every fix on its day. It's astray just
+  when a leg neither arrives nor waits, and then no way of filling the blanks could bring it in.
+  Otherwise it's flying, which doesn't promise that it can still arrive.
+- Each day of a track follows rule 1, and a leg's track goes on for as long as there are winds and
+  days.
 - The square, the days and the totals behind "N winds must add up to" are right. However the blanks
   are filled, the leg arrives just if the bird meets that many winds, and they come to those totals.
-- The pins that are listed for a square are just the birds' fixes there, in the flock's order, each
-  with its day and whether it's a departure, a sighting or a landfall. Any winds that keep rule 1
-  for a bird's flight bring it there on that day.
+- A square's note lists just the birds' fixes there, in the flock's order, each with its day and
+  whether it's a departure, a sighting or a landfall. The true winds bring each bird there that day.
 - The clashes that are found are just the neighbors that break rule 2.
-- There's a hint until the chart is won, except in a line. It names a wrong wind just when there is
-  one. Next it names a blank square whose true wind is crossed off, if there is one. Otherwise its
-  wind is the true one, and the birds that it names wait in its square and, with the neighbors, rule
-  out every other, with no help from crosses. Taking a hint rubs out the wrong wind, removes that
-  one cross or draws the true wind, and changes nothing else on the chart.
 
-Play, whichever handler acts:
+Hints:
 
-- A player can't change the land or a given wind, and wins just when the ink keeps the rules. A
-  mark in any other square is drawn, unless the chart is finished, or a line is open and the square
-  has ink, or the guess while there's other pencil.
-- The chart that's shown is the player's own, but for a trial wind in the selected square. That
-  only covers a square that could be marked.
-- A hint on show is true of the chart as it is now, not counting a trial wind.
+- There's a hint until the chart is won, except in a line. A hint on show is true of the winds and
+  crosses as they are now.
+- It names a wrong wind just when there is one. Next it names a blank square whose true wind is
+  crossed off, if there is one. That the search for it is given your crosses is only tested.
+- Otherwise it's a step, and its wind is the true one. The birds that it names wait in its square,
+  and they and the neighbors rule out every other wind, with no help from crosses.
+- Taking a hint rubs out the wrong wind, removes that one cross or draws the true wind, and changes
+  nothing else on the chart.
+
+Play:
+
+- A player can't change the land or a given wind, and wins just when the ink fills the sea and keeps
+  the rules.
+- You can draw or rub out a wind in any other square, until the chart is finished. In a line, you
+  can't change ink, or change the guess while there's other pencil.
+- The chart that's shown has your own winds. The one exception is the wind that you're pointing at
+  or dragging out, which shows only in the selected square, and only if you could draw it there.
 - The puzzle is the one that the setter gives for the open sea and number. No move changes it, nor
   does Undo or another tab's work, and the compiler checks that only the address opens a chart.
-- Ink, pencil, the guess and crosses that are written as text, for saving or for Undo, read back the
-  same. So do the crosses that dropping a line would bring back.
-- Nothing starts a chart over until a question has been answered yes. What the question says is only
-  tested.
+- Start over does nothing until a question has been answered yes.
 
 Lines and crosses:
 
-- Whatever moves are made in a line, dropping it leaves the ink and the crosses as they were when it
-  opened. Ruling it out does the same, but for a cross on its guess, and selects that square. Inking
-  it makes its pencil ink and keeps its crosses, and no other move turns pencil to ink. Undo, Redo
-  and other tabs bring back a whole chart, and that it's the right one is only tested.
+- Whatever you draw, fill in or cross off in a line, dropping it leaves the ink and the crosses as
+  they were when it opened. Ruling it out does the same, but for a cross on its guess, and selects
+  that square.
+- Inking a line makes its pencil ink and keeps its crosses. No other move turns pencil to ink,
+  leaving aside Undo, Redo and other tabs, which bring back a whole chart.
 - A finished chart has no line, and pencil never lies over ink. A line has a guess just when it has
-  pencil, and no mark moves the guess to another square.
+  pencil. Drawing or rubbing out a wind never moves the guess to another square. That Fill in
+  doesn't is only tested.
 - Crossing off or bringing back changes that one cross, in a blank square, and no wind. Drawing or
-  rubbing out changes no cross. The crosses that are listed for a square are its own, unless a wind
-  hides them, and what's left is just the other winds that suit its neighbors, pencil included.
+  rubbing out changes no cross.
+- A square's note lists its own crosses, unless a wind hides them. The winds that it says are left
+  are just those that aren't crossed off and suit its neighbors, pencil included.
 
 Fill in:
 
@@ -162,20 +178,20 @@ Fill in:
   right, so is every wind that it draws. In a line it leaves the ink alone.
 - It's available just when some blank square's neighbors allow only one wind, and it leaves no such
   square. Where it has drawn, no other wind would suit the neighbors.
-- The search that it repeats finds the first such square in reading order. That it draws just what
-  that search finds, one wind at a time, is only tested.
+- Its search finds the first such square in reading order. That it draws them in that order, one at
+  a time, is only tested.
 - It takes a hint away, and leaves the selected square and the rose's setting alone. When it isn't
   available, it changes nothing at all.
 
-Saving:
+Saving and Undo:
 
-- Merging this tab's unsaved charts with the saved ones replaces only saved work that this tab drew
-  over, loses no finish, and leaves every other chart alone. It has all of this tab's work, except
-  on a chart that another tab has changed. Keeping track of what's unsaved and what it was drawn
-  over is only tested, and so are reading and writing the storage.
-
-The proofs stop at the values that the views are given, and at the text that goes to the logbook.
-They're about calls that return, so they don't rule out a panic, or a setter that never finishes.
+- Both write a chart down as text. Ink, pencil, the guess and crosses read back from that text just
+  as they were, and so do the crosses that dropping a line would bring back. That a reload, Undo or
+  Redo gets the right text, and all of it, is only tested.
+- A save merges this tab's unsaved charts with the saved ones. The merge has all of this tab's work,
+  except on a chart that another tab has changed meanwhile, where it keeps that tab's. It loses no
+  finish, and leaves every other chart alone. Knowing which charts are unsaved, and what was saved
+  for them before, is only tested.
 
 ## What's only tested
 
