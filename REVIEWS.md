@@ -65,3 +65,71 @@ All of it was on the built site, in Chromium. Nothing else went wrong.
   hints that ignore crosses, saves that leave out the line and crosses, charts that open without
   their saved work, pencil that wins, birds that ignore the player's winds, a Fill in button that's
   never enabled, and a Fill in that moves the guess. None is in the program.
+
+## 2027-01-09, second review, of 8c9be12
+
+The code is the same as in the review above, whose bugs are still open and aren't repeated here.
+
+### Bugs, worst first
+
+1. **After a crash, a move made as the page opens loses the rescued work for good, on other charts
+   too.** It takes a quick key, so it should be rare.
+   - Input: finish Hauraki Gulf 1, and kill the browser a second later. Start it again, open
+     `?sea=pacific&chart=2`, and press D while the page loads, or just as the chart appears. Then
+     open Hauraki Gulf 1.
+   - Right: "17 of 17 winds", and "1/100" under the sea's name, as there is if the key comes a
+     moment later. Work is meant to outlast a crash, and a move on one chart shouldn't touch another.
+   - Seen: "0 of 17 winds" and no count, with no warning. The Pacific's one wind is drawn.
+   - A key at 50, 150 or 250 ms into the load lost the work, and one at 350 ms didn't. With the
+     processor slowed six times, one at 900 ms still did. Work from an earlier visit, which ended
+     with the browser being closed properly, was kept.
+2. **In a dark high-contrast theme, the followed bird's name can't be read in the list of birds.**
+   - Input: with `forced-colors: active` and a dark palette, which I emulated in Chromium, open
+     Hauraki Gulf 1.
+   - Right: "Comet" is as plain as "Aroha" and "Bering".
+   - Seen: it's black on navy (#0f2233), a contrast of about 1.3 to 1. So is whichever bird you
+     choose next. The log's heading still names it. The bar beside the tally is invisible too.
+
+### For the owner to decide
+
+I saw each of these. An owner could have wanted them, but they could hurt a player.
+
+- **On a phone, trying to scroll or pan on the chart overwrites a wind.** With east in E1 of Hauraki
+  Gulf 1, swipe up from E1 to reach the note: the page stays put, and E1 is north. README.md offers
+  the pinch for zooming, but then the chart can fill the screen, and one finger still draws. Undo
+  mends it, if the player notices.
+- **Undo doesn't outlast a look at another chart.** Open a line on Hauraki Gulf 1, draw east in E1
+  and southwest in F4, and Fill in, for 15 in pencil. Press "Drop it", which is next to "Ink it" and
+  doesn't ask. Go to chart 2 and back: the chart is empty, and Undo is disabled.
+- **The warning that a save failed covers all five tools on a phone, and once it's dismissed the
+  chart gives no more.** With storage full, draw a wind on The Pacific 2 at 390 by 800 to see it
+  cover them. On Hauraki Gulf 1, dismiss it and finish the chart: the sea reads "1/100" as usual.
+  A reload doesn't ask first, and the winds and the count are gone. The warning does come back on
+  going to another sea and playing there, or if saving recovers and fails again.
+- **On a phone held sideways, Hint scrolls the whole chart out of sight.** At 844 by 390, the hint
+  shows, and the square that it names doesn't. The chart and the rose take 609 pixels on The Pacific
+  2, so they never fit together. Nor do they in a window of 880 by 900.
+- **Undo moves as it reopens a finished chart.** At 390 by 800, a second tap in the same place, 0.7 s
+  later, lands on Hint, and shows one unasked.
+- **A screen reader is never told of a clash as such.** With east in E1 and south in F2 of Hauraki
+  Gulf 1, the chart shows a red cross. The accessibility tree has only "F2: south", and "Its
+  neighbors allow only SE" while F2 is selected. Finding a clash means visiting every square.
+
+### What I tried
+
+All of it was on the built site, in Chromium. Nothing else went wrong.
+
+- **What's said and drawn on all 600 charts,** which the proofs don't reach, against a model of my
+  own. The words of 17,415 hints each left just the wind that was then drawn. With random wrong
+  winds on the chart, half the time in pencil, I compared 4,500 logs and 6,000 notes, and every pin,
+  arrow, track and clash. The chart, the rose, the tools and the log still took at most 724 pixels
+  of a phone. No hint named two birds, so that sentence went untried.
+- **Storage** that's blocked, or cleared while the page is open, two tabs that open together after a
+  crash, and a second crash straight after the first.
+- **Pointers and keys:** quick runs of clicks on Undo and Next chart, hovering on the rose with the
+  page scrolled to its end, a long press, a swipe from the rose, two fingers, Caps Lock, the number
+  pad, Ctrl+Z on a Russian layout, and the order of Tab.
+- **Other settings:** a tablet, large text, an Arabic locale, and a processor slowed six times, where
+  a hint and its move took 0.2 s on The Pacific. Ninety charts in one tab left the memory near 5 MB.
+
+I didn't try other browsers, a real phone or a real screen reader.
