@@ -2,24 +2,9 @@
 """Kills Chromium in the middle of play, and looks for the player's winds when it starts again."""
 from probing import expect, new_browser
 
-TALLY = """
-async function tally() {
-  const counts = [...(await find(".seas")).querySelectorAll(".count")].map(it => it.textContent);
-  return `${(await find(".tally")).textContent}, ${counts} finished`;
-}
-"""
-
 # It finishes the first chart, and draws three winds on the second.
-PLAY = TALLY + """
-async function take_hints(count) {
-  for (let i = 0; i < count; i++) {
-    (await find(".tools button")).click();
-    (await find(".hint button")).click();
-    while (frame.contentDocument.querySelector(".hint")) await pause(10);
-  }
-}
-
-frame.src = "./?sea=hauraki&chart=1";
+PLAY = """
+await open("hauraki", 1);
 await take_hints(17);
 (await find("[aria-label='Next chart']")).click();
 await find("[aria-label='Previous chart']");
@@ -33,13 +18,33 @@ return await tally();
 PLAYED = "3 of 20 winds, 1/100 finished"
 
 # What a crash took comes back a moment after the page opens.
-COME_BACK = TALLY + """
-frame.src = "./?sea=hauraki&chart=2";
-await find("[aria-label='Previous chart']");
-for (let i = 0; i < 200 && await tally() != "%s"; i++) await pause(50);
-return await tally();
+COME_BACK = """
+await open("hauraki", 2);
+return await settled(tally, "%s");
 """ % PLAYED
 
 with new_browser() as run:
     expect("before the crash", run(PLAY), PLAYED)
     expect("after the crash", run(COME_BACK), PLAYED)
+
+FINISHED = "17 of 17 winds, 1/100 finished"
+
+with new_browser() as run:
+    run('await open("hauraki", 1); await take_hints(17); await pause(1000); return await tally();')
+    expect("after a quick key on another chart", run("""
+    await before_rescue("pacific", 2, "d");
+    await open("hauraki", 1);
+    return await settled(tally, "%s");
+    """ % FINISHED), FINISHED)
+
+NOTES = "C2: blank, with north crossed off; F4: southwest; C5: west, in pencil, the line's guess"
+
+with new_browser() as run:
+    run('await open("hauraki", 1); await play("F4 z C2 k w k t C5 a"); await pause(1000); return await tally();')
+    expect("after a quick key on the same chart, and a reload", run("""
+    const notes = () => settled(() => labels("#square-C2, #square-F4, #square-C5"), "%s");
+    await before_rescue("hauraki", 1, "d");
+    const rescued = await notes();
+    await open("hauraki", 1);
+    return [rescued, await notes()];
+    """ % NOTES), [NOTES, NOTES])

@@ -22,6 +22,59 @@ async function find(selector) {
   return frame.contentDocument.querySelector(selector);
 }
 
+async function open(sea, number) {
+  const address = `?sea=${sea}&chart=${number}`;
+  await new Promise(done => Object.assign(frame, { onload: done, src: `./${address}` }));
+  await find(`.seas [aria-current][href="${address}"]`);
+}
+
+// Each step is a key, or a selector to click, or the name of a square to select.
+async function play(steps) {
+  for (const step of steps.split(" ")) {
+    const press = { key: step, code: `Key${step.toUpperCase()}`, bubbles: true };
+    if (step.length > 1) (await find(step.startsWith(".") ? step : `#square-${step}`)).click();
+    else (await find(".squares")).dispatchEvent(new frame.contentWindow.KeyboardEvent("keydown", press));
+    await pause(20);
+  }
+}
+
+async function take_hints(count) {
+  for (let i = 0; i < count; i++) {
+    await play("h .hint>button");
+    while (frame.contentDocument.querySelector(".hint")) await pause(10);
+  }
+}
+
+async function tally() {
+  const counts = [...(await find(".seas")).querySelectorAll(".count")].map(it => it.textContent);
+  return `${(await find(".tally")).textContent}, ${counts} finished`;
+}
+
+const labels = selector => [...frame.contentDocument.querySelectorAll(selector)].map(it => it.ariaLabel).join("; ");
+
+// What `read` gives once that's what's wanted, or else after ten seconds.
+async function settled(read, wanted) {
+  for (let i = 0; i < 200 && await read() != wanted; i++) await pause(50);
+  return await read();
+}
+
+// Plays on a chart before the work that a crash took is back, by keeping every database busy.
+async function before_rescue(sea, number, steps) {
+  let is_over = false;
+  for (const { name } of await indexedDB.databases()) {
+    const database = await new Promise(done => indexedDB.open(name).onsuccess = it => done(it.target.result));
+    const stores = [...database.objectStoreNames];
+    const store = database.transaction(stores, "readwrite").objectStore(stores[0]);
+    const keep_busy = () => is_over ? database.close() : store.count().onsuccess = keep_busy;
+    keep_busy();
+  }
+
+  await open(sea, number);
+  await play(steps);
+  is_over = true;
+  await pause(1000);
+}
+
 async function probe() { %s }
 await fetch("seen", { method: "POST", body: JSON.stringify(await probe()) });
 </script>"""
