@@ -54,7 +54,8 @@ const labels = selector => [...frame.contentDocument.querySelectorAll(selector)]
 
 // What `read` gives once that's what's wanted, or else after ten seconds.
 async function settled(read, wanted) {
-  for (let i = 0; i < 200 && await read() != wanted; i++) await pause(50);
+  const deadline = performance.now() + 10000;
+  while (await read() != wanted && performance.now() < deadline) await pause(50);
   return await read();
 }
 
@@ -72,7 +73,7 @@ async function before_rescue(sea, number, steps) {
   await open(sea, number);
   await play(steps);
   is_over = true;
-  await pause(1000);
+  await pause(400);
 }
 
 async function probe() { %s }
