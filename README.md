@@ -92,6 +92,9 @@ Where the brief is silent, the page decides as follows.
   crosses.
 - If another tab changes one of its numbers while Start over is asking, it asks with the new
   numbers. Going to another chart keeps the winds.
+- After a crash, your work comes back a moment after the page opens, and no move can lose it,
+  however early. A move in that moment is saved afterward, unless work comes back on its own chart,
+  which takes its place.
 - A finish that couldn't be saved still counts, even if another tab's winds win on that chart. A
   save that recovers also notes the charts that this tab opened, as the ones to come back to.
 - The keys around S go by where they lie on a QWERTY keyboard, whatever letters they type. The
@@ -192,6 +195,8 @@ Saving and Undo:
   except on a chart that another tab has changed meanwhile, where it keeps that tab's. It loses no
   finish, and leaves every other chart alone. Knowing which charts are unsaved, and what was saved
   for them before, is only tested.
+- No work is saved until the page has noted that a crash's rescue is over. That it really is over by
+  then is only tested.
 
 ## What's only tested
 
@@ -209,7 +214,8 @@ Saving and Undo:
 - That each control makes the right move, and that each move is saved. That takes in dragging, the
   keys and the focus, addresses, two tabs at once, a tab that has missed another's save, and full
   storage, where two tabs are compared with a plain model. test/keyboards.py tries other layouts,
-  and test/crash.py kills the browser in mid-play.
+  test/crash.py kills the browser in mid-play, and test/early_moves.py makes each kind of move
+  before the rescue.
   Two tabs that save within a few milliseconds of each other can still lose one of the two moves.
 - That Start over's question counts the right ink, pencil and crosses, and that no key gets past it.
 - All that's drawn and said: the coasts, tracks, clashes, streams and tally, each sea's count, which

@@ -37,6 +37,17 @@ with new_browser() as run:
     return await settled(tally, "%s");
     """ % FINISHED), FINISHED)
 
+# A move can't tell that there's nothing to rescue, so it waits, and is then saved without another.
+with new_browser() as run:
+    expect("a quick key with no crash", run("""
+    await open("hauraki", 2);
+    await pause(1000);
+    await before_rescue("hauraki", 1, "d");
+    await pause(2000);
+    await open("hauraki", 1);
+    return labels("#square-E1");
+    """), "E1: east")
+
 NOTES = "C2: blank, with north crossed off; F4: southwest; C5: west, in pencil, the line's guess"
 
 with new_browser() as run:

@@ -22,6 +22,10 @@ claim never uses play.open except [follow_address]
 claim never uses logbook.note_work except [play.make_move]
 claim never uses logbook.save_work except [play.make_move]
 
+// No work is saved until what a crash took is back.
+claim before logbook.save_work() { logbook.is_rescue_over returned true }
+claim never uses Storage.set except [logbook.save_work, logbook.save_visits]
+
 // No handler starts a chart over until the player has said so.
 claim before play.start_over() { dialog.confirm returned true }
 claim never uses session.Session.start_over except [play.start_over]

@@ -32,6 +32,19 @@ live logbook_writer = storage.slot("logbook", Logbook {})
 var unsaved_work = Map<Text, Draft>()
 var unsaved_visits = List<(Sea, ChartNumber)>()
 
+// Until what a crash took is back, saving any winds would erase it. So they wait as drafts.
+var is_rescuing = true
+
+pub fn is_rescue_over() -> Bool { not @is_rescuing }
+
+// Nothing is heard if there's nothing to rescue. But Storage's calls that wait are made in order,
+// and the rescue is the first, so it's over once any other is. test/early_moves.py checks that.
+pub fn wait_for_rescue() {
+  _ = await Storage.get_file("none")
+  @charts.read_again()
+  @is_rescuing = false
+}
+
 fn key_of(sea: Sea, number: ChartNumber) -> Text { "{sea.name}-{number}" }
 
 fn saved_entry(key: Str) -> Entry {
@@ -96,7 +109,7 @@ pub fn note_work(sea: Sea, number: ChartNumber, work: Work, is_won: Bool) {
 
 // Saves all that this tab has noted. Whatever there's no room for waits for the next time.
 pub fn save() {
-  save_work()
+  if is_rescue_over() { save_work() }
   save_visits()
 }
 

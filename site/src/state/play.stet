@@ -106,6 +106,12 @@ task confirm_start_over {
 
 fn start_over() { make_move(session => session.start_over()) }
 
+// A move that changes nothing still saves those that were made too early to be saved.
+task save_early_moves {
+  await logbook.wait_for_rescue()
+  make_move(_ => {})
+}
+
 // A move saves the whole chart, so it first takes up any work that this tab hasn't heard of.
 fn make_move(move: fn(edit Session)) {
   logbook.read_again()
