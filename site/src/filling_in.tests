@@ -128,6 +128,29 @@ test "in an empty line its first wind is the guess, and it finishes nothing unti
   expect tab.count(css(".finished")) == 1
 }
 
+test "in a line it waits for the player's guess, which is the wind that gets ruled out" {
+  tab = open_tab("/")
+  blow(tab, "east", "E1")
+  expect tab.is_enabled("Fill in")
+  tab.click("Try a line")
+  before = tab.screen()
+  tab.press("f")
+  expect tab.is_disabled("Fill in") and tab.screen() == before and winds_drawn(tab) == "E1 east"
+  blow(tab, "north", "F4")
+  expect tab.is_enabled("Fill in")
+  tab.click("Rub out")
+  expect tab.is_disabled("Fill in")
+  blow(tab, "north", "F4")
+  tab.click("Fill in")
+  expect winds_drawn(tab)
+    == "E1 east; F2 southeast, in pencil; E4 northwest, in pencil; "
+      + "F4 north, in pencil, the line's guess"
+  expect text_of(tab, ".tally") == "1 of 17 winds, 3 in pencil"
+  tab.click("Rule it out")
+  expect (contents(tab, "F4"), contents(tab, "F2")) == ("blank, with north crossed off", "blank")
+  expect tab.is_enabled("Fill in")
+}
+
 test "it goes by another tab's winds, even if this tab hadn't heard of them" {
   tab = open_tab("/")
   blow(tab, "east", "E1")
