@@ -16,6 +16,8 @@ pub type Worksheet {
   claim if @line is some(line) { is_on(line, @game) and is_open_over(line, @game) }
   claim every method { @game.puzzle == old @game.puzzle }
   claim every method except [end_line, start_over] { keeps_line_open(old self, self) }
+  // A guess is always the player's own. Only drawing a wind by hand makes one, or changes it.
+  claim every method except [mark, end_line, start_over] { @guess() == old @guess() }
 
 // If a line was open then it still is, over the same ink, and with the same crosses to go back to.
 pub spec fn keeps_line_open(before: Worksheet, after: Worksheet) -> Bool {

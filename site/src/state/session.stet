@@ -48,6 +48,10 @@ pub type Session {
   claim every pub method except [end_line, start_over, undo_step, redo_step, load] {
     keeps_line_open(old @sheet, @sheet)
   }
+  // Nor does any make or move a line's guess, but for drawing a wind by hand.
+  claim every pub method except [mark, end_line, start_over, undo_step, redo_step, load] {
+    @sheet.guess() == old @sheet.guess()
+  }
   claim 0 <= @followed < @sheet.game.puzzle.flights.size
 
 // Opens a chart with the work that was saved for it.
