@@ -60,6 +60,8 @@ It's written in Stet, whose pages are experimental. It has only been tried in Ch
   right, so are those that it draws.
 - **What Fill in draws are ordinary winds.** A press is one step of Undo. It takes a hint away, and
   leaves the selection and the rose's setting alone. It's available just when it would draw a wind.
+- **A guess is always yours.** Fill in never makes or moves one. While a line has no guess, Fill in
+  is disabled and its key does nothing. A line that's already saved keeps its guess.
 - **A cross is an X,** on all eight of the rose's winds.
 
 ## The rules
@@ -80,8 +82,7 @@ Where the brief is silent, the page decides as follows.
 - A finished chart ignores further marks, until you undo or start over.
 - While the rose is set to cross off, so are the keys and dragging. Rub out still rubs out a wind.
   That setting isn't saved or undone, and each chart opens ready to draw.
-- In a line, Fill in reads the pencil as well as the ink, and draws in pencil, as you would. If the
-  line has no guess yet, the first wind that it draws is the guess.
+- In a line, Fill in reads the pencil as well as the ink, and draws in pencil, as you would.
 - Only ink tints the water and streams. A change of a cross takes a hint away, as one of a wind
   does.
 - Start over counts the crosses that winds hide, since it clears those too. A line that has no
@@ -168,8 +169,8 @@ Lines and crosses:
 - Inking a line makes its pencil ink and keeps its crosses. No other move turns pencil to ink,
   leaving aside Undo, Redo and other tabs, which bring back a whole chart.
 - A finished chart has no line, and pencil never lies over ink. A line has a guess just when it has
-  pencil. Drawing or rubbing out a wind never moves the guess to another square. That Fill in
-  doesn't is only tested.
+  pencil. Drawing or rubbing out a wind never moves the guess to another square. No other move, such
+  as Fill in, makes a guess or changes one, leaving aside Undo, Redo and other tabs.
 - Crossing off or bringing back changes that one cross, in a blank square, and no wind. Drawing or
   rubbing out changes no cross.
 - A square's note lists its own crosses, unless a wind hides them. The winds that it says are left
@@ -179,8 +180,9 @@ Fill in:
 
 - It never changes a wind, the land or a cross, and never adds a clash. If all the ink and pencil is
   right, so is every wind that it draws. In a line it leaves the ink alone.
-- It's available just when some blank square's neighbors allow only one wind, and it leaves no such
-  square. Where it has drawn, no other wind would suit the neighbors.
+- It's available just when some blank square's neighbors allow only one wind, and no line is
+  waiting for its guess. It then leaves no such square. Where it has drawn, no other wind would suit
+  the neighbors.
 - Its search finds the first such square in reading order. That it draws them in that order, one at
   a time, is only tested.
 - It takes a hint away, and leaves the selected square and the rose's setting alone. When it isn't
@@ -208,7 +210,7 @@ Saving and Undo:
   and flight of the 600, in native code. The page's own JavaScript is tested on a logbook from the
   first release, with a chart from each sea.
 - That a hint is an easy step, and spares you birds that it doesn't need.
-- That Fill in ends, and draws the same winds and guess as a plain model, on a chart from each sea.
+- That Fill in ends, and draws the same winds as a plain model, on a chart from each sea.
 - That Undo and Redo bring back the right ink, line and crosses, against a plain list of them, and
   that Fill in is one step.
 - That each control makes the right move, and that each move is saved. That takes in dragging, the

@@ -116,12 +116,14 @@ test "in a line it draws in pencil, which goes with the line" {
   expect winds_drawn(tab) == ""
 }
 
-test "in an empty line its first wind is the guess, and it finishes nothing until it's inked" {
+test "in a line it finishes nothing until it's inked" {
   tab = open_tab("/")
   blow(tab, "east", "E1")
   blow(tab, "southwest", "F4 B4")
   blow(tab, "west", "C5")
-  for control in ["Try a line", "Fill in"] { tab.click(control) }
+  tab.click("Try a line")
+  blow(tab, "southeast", "F2")
+  tab.click("Fill in")
   expect tab.is_visible("Line open: SE in F2?") and tab.count(css(".finished")) == 0
   expect text_of(tab, ".tally") == "4 of 17 winds, 13 in pencil"
   tab.click("Ink it")
@@ -151,6 +153,20 @@ test "in a line it waits for the player's guess, which is the wind that gets rul
   expect tab.is_enabled("Fill in")
 }
 
+test "a saved line keeps the guess that an earlier release's Fill in made" {
+  tab = open_tab("/")
+  line = `"line":{"winds":"..2...3..........","guess":6}`
+  tab.store(
+    :unsent,
+    "charts",
+    `{"entries":{"hauraki-1":{"winds":"..2..............",` + line + "}}}",
+  )
+  tab.reload()
+  blow(tab, "north", "F4")
+  tab.click("Fill in")
+  expect tab.is_visible("Line open: SE in F2?") and contents(tab, "E4") == "northwest, in pencil"
+}
+
 test "it goes by another tab's winds, even if this tab hadn't heard of them" {
   tab = open_tab("/")
   blow(tab, "east", "E1")
@@ -174,5 +190,6 @@ test "How to play explains Fill in, and lists its key" {
   tab = open_tab("/")
   tab.click("How to play")
   expect tab.has_text(css(".help"), "Fill in draws the wind of each blank square whose neighbors")
+  expect tab.has_text(css(".help"), "In a line it waits until you've drawn your guess")
   expect tab.has_text(css(".help .shortcuts"), "Fill in what the neighbors settle")
 }

@@ -113,10 +113,13 @@ pub fn Worksheet.mark(edit self, square: Square, wind: Direction?) {
   }
 }
 
-pub fn Worksheet.can_fill_in(self) -> Bool {
-  claim result == has_settled_square(@drawn().chart)
+// In a line with no guess yet, the next wind would be the guess.
+pub fn Worksheet.awaits_guess(self) -> Bool { @line is some(line) and line.guess is none }
 
-  first_settled(@drawn().chart) is not none
+pub fn Worksheet.can_fill_in(self) -> Bool {
+  claim result == (has_settled_square(@drawn().chart) and (@line is none or @guess() is not none))
+
+  not @awaits_guess() and first_settled(@drawn().chart) is not none
 }
 
 // What filling in may do to a chart. It changes no wind that's there, and adds no clash. If all the
@@ -142,9 +145,10 @@ spec fn draws_only_choices(before: Chart, after: Chart) -> Bool {
 pub fn Worksheet.fill_in(edit self) {
   claim does_no_harm(old @drawn().chart, @drawn().chart, @game.puzzle.answer)
   claim draws_only_choices(old @drawn().chart, @drawn().chart)
-  claim not has_settled_square(@drawn().chart)
+  claim if old @awaits_guess() { self == old self } else { not has_settled_square(@drawn().chart) }
   claim @crosses == old @crosses and (@line is none) == (old @line is none)
 
+  if @awaits_guess() { return }
   loop {
     invariant does_no_harm(old @drawn().chart, @drawn().chart, @game.puzzle.answer)
 

@@ -58,11 +58,14 @@ test "ruling out a guess that was crossed off already leaves it crossed off" {
   expect sheet == before
 }
 
-test "filling in an empty line makes its first wind the guess, and a later fill keeps that" {
+test "filling in does nothing to a line with no guess, and keeps the guess once there's one" {
   var sheet = first_chart()
   sheet.mark(named("D1"), :southeast)
   sheet.mark(named("D4"), :northwest)
   sheet.open_line()
+  sheet.fill_in()
+  expect sheet.pencil() == [] and not sheet.can_fill_in()
+  sheet.mark(named("C1"), :south)
   sheet.fill_in()
   expect sheet.pencil() == [named("C1"), named("C2"), named("C4")]
   sheet.mark(named("E1"), :east)
@@ -93,6 +96,7 @@ test "filling in agrees with a plain model, among right and wrong winds, crosses
   sea: Sea,
   seed: u32,
   is_in_line: Bool,
+  has_guess: Bool,
 ) {
   set_time_limit(120s)
   var sheet = Worksheet(Game(set_puzzle(sea, 1))), rng = random.new(seed)
@@ -107,8 +111,16 @@ test "filling in agrees with a plain model, among right and wrong winds, crosses
   }
 
   if is_in_line { sheet.open_line() }
+  blanks = sheet.game.chart.blanks()
+  if has_guess and not blanks.is_empty() {
+    sheet.mark(blanks[rng.below(blanks.size)], Direction.of_eighths(rng.below(8)))
+  }
+
   var by_hand = copy sheet
-  for (square, wind) in plainly_filled(sheet.game.chart) { by_hand.mark(square, wind) }
+  if not is_in_line or has_guess {
+    for (square, wind) in plainly_filled(sheet.drawn().chart) { by_hand.mark(square, wind) }
+  }
+
   expect sheet.can_fill_in() == (by_hand != sheet)
   sheet.fill_in()
   expect sheet == by_hand

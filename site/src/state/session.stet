@@ -154,7 +154,7 @@ pub fn Session.mark(edit self, wind: Direction?) {
 // Draws all that the neighbors settle, as one step. In a line, it's in pencil.
 pub fn Session.fill_in(edit self) {
   claim does_no_harm(old @sheet.drawn().chart, @sheet.drawn().chart, @sheet.game.puzzle.answer)
-  claim not has_settled_square(@sheet.drawn().chart)
+  claim @sheet.awaits_guess() or not has_settled_square(@sheet.drawn().chart)
   claim @sheet.crosses == old @sheet.crosses and (@sheet.line is none) == (old @sheet.line is none)
   claim @selected == old @selected and @is_crossing == old @is_crossing
   claim if old @sheet.can_fill_in() { @hint is none } else { identical(self, old self) }

@@ -91,8 +91,8 @@ view Controls() {
   <p>
     <b>"Fill in"</b> " draws the wind of each blank square whose neighbors allow only one, taking "
     "the first in reading order and looking again, until there's none. It pays no heed to birds or "
-    "crosses, so a wrong wind may lead to more. In a line it draws in pencil. One Undo takes it "
-    "all back."
+    "crosses, so a wrong wind may lead to more. In a line it waits until you've drawn your guess, "
+    "and then draws in pencil. One Undo takes it all back."
   </p>
   <h3>"Trying a line"</h3>
   <p>
