@@ -40,6 +40,15 @@ test "on every chart, each wind that's given is one that the solver couldn't do 
   }
 }
 
+test "no two charts of a sea have the same answer" {
+  set_time_limit(180s)
+  for sea in Sea.all {
+    answers = List.filled_by(charts_in_a_sea, i => set_puzzle(sea, i + 1).answer)
+    numbers = List.filled_by(charts_in_a_sea, i => i + 1)
+    expect numbers.filter(it => answers[..it - 1].has(answers[it - 1])) == []
+  }
+}
+
 // This shares nothing with the solver or its claims, so it would notice a rule that both misstate.
 test "a search of every possible chart finds the answer, and no other" {
   puzzle = set_puzzle(each(Sea.hauraki, Sea.tasman), each(1..=5))
