@@ -32,6 +32,10 @@ It's written in Stet, whose pages are experimental. It has only been tried in Ch
   both show it.
 - **A sea shows how many of its charts you've finished,** if any, and has a tick only for all 100.
   Those from earlier releases count, and so does one that has been started over.
+- **No two charts of a sea have the same answer.** In Hauraki Gulf, 23 once repeated an earlier
+  chart, and have new puzzles: 20, 30, 39, 41, 45, 48, 49, 51, 53, 54, 60, 61, 70, 71, 74, 75, 80,
+  83, 86, 87, 89, 94 and 95. Work that was saved for an old puzzle never shows on the new one, which
+  opens empty. A finish on the old one still counts, once, so nobody's count goes down.
 - **Pins and givens don't rest on color alone.** A square's note names each bird that's pinned
   there, in the flock's order, with what happens and on which day. A given wind differs from yours
   in shape.
@@ -98,6 +102,7 @@ Where the brief is silent, the page decides as follows.
   which takes its place.
 - A finish that couldn't be saved still counts, even if another tab's winds win on that chart. A
   save that recovers also notes the charts that this tab opened, as the ones to come back to.
+- "New winds here" skips every chart that counts as finished, even if that was on its old puzzle.
 - The keys around S go by where they lie on a QWERTY keyboard, whatever letters they type. The
   other shortcuts go by their letters. F fills in, K sets the rose, T tries a line, and I, P and L
   end it. Where a layout puts one of those letters around S, as Colemak does F, it blows the wind.
@@ -122,8 +127,8 @@ The puzzles:
 - Nobody has to guess. Whichever right winds you've drawn, if any blanks are left, there's one where
   all the winds but one clash with a neighbor or leave a waiting bird no way to its next fix.
 - The setter, which makes up the puzzles, isn't proved. Each puzzle is checked as it's made, and the
-  proof is that whatever passes has these properties. Nothing checks that two charts differ,
-  and some in Hauraki Gulf don't, as REVIEWS.md says.
+  proof is that whatever passes has these properties. That no two charts of a sea have the same
+  answer is only tested.
 
 What a player reasons from:
 
@@ -204,11 +209,12 @@ Saving and Undo:
 
 - On all 600 charts: that the setter finishes, that a puzzle's land is that of its sea's map, that
   its birds set out from beside a coast and come down on that land, and that the solver needs each
-  wind that's given. For ten charts, a plain search that doesn't use the solver finds the same
-  single answer.
-- That a sea and a number give the puzzle that they always have. A digest covers every wind, given
-  and flight of the 600, in native code. The page's own JavaScript is tested on a logbook from the
-  first release, with a chart from each sea.
+  wind that's given. No two in a sea have the same answer. For ten charts, a plain search that
+  doesn't use the solver finds the same single answer.
+- That each chart keeps its puzzle. Digests cover every wind, given and flight of the 600, in native
+  code. The page's own JavaScript is tested on a logbook from the first release, with a chart from
+  each sea.
+- That the 23 new puzzles take no work from the old ones, and keep their finishes.
 - That a hint is an easy step, and spares you birds that it doesn't need.
 - That Fill in ends, and draws the same winds as a plain model, on a chart from each sea.
 - That Undo and Redo bring back the right ink, line and crosses, against a plain list of them, and
@@ -237,8 +243,9 @@ Saving and Undo:
 | state/ | The open chart and its claims, in session.stet. Also strokes, keys, and what's saved. drafts.stet merges it with other tabs' work |
 | views/ | The markup, whose styles are in site/styles |
 
-Saved winds and links name a chart by its sea and number. If the setter changes, so do the charts,
-and `key_of` in state/logbook.stet has to change with it.
+A link names a chart by its sea and number, and saved work names its puzzle by its sea and seed.
+`seed_of` in setting/setter.stet leads from one to the other. If the setter changes, so do the
+puzzles, and `key_of` in state/logbook.stet has to change with it.
 
 The page uses Stet's look, icons, dialog, shortcuts and undo. It leaves out extra/zoomable, since a
 drag on the chart draws a wind and can't also pan, and the browser's own pinch still zooms. It

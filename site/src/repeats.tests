@@ -1,7 +1,7 @@
 // The charts of Hauraki Gulf that once repeated an earlier chart's winds.
-import test_tabs { BrowserTab, css, open_tab }
+import test_tabs { BrowserTab, TabStorageArea, css, open_tab }
 import ./playing { contents, text_of }
-import ./rules/square { Square }
+import ./setting/setter { set_puzzle }
 import ./setting/seas { Sea }
 
 with test_tabs
@@ -25,4 +25,59 @@ test "the new winds after chart 88 are new" {
   tab.click("New winds here")
   expect tab.address() == "/?sea=hauraki&chart=89"
   expect finish(tab) != first
+}
+
+// This is what the release with the repeats saved. Charts 88 and 89 are finished, and 5 has a wind.
+// Chart 30 has a wind, a cross and a line, and its new puzzle has as many blanks as the old.
+const old_work = `{"entries":{`
+  + `"hauraki-88":{"winds":"54544446555566666777","was_finished":true},`
+  + `"hauraki-89":{"winds":"54544446555566666777","was_finished":true},`
+  + `"hauraki-30":{"winds":"4...............","crosses":"aaabaaaaaaaaaaaaaaaaaaaaaaaaaaaa",`
+  + `"line":{"winds":"4.2.............","guess":2}},`
+  + `"hauraki-5":{"winds":"4..............."}}}`
+
+fn expect_empty(tab: BrowserTab) {
+  expect text_of(tab, ".tally").starts_with("0 of") and tab.is_disabled("Start over")
+  expect tab.is_visible("No line is open.") and tab.count(css(".cross")) == 0
+}
+
+test "an old puzzle's work doesn't show on the new one, and its finish counts once" {
+  set_time_limit(120s)
+  tab = open_tab("/")
+  tab.store(:unsent, "charts", old_work)
+  tab.visit("/?chart=88")
+  expect tab.attribute("New winds here", "href") == "?sea=hauraki&chart=90"
+  tab.visit("/?chart=5")
+  expect text_of(tab, ".tally") == "1 of 16 winds"
+  tab.visit("/?chart=30")
+  expect_empty(tab)
+  tab.press("w")
+  tab.reload()
+  expect text_of(tab, ".tally") == "1 of 16 winds"
+  tab.visit("/?chart=89")
+  expect_empty(tab)
+  expect text_of(tab, ".seas .count") == "2/100"
+  _ = finish(tab)
+  tab.reload()
+  expect tab.count(css(".finished")) == 1 and text_of(tab, ".seas .count") == "2/100"
+}
+
+test "no new puzzle takes work from an earlier release, even if it would fit" {
+  set_time_limit(120s)
+  (area, key) = each((TabStorageArea.local, "logbook"), (:unsent, "charts"))
+  repeats = [
+    20, 30, 39, 41, 45, 48, 49, 51, 53, 54, 60, 61, 70, 71, 74, 75, 80, 83, 86, 87, 89, 94, 95,
+  ]
+  entries = repeats.map(number => {
+    winds = "4".repeat(set_puzzle(:hauraki, number).givens.blanks().size)
+    "\"hauraki-{number}\":\{\"winds\":\"{winds}\",\"was_finished\":true}"
+  })
+
+  tab = open_tab("/")
+  tab.store(area, key, `{"entries":{` + entries.join(",") + "}}")
+  expect text_of(tab, ".seas .count") == "23/100"
+  for number in repeats {
+    tab.visit("/?chart={number}")
+    expect_empty(tab)
+  }
 }

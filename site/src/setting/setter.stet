@@ -21,9 +21,42 @@ const least_percent_blank = 60
 
 data Draft { winds: Chart, flock: List<Passage> }
 
-// A sea and a number always give the same puzzle.
+// A chart's seed is its number, unless that gives an earlier chart's answer. Then it's the next
+// seed past the last chart that gives a new one.
+pub table seed_of(sea: Sea, number: ChartNumber) -> Int {
+  :hauraki | 20 => 101
+  :hauraki | 30 => 104
+  :hauraki | 39 => 106
+  :hauraki | 41 => 107
+  :hauraki | 45 => 108
+  :hauraki | 48 => 109
+  :hauraki | 49 => 110
+  :hauraki | 51 => 111
+  :hauraki | 53 => 112
+  :hauraki | 54 => 113
+  :hauraki | 60 => 115
+  :hauraki | 61 => 122
+  :hauraki | 70 => 123
+  :hauraki | 71 => 124
+  :hauraki | 74 => 125
+  :hauraki | 75 => 127
+  :hauraki | 80 => 128
+  :hauraki | 83 => 130
+  :hauraki | 86 => 134
+  :hauraki | 87 => 135
+  :hauraki | 89 => 136
+  :hauraki | 94 => 137
+  :hauraki | 95 => 138
+  _        | _  => number
+}
+
 pub fn set_puzzle(sea: Sea, number: ChartNumber) -> Puzzle {
-  var rng = random.stream(number, Int(sea))
+  puzzle_from(sea, seed_of(sea, number))
+}
+
+// A sea and a seed always give the same puzzle.
+fn puzzle_from(sea: Sea, seed: Int) -> Puzzle {
+  var rng = random.stream(seed, Int(sea))
   loop {
     drafts = List.filled_by(drafts_to_compare, _ => draft(sea, edit rng))
     best = drafts.max_by(it => it.liveliness()) else panic("there's always a draft")

@@ -110,14 +110,17 @@ test "the first chart is the one that the page tests play" {
   ]
 }
 
-// Saved winds and shared links name a chart only by its sea and number. So if a change to the
-// setter fails this test, the logbook needs new keys for its charts.
-test "a sea and a number still give the puzzle that they always have" {
+fn digest(puzzles: [Puzzle]) -> Text {
+  codec.hex(sha256.sha256(puzzles.map(it => written_out(it)).join("\n\n"))[..8])
+}
+
+// Saved work names its puzzle only by a sea and a seed. So if a change to the setter fails this
+// test or the next, the logbook needs new keys for its charts.
+test "a sea and a seed still give the puzzle that they always have" {
   set_time_limit(180s)
-  digests = Sea.all.map(sea => {
-    puzzles = List.filled_by(charts_in_a_sea, i => written_out(set_puzzle(sea, i + 1)))
-    "{sea.name} {codec.hex(sha256.sha256(puzzles.join("\n\n"))[..8])}"
-  })
+  digests = Sea.all.map(
+    sea => "{sea.name} {digest(List.filled_by(charts_in_a_sea, i => puzzle_from(sea, i + 1)))}"
+  )
 
   expect digests == [
     "hauraki 2638666b714392d8",
@@ -127,4 +130,13 @@ test "a sea and a number still give the puzzle that they always have" {
     "bering dc5f4fc0e3e41139",
     "pacific a159ebdbd4137c31",
   ]
+}
+
+test "only the charts that were repeats have other seeds, and they keep their new puzzles" {
+  numbers = List.filled_by(charts_in_a_sea, i => i + 1)
+  expect Sea.all[1..].all(sea => numbers.all(it => seed_of(sea, it) == it))
+  reset = numbers.filter(it => seed_of(:hauraki, it) != it)
+  expect reset
+    == [20, 30, 39, 41, 45, 48, 49, 51, 53, 54, 60, 61, 70, 71, 74, 75, 80, 83, 86, 87, 89, 94, 95]
+  expect digest(reset.map(it => set_puzzle(:hauraki, it))) == "53b8de00247f9406"
 }

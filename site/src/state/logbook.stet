@@ -3,7 +3,7 @@ import json { Json }
 import storage
 import ../rules/work { Work }
 import ../setting/seas { Sea }
-import ../setting/setter { ChartNumber, charts_in_a_sea }
+import ../setting/setter { ChartNumber, charts_in_a_sea, seed_of }
 import ./drafts { Draft, Entry, merged }
 import ./play
 
@@ -45,7 +45,9 @@ pub fn wait_for_rescue() {
   @is_rescuing = false
 }
 
-fn key_of(sea: Sea, number: ChartNumber) -> Text { "{sea.name}-{number}" }
+// Work is kept under its puzzle's seed, so a chart that gets a new puzzle leaves its work behind.
+fn key_of(sea: Sea, number: ChartNumber) -> Text { key_of_seed(sea, seed_of(sea, number)) }
+fn key_of_seed(sea: Sea, seed: Int) -> Text { "{sea.name}-{seed}" }
 
 fn saved_entry(key: Str) -> Entry {
   earlier = @saved.value.entries.get(key) else Entry {}
@@ -58,6 +60,12 @@ fn entry(sea: Sea, number: ChartNumber) -> Entry {
   @unsaved_work.get(key)?.entry else saved_entry(key)
 }
 
+// Every chart's first puzzle had its number for a seed, and a finish on that still counts.
+fn is_finished(sea: Sea, number: ChartNumber) -> Bool {
+  entry(sea, number).was_finished
+    or seed_of(sea, number) != number and saved_entry(key_of_seed(sea, number)).was_finished
+}
+
 pub fn work_on(sea: Sea, number: ChartNumber) -> Work { entry(sea, number).work() }
 pub fn last_sea() -> Sea { @unsaved_visits.last()?.0 else @saved.value.last_sea }
 
@@ -68,14 +76,14 @@ pub fn last_number(sea: Sea) -> ChartNumber {
 }
 
 pub fn charts_finished(sea: Sea) -> Int {
-  List.filled_by(charts_in_a_sea, i => entry(sea, i + 1)).count(it => it.was_finished)
+  List.filled_by(charts_in_a_sea, i => is_finished(sea, i + 1)).count(it => it)
 }
 
 // The next chart in this sea that hasn't been finished, going round to the first after the last.
 pub fn next_unfinished(sea: Sea, after: ChartNumber) -> ChartNumber? {
   for step in 0..charts_in_a_sea {
     number = (after + step) % charts_in_a_sea + 1
-    if not entry(sea, number).was_finished { return number }
+    if not is_finished(sea, number) { return number }
   }
 
   none
