@@ -22,6 +22,11 @@ async function find(selector) {
   return frame.contentDocument.querySelector(selector);
 }
 
+// Sends a command of Chromium's DevTools protocol to this tab.
+async function devtools(method, params) {
+  return await (await fetch("devtools", { method: "POST", body: JSON.stringify({ method, params }) })).json();
+}
+
 async function open(sea, number) {
   const address = `?sea=${sea}&chart=${number}`;
   await new Promise(done => Object.assign(frame, { onload: done, src: `./${address}` }));
@@ -91,13 +96,42 @@ class Handler(http.server.SimpleHTTPRequestHandler):
         self.wfile.write((PAGE % self.server.probe).encode())
 
     def do_POST(self):
-        self.server.seen = json.loads(self.rfile.read(int(self.headers["Content-Length"])))
+        body = json.loads(self.rfile.read(int(self.headers["Content-Length"])))
+        if self.path == "/devtools":
+            self.send_response(200)
+            self.end_headers()
+            self.wfile.write(json.dumps(self.server.devtools.ask_tab(body)).encode())
+            return
+        self.server.seen = body
         self.send_response(204)
         self.end_headers()
         self.server.has_seen.set()
 
     def log_message(self, *_):
         pass
+
+
+class DevTools:
+    """Chromium reads commands from its file 3, and replies on file 4. Each ends with a zero byte."""
+
+    def __init__(self, browser):
+        self.browser, self.session = browser, None
+
+    def ask(self, command):
+        self.browser.stdin.write(json.dumps({"id": 1, **command}).encode() + b"\0")
+        self.browser.stdin.flush()
+        while True:
+            reply = json.loads(b"".join(iter(lambda: self.browser.stdout.read(1) or b"\0", b"\0")))
+            if "id" in reply:
+                return reply["result"]
+
+    def ask_tab(self, command):
+        if not self.session:
+            tabs = self.ask({"method": "Target.getTargets"})["targetInfos"]
+            tab = next(it["targetId"] for it in tabs if it["url"].endswith("/probe"))
+            attach = {"method": "Target.attachToTarget", "params": {"targetId": tab, "flatten": True}}
+            self.session = self.ask(attach)["sessionId"]
+        return self.ask({**command, "sessionId": self.session})
 
 
 @contextlib.contextmanager
@@ -116,9 +150,11 @@ def new_browser(*flags):
     def run(probe):
         server.probe, server.has_seen = probe, threading.Event()
         browser = subprocess.Popen(
-            [chromium, "--headless", "--disable-background-networking", f"--user-data-dir={profile}",
-             *unsandboxed, *flags, f"http://127.0.0.1:{server.server_port}/probe"],
-            stdout=subprocess.DEVNULL, stderr=subprocess.DEVNULL, start_new_session=True)
+            ["sh", "-c", 'exec "$@" 3<&0 4>&1 </dev/null >/dev/null', "sh",
+             chromium, "--headless", "--disable-background-networking", f"--user-data-dir={profile}",
+             "--remote-debugging-pipe", *unsandboxed, *flags, f"http://127.0.0.1:{server.server_port}/probe"],
+            stdin=subprocess.PIPE, stdout=subprocess.PIPE, stderr=subprocess.DEVNULL, start_new_session=True)
+        server.devtools = DevTools(browser)
         try:
             if not server.has_seen.wait(90):
                 sys.exit("the probe never finished")
