@@ -5,8 +5,13 @@ from probing import expect, new_browser
 # The least contrasts are those of WCAG: 4.5 for words, and 3 for anything else.
 MEASURING = """
 const faults = new Set();
-Object.assign(frame, { height: 1700, style: "position: fixed; inset: 0; border: 0" });
-await devtools("Emulation.setDeviceMetricsOverride", { width: 1100, height: 1700, deviceScaleFactor: 1, mobile: false });
+
+async function set_screen(width, deviceScaleFactor) {
+  Object.assign(frame, { width, height: 1700, style: "position: fixed; inset: 0; border: 0" });
+  await devtools("Emulation.setDeviceMetricsOverride", { width, height: 1700, deviceScaleFactor, mobile: false });
+}
+
+await set_screen(1100, 1);
 await devtools("Emulation.setEmulatedMedia", { features: [
   { name: "forced-colors", value: "active" },
   { name: "prefers-color-scheme", value: theme },
@@ -31,7 +36,7 @@ async function photograph() {
   const pen = new OffscreenCanvas(picture.width, picture.height).getContext("2d", { willReadFrequently: true });
   pen.drawImage(picture, 0, 0);
   return ({ x, y, width, height }) => {
-    const rgba = pen.getImageData(x, y, width + 1, height + 1).data;
+    const rgba = pen.getImageData(...[x, y, width + 1, height + 1].map(it => it * devicePixelRatio)).data;
     return Array.from({ length: rgba.length / 4 }, (_, i) =>
       0.2126 * linear[rgba[4 * i]] + 0.7152 * linear[rgba[4 * i + 1]] + 0.0722 * linear[rgba[4 * i + 2]]);
   };
@@ -39,14 +44,15 @@ async function photograph() {
 
 const name_of = it => `${it.getAttribute("class") ?? it.tagName} in ${it.closest("[aria-label]")?.ariaLabel ?? "the page"}`;
 
-// A mark can be seen if the picture changes enough when it's taken away.
-async function expect_marks(marks, take_away = it => it.style.visibility = "hidden") {
+// A mark can be seen if the picture changes enough when it's taken away. It may lie `reach` outside its box.
+async function expect_marks(marks, take_away = it => it.style.visibility = "hidden", reach = 0) {
   const before = marks.map(it => it.style.cssText), shown = await photograph();
   marks.forEach(take_away);
   const hidden = await photograph();
   for (const [i, mark] of marks.entries()) {
     mark.style.cssText = before[i];
-    const box = mark.getBoundingClientRect(), ground = hidden(box);
+    const { x, y, width, height } = mark.getBoundingClientRect();
+    const box = { x: x - reach, y: y - reach, width: width + 2 * reach, height: height + 2 * reach }, ground = hidden(box);
     if (greatest(shown(box).map((it, at) => contrast(it, ground[at]))) < 3) faults.add(name_of(mark));
   }
 }
@@ -94,7 +100,57 @@ await play(".help-button");
 await expect_marks(all(".help .sample"));
 """
 
+# This names no word or mark, so it covers any that's added to these screens.
+EVERYTHING = """
+async function expect_all_plain(within = "body") {
+  const is_shown = it => it.checkVisibility() && !it.closest(".sr-only");
+  await expect_words(all(`${within} :not(svg *)`).filter(is_shown));
+
+  // The rest of a drawing is the ground that its marks lie on. Those that overlap take turns.
+  const ground = ".water *, .streams *, .land path, .diagram > rect, .graticule, .cross-edge, .guess-disk";
+  const marks = [...frame.contentDocument.querySelectorAll(`${within} :is(svg :not(g), progress)`)]
+    .filter(it => is_shown(it) && !it.matches(ground));
+  const turn = it => [".cross", "[class$=arrow]", ".pin-face > :first-child", "*"].find(kind => it.matches(kind));
+  for (const some of Map.groupBy(marks, turn).values()) await expect_marks(some);
+}
+
+const take_off_ring = it => Object.assign(it.style, { outline: "none", boxShadow: "none" });
+
+// It has a clash, a bird that's astray and one that's home, crosses, and a hint.
+await open("hauraki", 1);
+await play("E2 c F3 x D4 z C5 w F2 k w k h F2");
+await expect_all_plain();
+await expect_marks(all(".squares :is(.hinted, [aria-current])"), take_off_ring);
+await expect_to_stand_out(".seas [aria-current]", ".seas a:not([aria-current])");
+await expect_to_stand_out(".rose-setting [aria-pressed=true]", ".rose-setting [aria-pressed=false]");
+await devtools("Emulation.setFocusEmulationEnabled", { enabled: true });
+for (const control of all("[aria-current], [aria-pressed=true], .petal:first-child, .help-button")) {
+  control.focus({ focusVisible: true });
+  await expect_marks([control], it => it.blur(), 4);
+}
+
+// The rose has its own look for a wind that's drawn, for a given, in a line, and to cross off.
+for (const steps of ["E1", "G2", "t F4 z C2 x", "F2 k"]) {
+  await play(steps);
+  await expect_all_plain();
+}
+
+await play(".help-button");
+await expect_all_plain("dialog");
+await play(".help>footer>button .tools>:last-child");
+await expect_all_plain("dialog");
+await play(".danger");
+await take_hints(17);
+await expect_all_plain();
+
+// All twelve birds, on a phone.
+await set_screen(390, 2);
+await open("pacific", 2);
+await take_hints(3);
+await expect_all_plain();
+"""
+
 for theme in ["light", "dark"]:
     with new_browser() as run:
-        faults = run(f'const theme = "{theme}"; {MEASURING} {FIRST_CHART} return [...faults];')
+        faults = run(f'const theme = "{theme}"; {MEASURING} {FIRST_CHART} {EVERYTHING} return [...faults];')
     expect(f"hard to see in a {theme} theme", faults, [])
