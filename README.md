@@ -67,6 +67,8 @@ It's written in Stet, whose pages are experimental. It has only been tried in Ch
 - **A guess is always yours.** Fill in never makes or moves one. While a line has no guess, Fill in
   is disabled and its key does nothing. A line that's already saved keeps its guess.
 - **A cross is an X,** on all eight of the rose's winds.
+- **All words, arrows and marks are plain to see in a high-contrast theme,** light or dark, and the
+  winds that suit a square stand out from the others.
 
 ## The rules
 
@@ -106,6 +108,9 @@ Where the brief is silent, the page decides as follows.
 - The keys around S go by where they lie on a QWERTY keyboard, whatever letters they type. The
   other shortcuts go by their letters. F fills in, K sets the rose, T tries a line, and I, P and L
   end it. Where a layout puts one of those letters around S, as Colemak does F, it blows the wind.
+- In a high-contrast theme, the chart keeps its own colors, and so do the birds and arrows that are
+  shown elsewhere, on dark tiles. The rest takes the theme's. A wind that suits the square has a
+  solid disk on the rose, and the followed bird is highlighted.
 - For someone who asks for reduced motion, things may fade, but nothing moves. The streams are
   still lines, and the flock rests at its landfalls.
 
@@ -232,6 +237,8 @@ Saving and Undo:
 - That the chart, the rose, the log, Fill in and the controls for lines and crosses fit a phone, for
   every bird of a chart from each sea, with and without a line.
 - Reduced motion, in Chromium. Page tests watch the flock, and test/motion.py the style sheets.
+- High-contrast themes, as Chromium emulates them. test/contrast.py takes pictures of each screen,
+  and measures the contrast of every word and mark.
 
 ## The code
 

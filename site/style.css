@@ -5,5 +5,6 @@
 @import "./styles/panel.css";
 @import "./styles/pencil.css";
 @import "./styles/help.css";
+@import "./styles/contrast.css";
 
 @palette { color: #e9b75f; gray: cool }
