@@ -1,3 +1,4 @@
+import random
 import ../rules/helpers { named }
 
 // A given, some land and three blanks of the first chart, so that steps often meet in one square.
@@ -134,4 +135,34 @@ test "where a chart opens doesn't give away that a cross is wrong" {
   session.select(named("C1"))
   session.set_cross(:south, true)
   expect Session(:hauraki, 1, session.work()).selected == named("E1")
+}
+
+test "a chart opens the same way whatever winds fill its squares" (sea: Sea, seed: u32) {
+  set_time_limit(120s)
+  empty = Session(sea, 1, Work {})
+  var rng = random.new(seed), right = copy empty.sheet, wrong = copy empty.sheet
+  var squares = empty.sheet.game.chart.blanks()
+  rng.shuffle(edit squares)
+
+  // The chart is often full, and any number of its winds may be in pencil.
+  filled = min(rng.below(squares.size * 3 / 2), squares.size)
+  inked = rng.below(filled * 2 + 1)
+  for i, square in squares[..filled] {
+    if i == inked {
+      right.open_line()
+      wrong.open_line()
+    }
+
+    right.mark(square, right.game.puzzle.answer.wind_at(square))
+    wrong.set_cross(square, Direction.of_eighths(rng.below(8)), true)
+    wrong.mark(square, Direction.of_eighths(rng.below(8)))
+  }
+
+  (first, second) = (Session(sea, 1, work.write(right)), Session(sea, 1, work.write(wrong)))
+  expect (first.selected, first.followed) == (second.selected, second.followed)
+  if filled > 0 and squares[filled..].min_by(it => (it.row, it.column)) is some(blank) {
+    expect first.selected == blank
+  } else {
+    expect (first.selected, first.followed) == (empty.selected, empty.followed)
+  }
 }
