@@ -66,6 +66,10 @@ It's written in Stet, whose pages are experimental. It has only been tried in Ch
   leaves the selection and the rose's setting alone. It's available just when it would draw a wind.
 - **A guess is always yours.** Fill in never makes or moves one. While a line has no guess, Fill in
   is disabled and its key does nothing. A line that's already saved keeps its guess.
+- **Opening a chart gives nothing away.** The square that's selected and the bird that's followed
+  owe nothing to whether your winds are right. A chart with no ink or pencil opens where its first
+  step is easiest. Any other opens on its first blank square in reading order, or, if none is blank,
+  where it opens when empty.
 - **A cross is an X,** on all eight of the rose's winds.
 - **All words, arrows and marks are plain to see in a high-contrast theme,** light or dark, and the
   winds that suit a square stand out from the others.
@@ -93,6 +97,7 @@ Where the brief is silent, the page decides as follows.
   does.
 - Start over counts the crosses that winds hide, since it clears those too. A line that has no
   pencil yet gives it nothing to count, and the tally doesn't mention it.
+- A chart opens following the bird that selecting its opening square would pick on the empty chart.
 - A hint scrolls into sight, since on a phone it may be below the screen.
 - A saved line that doesn't fit its chart's ink is left out, and the ink is kept. A tab that still
   has an earlier release open sees only the ink, and its next move drops every chart's line and
@@ -169,6 +174,7 @@ Play:
   or dragging out, which shows only in the selected square, and only if you could draw it there.
 - The puzzle is the one that the setter gives for the open sea and number. No move changes it, nor
   does Undo or another tab's work, and the compiler checks that only the address opens a chart.
+- A chart that has ink or pencil opens on its first blank square, if it has one.
 - Start over does nothing until a question has been answered yes.
 
 Lines and crosses:
@@ -220,6 +226,7 @@ Saving and Undo:
   code. The page's own JavaScript is tested on a logbook from the first release, with a chart from
   each sea.
 - That the 23 new puzzles take no work from the old ones, and keep their finishes.
+- That the bird that a chart opens with, and the square if none is blank, owe nothing to your winds.
 - That a hint is an easy step, and spares you birds that it doesn't need.
 - That Fill in ends, and draws the same winds as a plain model, on a chart from each sea.
 - That Undo and Redo bring back the right ink, line and crosses, against a plain list of them, and

@@ -55,7 +55,7 @@ with new_browser() as run:
     expect("after a quick key on the same chart, and a reload", run("""
     const notes = () => settled(() => labels("#square-C2, #square-F4, #square-C5"), "%s");
     await before_rescue("hauraki", 1, "d");
-    const rescued = await notes();
+    const rescued = await notes(), selected = labels(".squares [aria-current]");
     await open("hauraki", 1);
-    return [rescued, await notes()];
-    """ % NOTES), [NOTES, NOTES])
+    return [rescued, selected, await notes()];
+    """ % NOTES), [NOTES, "C1: blank", NOTES])

@@ -44,10 +44,13 @@ pub fn open(new_sea: Sea, new_number: ChartNumber) {
   logbook.note_visit(new_sea, new_number)
 }
 
-// Takes up the work that another tab has done on this chart.
+// Takes up the work that another tab has done on this chart. Work that's rescued from a crash comes
+// as the chart opens, so the chart opens on that.
 pub fn catch_up() {
   saved = logbook.work_on(@sea, @number)
-  if not saved.winds.is_empty() and saved != @current.work() { @current.load(saved) }
+  if saved.winds.is_empty() or saved == @current.work() { return }
+  @current.load(saved)
+  if not logbook.is_rescue_over() { @current.go_to_start() }
 }
 
 pub fn follow(bird: Int) { @current.follow(bird) }

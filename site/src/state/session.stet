@@ -61,16 +61,42 @@ pub fn Session.new(sea: Sea, number: ChartNumber, saved: Work) -> Session {
     records(saved.winds, result.sheet.game)
   }
 
+  claim is_at_first_blank(result)
+
   var session = Session { sea, number, sheet: Worksheet(Game(set_puzzle(sea, number))) }
   session.load(saved)
-  session.follow(0)
+  session.go_to_start()
+  session
+}
 
-  // The player starts where the first step is easiest. That mustn't give away a wrong cross.
-  if next_hint(session.sheet.game, Crosses(), session.selected) is some(first) {
-    session.look_at(first)
+// If there's any ink or pencil, no blank square comes before the selected one in reading order, and
+// it's blank itself unless none is.
+spec fn is_at_first_blank(session: Session) -> Bool {
+  (drawn, at) = (session.sheet.drawn(), session.selected)
+  drawn.chart == drawn.puzzle.givens or every square: Square {
+    if drawn.chart.at(square) == :blank {
+      drawn.chart.at(at) == :blank and (at.row, at.column) <= (square.row, square.column)
+    }
+  }
+}
+
+// Selects the square and the bird that a chart opens with. They're chosen on an empty copy, so that
+// they can't give away a wrong wind or cross.
+pub fn Session.go_to_start(edit self) {
+  claim @sheet == old @sheet and is_at_first_blank(self)
+
+  var empty = Session { sea: @sea, number: @number, sheet: copy @sheet }
+  empty.load(Work {})
+  empty.follow(0)
+
+  // An empty chart starts where the first step is easiest.
+  if next_hint(empty.sheet.game, Crosses(), empty.selected) is some(first) { empty.look_at(first) }
+  drawn = @sheet.drawn()
+  if drawn.chart != drawn.puzzle.givens and drawn.chart.blanks().first() is some(blank) {
+    empty.select(blank)
   }
 
-  session
+  (@selected, @followed, @trial) = (empty.selected, empty.followed, none)
 }
 
 pub fn Session.can_mark(self) -> Bool { @sheet.can_mark(@selected) }
