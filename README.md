@@ -106,7 +106,8 @@ Where the brief is silent, the page decides as follows.
   numbers. Going to another chart keeps the winds.
 - After a crash, your work comes back a moment after the page opens, and no move can lose it,
   however early. A move in that moment is saved afterward, unless work comes back on its own chart,
-  which takes its place.
+  which takes its place. There's no time limit, so if the browser's database never answers, nothing
+  is saved.
 - A finish that couldn't be saved still counts, even if another tab's winds win on that chart. A
   save that recovers also notes the charts that this tab opened, as the ones to come back to.
 - "New winds here" skips every chart that counts as finished, even if that was on its old puzzle.
