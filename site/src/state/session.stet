@@ -188,7 +188,10 @@ pub fn Session.fill_in(edit self) {
   if not @sheet.can_fill_in() { return }
   var filled = copy @sheet
   filled.fill_in()
+  prove does_no_harm(@sheet.drawn().chart, filled.drawn().chart, @sheet.game.puzzle.answer)
+  spec after = filled.drawn().chart
   @take_step(filled)
+  prove @sheet.drawn().chart == after
 }
 
 // Crosses a wind off in the selected square, or brings it back.
