@@ -245,8 +245,8 @@ Saving and Undo:
 - That the chart, the rose, the log, Fill in and the controls for lines and crosses fit a phone, for
   every bird of a chart from each sea, with and without a line.
 - Reduced motion, in Chromium. Page tests watch the flock, and test/motion.py the style sheets.
-- High-contrast themes, as Chromium emulates them. test/contrast.py takes pictures of each screen,
-  and measures the contrast of every word and mark.
+- High-contrast themes, as Chromium emulates them. test/contrast.py takes pictures of a chart in
+  play and finished, both dialogs and a phone, and measures the contrast of each word and mark.
 
 ## The code
 
