@@ -1,6 +1,6 @@
 // Drawing winds with the keyboard, the mouse and a finger.
 import test_tabs { BrowserTab, css, open_blank_tab, open_tab }
-import ./playing { contents, square, text_of }
+import ./playing { contents, press_each, square, text_of }
 
 with test_tabs
 
@@ -17,7 +17,7 @@ test "the keys around S, and those around 5, blow the way that they lie" {
 
 test "the arrow keys move the selection and the focus, and stop at the frame" {
   tab = open_tab("/")
-  for key in ["up", "right", "right", "right", "down"] { tab.press(key) }
+  press_each(tab, "up right right right down")
   expect text_of(tab, ".square-note h3") == "Square G2" and tab.is_focused(square("G2"))
   tab.press("w")
   expect contents(tab, "G2") == "south, given" and tab.is_disabled("Undo")
@@ -25,7 +25,7 @@ test "the arrow keys move the selection and the focus, and stop at the frame" {
 
 test "the key for a hint takes the focus to the hint's square" {
   tab = open_tab("/")
-  for key in ["left", "down", "h"] { tab.press(key) }
+  press_each(tab, "left down h")
   expect text_of(tab, ".square-note h3") == "Square E1" and tab.is_focused(square("E1"))
 }
 
@@ -70,10 +70,7 @@ test "the keyboard goes round the birds, and undoes without blowing southwest" {
 
 test "the keyboard redoes what it undid, and does nothing when there's no step" {
   tab = open_tab("/")
-  for key in ["ctrl+z", "ctrl+shift+z", "c", "ctrl+z", "ctrl+shift+z", "ctrl+shift+z"] {
-    tab.press(key)
-  }
-
+  press_each(tab, "ctrl+z ctrl+shift+z c ctrl+z ctrl+shift+z ctrl+shift+z")
   expect contents(tab, "E1") == "southeast" and tab.is_disabled("Redo")
 }
 

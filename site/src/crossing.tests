@@ -1,6 +1,6 @@
 // Crossing winds off.
 import test_tabs { css, open_tab }
-import ./playing { all_but_finish, blow, contents, cross_off, square, text_of }
+import ./playing { all_but_finish, blow, contents, cross_off, press_each, square, text_of }
 
 with test_tabs
 
@@ -30,7 +30,7 @@ test "a cross lies the way that its wind blows, on the chart and on the rose" {
 
 test "a cross on the rose is an X for all eight winds" {
   tab = open_tab("/")
-  for key in "k w e d c x z a q".words() { tab.press(key) }
+  press_each(tab, "k w e d c x z a q")
 
   // A box is measured round the turned shape, so that of a plus would be larger than north's X.
   boxes = tab.bounding_boxes(css(".rose .cross"))
@@ -54,10 +54,10 @@ test "the rose says what it will do, and the keys do the same" {
   tab = open_tab("/")
   pressed = ".rose-setting [aria-pressed='true']"
   expect text_of(tab, pressed) == "Draw" and tab.count(css(".rose.crossing")) == 0
-  for key in "k w 6 d x".words() { tab.press(key) }
+  press_each(tab, "k w 6 d x")
   expect text_of(tab, pressed) == "Cross off" and tab.count(css(".rose.crossing")) == 1
   expect contents(tab, "E1") == "blank, with north and south crossed off"
-  for key in "k w".words() { tab.press(key) }
+  press_each(tab, "k w")
   expect text_of(tab, pressed) == "Draw" and contents(tab, "E1") == "north"
 }
 
@@ -78,7 +78,7 @@ test "only a blank square takes crosses" {
   tab = open_tab("/")
   tab.press("d")
   tab.click(square(each("E1", "G2", "A1")))
-  for key in "k w".words() { tab.press(key) }
+  press_each(tab, "k w")
   expect tab.is_disabled("Cross off north")
   expect text_of(tab, ".prompt") == "Only a blank square takes crosses."
   tab.click("Undo")
@@ -91,6 +91,6 @@ test "crosses don't keep a chart from being finished, and then it takes no more"
   cross_off(tab, "south", "C1")
   tab.press("x")
   expect tab.count(css(".finished")) == 1 and not tab.is_visible("Cross off")
-  for key in "k w ctrl+z".words() { tab.press(key) }
+  press_each(tab, "k w ctrl+z")
   expect contents(tab, "C1") == "blank, with south crossed off"
 }

@@ -1,6 +1,6 @@
 // Filling in what the neighbors settle.
 import test_tabs { BrowserTab, css, open_tab }
-import ./playing { blow, contents, cross_off, square, text_of }
+import ./playing { blow, contents, cross_off, press_each, square, text_of }
 
 with test_tabs
 
@@ -38,7 +38,7 @@ test "the keys still work after Fill in has disabled itself" {
     key => tab.press_in("Fill in", key)
   }
 
-  for key in ["down", "c"] { tab.press(key) }
+  press_each(tab, "down c")
   expect winds_drawn(tab) == "E1 east; E2 southeast; F2 southeast"
 }
 
@@ -109,7 +109,7 @@ test "it pays no heed to crosses, and draws even while the rose is set to cross 
 
 test "in a line it draws in pencil, which goes with the line" {
   tab = open_tab("/")
-  for key in ["t", "d", "f"] { tab.press(key) }
+  press_each(tab, "t d f")
   expect winds_drawn(tab) == "E1 east, in pencil, the line's guess; F2 southeast, in pencil"
   expect text_of(tab, ".tally") == "0 of 17 winds, 2 in pencil"
   tab.click("Drop it")
@@ -180,7 +180,7 @@ test "its key does nothing behind a dialog" {
   tab = open_tab("/")
   tab.press("d")
   tab.click(each("Start over", "How to play"))
-  for key in ["f", "escape"] { tab.press(key) }
+  press_each(tab, "f escape")
   expect winds_drawn(tab) == "E1 east"
   tab.press("f")
   expect winds_drawn(tab) == "E1 east; F2 southeast"

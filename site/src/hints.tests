@@ -1,5 +1,5 @@
 import test_tabs { css, open_tab }
-import ./playing { blow, contents, cross_off, square, text_of }
+import ./playing { blow, contents, cross_off, press_each, square, text_of }
 
 with test_tabs
 
@@ -57,7 +57,7 @@ test "a wrong wind comes first, then a true wind that's crossed off, and then a 
 
 test "a hint about a cross goes away with that cross" {
   tab = open_tab("/")
-  for key in "k d h".words() { tab.press(key) }
+  press_each(tab, "k d h")
   expect text_of(tab, ".hint p") == "The true wind of E1 is crossed off."
   tab.press(each("d", "ctrl+z"))
   expect contents(tab, "E1") == "blank" and tab.count(css(".hint")) == 0
@@ -65,7 +65,7 @@ test "a hint about a cross goes away with that cross" {
 
 test "a hint draws its wind even while the rose crosses off" {
   tab = open_tab("/")
-  for key in "k h".words() { tab.press(key) }
+  press_each(tab, "k h")
   tab.click("Draw it")
   expect contents(tab, "E1") == "east"
 }

@@ -1,6 +1,6 @@
 // Trying a line in pencil.
 import test_tabs { BrowserTab, css, open_tab }
-import ./playing { all_but_finish, blow, contents, cross_off, square, text_of }
+import ./playing { all_but_finish, blow, contents, cross_off, press_each, square, text_of }
 
 with test_tabs
 
@@ -82,7 +82,7 @@ test "pencil doesn't finish a chart until it's inked" {
 
   // A finished chart takes no line, so the last step is still the inking.
   expect not tab.is_visible("Try a line")
-  for key in ["t", "ctrl+z"] { tab.press(key) }
+  press_each(tab, "t ctrl+z")
   expect text_of(tab, ".tally") == "15 of 17 winds, 2 in pencil"
 }
 
@@ -99,7 +99,7 @@ test "an empty line has nothing to rule out, and opening it is a step" {
   tab = open_tab("/")
   tab.press_in("Try a line", "enter")
   expect tab.is_focused(square("E1")) and tab.is_disabled("Rule it out")
-  for key in ["l", "t"] { tab.press(key) }
+  press_each(tab, "l t")
   expect status(tab) == "Line open: draw a guess." and tab.count(css(".layers.in-line")) == 1
   tab.click("Undo")
   expect status(tab) == "No line is open." and tab.is_disabled("Undo")
@@ -107,7 +107,7 @@ test "an empty line has nothing to rule out, and opening it is a step" {
 
 test "each ending has a key, and only inking keeps the line's crosses" {
   tab = open_tab("/")
-  for key in "t d down k w k".words() { tab.press(key) }
+  press_each(tab, "t d down k w k")
   (key, guess, below) = each(
     ("i", "east", "blank, with north crossed off"),
     ("p", "blank", "blank"),
@@ -127,7 +127,7 @@ test "the keys go on working when a line disables or removes the button that has
   tab.press_in(each("Hint", "Try a line"), "t")
   tab.press("d")
   tab.press_in("Drop it", "i")
-  for key in ["down", "c"] { tab.press(key) }
+  press_each(tab, "down c")
   expect (contents(tab, "E1"), contents(tab, "E2")) == ("east", "southeast")
 }
 

@@ -1,6 +1,6 @@
 // What fits on a phone's screen.
 import test_tabs { BrowserTab, css, open_blank_tab }
-import ./playing { contents, square, text_of }
+import ./playing { contents, press_each, square, text_of }
 
 with test_tabs
 
@@ -34,9 +34,7 @@ test "the whole chart, the rose and each bird's whole log fit together, at their
   is_line_open = each(true, false)
   for address in longest_logs {
     tab.visit(address)
-    if is_line_open {
-      for key in ["t", "z"] { tab.press(key) }
-    }
+    if is_line_open { press_each(tab, "t z") }
 
     expect tab.count(css(".pencil-case button")) == if is_line_open { 5 } else { 3 }
     expect tab.bounding_box(css(".layers")).width > 350.0

@@ -18,6 +18,11 @@ pub fn contents(tab: BrowserTab, name: Str) -> Text {
 
 pub fn text_of(tab: BrowserTab, selector: Str) -> Text { tab.texts(css(selector)).join(" | ") }
 
+// Presses keys such as "t down ctrl+z", one after another.
+pub fn press_each(tab: BrowserTab, keys: Str) {
+  for key in keys.words() { tab.press(key) }
+}
+
 // Draws one wind in each of the squares that are named.
 pub fn blow(tab: BrowserTab, wind: Str, names: Str) {
   for name in names.words() {
@@ -46,4 +51,14 @@ pub fn all_but_finish(tab: BrowserTab) {
   blow(tab, "south", "C2 C3 D3 E3 F3")
   blow(tab, "southwest", "B4 C4 D4 E4 F4")
   blow(tab, "west", "C5")
+}
+
+// Takes hints until the open chart is finished. It mustn't have a wrong wind or cross.
+pub fn finish_by_hints(tab: BrowserTab) {
+  while not tab.is_disabled("Hint") {
+    tab.press("h")
+    tab.press_in("Draw it", "enter")
+  }
+
+  expect tab.count(css(".finished")) == 1
 }

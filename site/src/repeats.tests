@@ -1,19 +1,13 @@
 // The charts of Hauraki Gulf that once repeated an earlier chart's winds.
 import test_tabs { BrowserTab, TabStorageArea, css, open_tab }
-import ./playing { contents, text_of }
+import ./playing { contents, finish_by_hints, text_of }
 import ./setting/setter { set_puzzle }
 import ./setting/seas { Sea }
 
 with test_tabs
 
-// Finishes the open chart by hints, and returns its winds.
-fn finish(tab: BrowserTab) -> List<Text> {
-  while not tab.is_disabled("Hint") {
-    tab.press("h")
-    tab.press_in("Draw it", "enter")
-  }
-
-  expect tab.count(css(".finished")) == 1
+// The wind in each square of sea, whether it's given or not.
+fn gulf_winds(tab: BrowserTab) -> List<Text> {
   Sea.hauraki.blank_chart().sea().map(square => contents(tab, square.name()).replace(", given", ""))
 }
 
@@ -21,10 +15,12 @@ test "the new winds after chart 88 are new" {
   set_time_limit(120s)
   tab = open_tab("/?chart=88")
   expect text_of(tab, ".tally") == "0 of 20 winds"
-  first = finish(tab)
+  finish_by_hints(tab)
+  first = gulf_winds(tab)
   tab.click("New winds here")
   expect tab.address() == "/?sea=hauraki&chart=89"
-  expect finish(tab) != first
+  finish_by_hints(tab)
+  expect gulf_winds(tab) != first
 }
 
 // This is what the release with the repeats saved. Charts 88 and 89 are finished, and 5 has a wind.
@@ -57,7 +53,7 @@ test "an old puzzle's work doesn't show on the new one, and its finish counts on
   tab.visit("/?chart=89")
   expect_empty(tab)
   expect text_of(tab, ".seas .count") == "2/100"
-  _ = finish(tab)
+  finish_by_hints(tab)
   tab.reload()
   expect tab.count(css(".finished")) == 1 and text_of(tab, ".seas .count") == "2/100"
 }

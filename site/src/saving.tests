@@ -1,7 +1,7 @@
 // Saving again after storage has been full.
 import random
 import test_tabs { BrowserTab, open_tab }
-import ./playing { all_but_finish, blow, contents, square, text_of }
+import ./playing { all_but_finish, blow, contents, press_each, square, text_of }
 import ./rules/compass { Direction }
 
 with test_tabs
@@ -121,7 +121,7 @@ type Tool = ink | pencil | cross
 fn use_on_d3(tab: BrowserTab, tool: Tool, wind: Str, shown: Str) -> Text {
   tab.press_in(square("D3"), "enter")
   if tool == :cross {
-    for key in ["k", "w", "k"] { tab.press(key) }
+    press_each(tab, "k w k")
     return if shown == "blank" { "blank, with north crossed off" } else { "blank" }
   }
 

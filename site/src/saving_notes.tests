@@ -1,12 +1,8 @@
 // Lines and crosses, through other tabs and full storage.
-import test_tabs { BrowserTab, css, open_tab }
-import ./playing { blow, contents, cross_off, text_of }
+import test_tabs { css, open_tab }
+import ./playing { blow, contents, cross_off, press_each, text_of }
 
 with test_tabs
-
-fn press_each(tab: BrowserTab, keys: Str) {
-  for key in keys.words() { tab.press(key) }
-}
 
 test "two tabs share a line and its crosses, even after storage has been full" {
   (first, second) = (open_tab("/"), open_tab("/"))

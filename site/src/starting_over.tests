@@ -1,6 +1,6 @@
 // The question that Start over asks.
 import test_tabs { BrowserTab, css, open_tab }
-import ./playing { blow, contents, cross_off, start_over, text_of }
+import ./playing { blow, contents, cross_off, press_each, start_over, text_of }
 
 with test_tabs
 
@@ -45,7 +45,7 @@ test "rubbing out is one step of Undo" {
 // This leaves a wind in E1, a step to undo, one to redo, and a hint.
 fn open_in_mid_play() -> BrowserTab {
   tab = open_tab("/")
-  for key in ["w", "x", "ctrl+z", "h"] { tab.press(key) }
+  press_each(tab, "w x ctrl+z h")
   tab
 }
 
@@ -57,7 +57,7 @@ test "keeping them changes nothing, not even Undo and Redo" {
   expect (tab.screen(), tab.stored(:unsent, "charts")) == before and tab.is_focused("Start over")
   tab.press("ctrl+shift+z")
   expect contents(tab, "E1") == "south"
-  for key in ["ctrl+z", "ctrl+z"] { tab.press(key) }
+  press_each(tab, "ctrl+z ctrl+z")
   expect contents(tab, "E1") == "blank"
 }
 
@@ -72,7 +72,7 @@ test "while it asks, no key changes the chart, wherever the focus is" {
       tab.pointer_down()
       tab.pointer_up()
     }
-    "tabbed" => for key in ["tab", "tab"] { tab.press(key) }
+    "tabbed" => press_each(tab, "tab tab")
     else => {}
   }
 
@@ -151,10 +151,10 @@ test "pencil alone is enough to start over from, and an empty line isn't" {
 
 test "the question counts hidden crosses, and keeps count of another tab's notes" {
   (first, second) = (open_tab("/"), open_tab("/"))
-  for key in "k w e k d".words() { first.press(key) }
+  press_each(first, "k w e k d")
   first.click("Start over")
   expect question(first) == "This would rub out 1 wind and 2 crosses that you've drawn."
-  for key in "t down x".words() { second.press(key) }
+  press_each(second, "t down x")
   expect question(first)
     == "This would rub out 1 wind, 1 in pencil and 2 crosses that you've drawn."
 }

@@ -1,6 +1,8 @@
 // Going from chart to chart, and coming back later.
 import test_tabs { css, open_blank_tab, open_tab }
-import ./playing { all_but_finish, blow, contents, start_over, text_of }
+import ./playing {
+  all_but_finish, blow, contents, finish_by_hints, press_each, start_over, text_of,
+}
 
 with test_tabs
 
@@ -131,7 +133,7 @@ test "every kind of move is made on the newest winds, and saves what it shows" {
   tab = open_tab("/")
 
   // This leaves a step to undo, one to redo, and a hint to rub out E1.
-  for key in ["w", "x", "ctrl+z", "h"] { tab.press(key) }
+  press_each(tab, "w x ctrl+z h")
   tab.store(:unsent, "charts", saved_charts, is_heard: false)
 
   // The other tab's work takes away the steps and the hint, as it would if it had been heard.
@@ -231,15 +233,12 @@ test "a sea's link goes back to the chart that was open there" {
 }
 
 test "new winds go round from the last chart, and skip those that are finished" {
+  set_time_limit(120s)
   tab = open_tab("/")
   all_but_finish(tab)
   blow(tab, "south", "C1")
   tab.visit("/?chart=100")
-  while not tab.is_disabled("Hint") {
-    tab.click("Hint")
-    tab.click("Draw it")
-  }
-
+  finish_by_hints(tab)
   expect tab.attribute("New winds here", "href") == "?sea=hauraki&chart=2"
 }
 
