@@ -1,6 +1,7 @@
 // Filling in what the neighbors settle.
 import test_tabs { BrowserTab, css, open_tab }
 import ./playing { blow, contents, cross_off, press_each, square, text_of }
+import ./saves { save_with_filled_in_guess, save_with_winds }
 
 with test_tabs
 
@@ -155,12 +156,7 @@ test "in a line it waits for the player's guess, which is the wind that gets rul
 
 test "a saved line keeps the guess that an earlier release's Fill in made" {
   tab = open_tab("/")
-  line = `"line":{"winds":"..2...3..........","guess":6}`
-  tab.store(
-    :unsent,
-    "charts",
-    `{"entries":{"hauraki-1":{"winds":"..2..............",` + line + "}}}",
-  )
+  tab.store(:unsent, "charts", save_with_filled_in_guess)
   tab.reload()
   blow(tab, "north", "F4")
   tab.click("Fill in")
@@ -170,7 +166,7 @@ test "a saved line keeps the guess that an earlier release's Fill in made" {
 test "it goes by another tab's winds, even if this tab hadn't heard of them" {
   tab = open_tab("/")
   blow(tab, "east", "E1")
-  west_in_e1 = `{"entries":{"hauraki-1":{"winds":"..6.............."}}}`
+  west_in_e1 = save_with_winds("..6..............")
   tab.store(:unsent, "charts", west_in_e1, is_heard: false)
   tab.click("Fill in")
   expect winds_drawn(tab) == "E1 west; F2 southwest"

@@ -1,19 +1,16 @@
 // The flock's flight, for people who ask for less motion. test/motion.py checks the style sheets.
 import test_tabs { BrowserTab, css, open_blank_tab, wait }
 import ./playing { blow }
+import ./saves { logbook_for_two_finishes }
 
 with test_tabs
 
-// The first chart lacks only C1, and the Pacific's is finished. Its flights are longer.
-const logbook = `{"entries":{"hauraki-1":{"winds":".3243334444555556"},`
-  + `"pacific-37":{"winds":"566554566555467654445356654345634567654455456655443456766545677566654446655"}`
-  + `},"last_numbers":{"pacific":37}}`
-
+// The Pacific's chart is finished already, and its flights are longer.
 fn finish_first_chart(is_reduced: Bool) -> BrowserTab {
   tab = open_blank_tab()
   tab.set_reduced_motion(is_reduced)
   tab.set_frame_rate(4)
-  tab.store(:local, "logbook", logbook)
+  tab.store(:local, "logbook", logbook_for_two_finishes)
   tab.visit("/")
   blow(tab, "south", "C1")
   tab

@@ -1,6 +1,7 @@
 // The charts of Hauraki Gulf that once repeated an earlier chart's winds.
 import test_tabs { BrowserTab, TabStorageArea, css, open_tab }
 import ./playing { contents, finish_by_hints, text_of }
+import ./saves { entry, save_of, save_with_repeats }
 import ./setting/setter { set_puzzle }
 import ./setting/seas { Sea }
 
@@ -23,15 +24,6 @@ test "the new winds after chart 88 are new" {
   expect gulf_winds(tab) != first
 }
 
-// This is what the release with the repeats saved. Charts 88 and 89 are finished, and 5 has a wind.
-// Chart 30 has a wind, a cross and a line, and its new puzzle has as many blanks as the old.
-const old_work = `{"entries":{`
-  + `"hauraki-88":{"winds":"54544446555566666777","was_finished":true},`
-  + `"hauraki-89":{"winds":"54544446555566666777","was_finished":true},`
-  + `"hauraki-30":{"winds":"4...............","crosses":"aaabaaaaaaaaaaaaaaaaaaaaaaaaaaaa",`
-  + `"line":{"winds":"4.2.............","guess":2}},`
-  + `"hauraki-5":{"winds":"4..............."}}}`
-
 fn expect_empty(tab: BrowserTab) {
   expect text_of(tab, ".tally").starts_with("0 of") and tab.is_disabled("Start over")
   expect tab.is_visible("No line is open.") and tab.count(css(".cross")) == 0
@@ -40,7 +32,7 @@ fn expect_empty(tab: BrowserTab) {
 test "an old puzzle's work doesn't show on the new one, and its finish counts once" {
   set_time_limit(120s)
   tab = open_tab("/")
-  tab.store(:unsent, "charts", old_work)
+  tab.store(:unsent, "charts", save_with_repeats)
   tab.visit("/?chart=88")
   expect tab.attribute("New winds here", "href") == "?sea=hauraki&chart=90"
   tab.visit("/?chart=5")
@@ -66,11 +58,11 @@ test "no new puzzle takes work from an earlier release, even if it would fit" {
   ]
   entries = repeats.map(number => {
     winds = "4".repeat(set_puzzle(:hauraki, number).givens.blanks().size)
-    "\"hauraki-{number}\":\{\"winds\":\"{winds}\",\"was_finished\":true}"
+    entry(:hauraki, number, winds: winds, was_finished: true)
   })
 
   tab = open_tab("/")
-  tab.store(area, key, `{"entries":{` + entries.join(",") + "}}")
+  tab.store(area, key, save_of(entries))
   expect text_of(tab, ".seas .count") == "23/100"
   for number in repeats {
     tab.visit("/?chart={number}")

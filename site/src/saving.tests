@@ -3,6 +3,7 @@ import random
 import test_tabs { BrowserTab, open_tab }
 import ./playing { all_but_finish, blow, contents, press_each, square, text_of }
 import ./rules/compass { Direction }
+import ./saves { save_with_winds }
 
 with test_tabs
 
@@ -57,12 +58,7 @@ test "the next move saves every chart and ends the warning, even if it changes n
 test "on one chart the saved winds win, whether or not this tab has heard of them" {
   tab = open_with_unsaved_wind()
   is_heard = each(true, false)
-  tab.store(
-    :unsent,
-    "charts",
-    `{"entries":{"hauraki-1":{"winds":"..0.............6"}}}`,
-    is_heard: is_heard,
-  )
+  tab.store(:unsent, "charts", save_with_winds("..0.............6"), is_heard: is_heard)
   if is_heard {
     expect contents(tab, "C1") == "blank" and tab.is_disabled("Undo")
   }

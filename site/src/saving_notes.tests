@@ -1,6 +1,7 @@
 // Lines and crosses, through other tabs and full storage.
 import test_tabs { css, open_tab }
 import ./playing { blow, contents, cross_off, press_each, text_of }
+import ./saves { save_before_lines, save_with_line }
 
 with test_tabs
 
@@ -53,15 +54,9 @@ test "a line stays with its own chart, even while it can't be saved" {
   expect contents(tab, "E1") == "blank, with north crossed off"
 }
 
-// A line as it's kept today. E1 is in ink, C1 is the guess, and D1 is in pencil too. C2 had W
-// crossed off when the line opened, and has N instead.
-const saved_line = `{"entries":{"hauraki-1":{"winds":"..2..............",`
-  + `"crosses":"aaaaaaabaaaaaaaaaaaaaaaaaaaaaaaaaa","line":{"winds":"432..............",`
-  + `"guess":0,"crosses_before":"aaaaaaeaaaaaaaaaaaaaaaaaaaaaaaaaaa"}}}}`
-
 test "a saved line reads back, and a move is made in it even if this tab hadn't heard of it" {
   tab = open_tab("/")
-  tab.store(:unsent, "charts", saved_line, is_heard: false)
+  tab.store(:unsent, "charts", save_with_line, is_heard: false)
   tab.press("w")
   expect ["E1", "C1", "D1", "C2"].map(name => contents(tab, name)) == [
     "east",
@@ -77,11 +72,7 @@ test "a saved line reads back, and a move is made in it even if this tab hadn't 
 test "an earlier release's save is all ink" {
   tab = open_tab("/")
   (area, key) = each((test_tabs.TabStorageArea.local, "logbook"), (:unsent, "charts"))
-  tab.store(
-    area,
-    key,
-    `{"entries":{"hauraki-1":{"winds":"432..............","was_finished":false}}}`,
-  )
+  tab.store(area, key, save_before_lines)
   tab.reload()
   expect tab.count(css(".winds .ink")) == 3 and tab.count(css(".pencil-arrow, .cross")) == 0
   press_each(tab, "t p")

@@ -1,6 +1,7 @@
 // How many charts of each sea are shown as finished.
 import test_tabs { BrowserTab, css, open_tab }
 import ./playing { all_but_finish, blow, start_over, text_of }
+import ./saves { entry, save_of }
 import ./setting/seas { Sea }
 
 with test_tabs
@@ -30,10 +31,6 @@ test "one finished chart is counted once, and doesn't earn its sea a tick" {
   }
 }
 
-fn entry(sea: Sea, number: Int, was_finished: Bool) -> Text {
-  "\"{sea.name}-{number}\":\{\"was_finished\":{was_finished}}"
-}
-
 test "each sea counts its own finished charts, whichever release saved them" {
   tab = open_tab("/")
   counts = [0, 1, 2, 37, 99, 100]
@@ -44,13 +41,18 @@ test "each sea counts its own finished charts, whichever release saved them" {
         // A chart may be in either slot or in both, and finished in just one.
         is_finished = number > 100 - counts[(Int(sea) + turn) % 6]
         (before, since) = [(true, false), (false, true), (true, true)][(number + turn) % 3]
-        if before or number % 2 == 0 { earlier.push(entry(sea, number, is_finished and before)) }
-        if since or number % 2 == 0 { today.push(entry(sea, number, is_finished and since)) }
+        if before or number % 2 == 0 {
+          earlier.push(entry(sea, number, was_finished: is_finished and before))
+        }
+
+        if since or number % 2 == 0 {
+          today.push(entry(sea, number, was_finished: is_finished and since))
+        }
       }
     }
 
-    tab.store(:local, "logbook", `{"entries":{` + earlier.join(",") + "}}")
-    tab.store(:unsent, "charts", `{"entries":{` + today.join(",") + "}}")
+    tab.store(:local, "logbook", save_of(earlier))
+    tab.store(:unsent, "charts", save_of(today))
     for i, name in sea_names(tab) {
       (title, count) = (Sea.all[i].title, counts[(i + turn) % 6])
       link = ".seas a:nth-child({i + 1})"

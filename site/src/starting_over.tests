@@ -1,6 +1,7 @@
 // The question that Start over asks.
 import test_tabs { BrowserTab, css, open_tab }
 import ./playing { blow, contents, cross_off, press_each, start_over, text_of }
+import ./saves { save_with_winds }
 
 with test_tabs
 
@@ -100,8 +101,7 @@ test "the question keeps count of what another tab does" {
 test "a yes doesn't rub out winds that the question hadn't heard of" {
   tab = draw_two_winds()
   tab.click("Start over")
-  saved = `{"entries":{"hauraki-1":{"winds":".3243334444555..."}}}`
-  tab.store(:unsent, "charts", saved, is_heard: false)
+  tab.store(:unsent, "charts", save_with_winds(".3243334444555..."), is_heard: false)
   tab.press_in("Rub them out", "enter")
   expect question(tab) == "This would rub out 13 winds that you've drawn."
   expect text_of(tab, ".tally") == "13 of 17 winds"

@@ -3,6 +3,8 @@ import test_tabs { css, open_blank_tab, open_tab }
 import ./playing {
   all_but_finish, blow, contents, finish_by_hints, press_each, start_over, text_of,
 }
+import ./rules/helpers { all_but_c1 }
+import ./saves { entry, first_release_logbook, save_of, save_with_13_winds, save_with_winds }
 
 with test_tabs
 
@@ -25,23 +27,11 @@ test "the page opens where it was left" {
   expect again.address() == "/?sea=tasman&chart=3" and text_of(again, ".tally") == "1 of 37 winds"
 }
 
-// This is a logbook as the first release wrote it. The setter's own tests run as native code, so
-// this also shows that a browser sets the same charts.
-const old_logbook = `{"entries":{`
-  + `"hauraki-1":{"winds":"..2.............6","was_finished":false},`
-  + `"hauraki-37":{"winds":"6565556666777770","was_finished":true},`
-  + `"tasman-37":{"winds":"54454333335432224432144332121333332","was_finished":true},`
-  + `"coral-37":{"winds":"3223334322223321112343210123421012345210125112351234","was_finished":true},`
-  + `"yellow-37":{"winds":"4334433455345333334564444445655555666666657776","was_finished":true},`
-  + `"bering-37":{"winds":"23221233220012222201111112000001237777701266667012665670120",`
-  + `"was_finished":true},`
-  + `"pacific-37":{"winds":"566554566555467654445356654345634567654455456655443456766545677566654446655",`
-  + `"was_finished":true}`
-  + `},"last_sea":"hauraki","last_numbers":{"hauraki":1}}`
-
+// The setter's own tests run as native code, so this also shows that a browser sets the same
+// charts.
 test "winds that the first release saved are still in their squares, on the same charts" {
   tab = open_blank_tab()
-  tab.store(:local, "logbook", old_logbook)
+  tab.store(:local, "logbook", first_release_logbook)
   tab.visit("/")
   expect (contents(tab, "E1"), contents(tab, "C5")) == ("east", "west")
   expect text_of(tab, ".tally") == "2 of 17 winds"
@@ -55,7 +45,7 @@ test "winds that the first release saved are still in their squares, on the same
 
 test "a chart from the first release can be played on, and still counts as finished" {
   tab = open_blank_tab()
-  tab.store(:local, "logbook", old_logbook)
+  tab.store(:local, "logbook", first_release_logbook)
   tab.visit("/?chart=37")
   start_over(tab)
   tab.reload()
@@ -63,13 +53,10 @@ test "a chart from the first release can be played on, and still counts as finis
     and tab.count(css(".seas .count", text: "1/100")) == 6
 }
 
-// These are the winds as they're kept today.
-const saved_charts = `{"entries":{"hauraki-1":{"winds":".3243334444555...","was_finished":true}}}`
-
 test "saved winds read back, in place of those from the first release" {
   tab = open_tab("/")
-  tab.store(:local, "logbook", `{"entries":{"hauraki-1":{"winds":"0................"}}}`)
-  tab.store(:unsent, "charts", saved_charts)
+  tab.store(:local, "logbook", save_with_winds("0................"))
+  tab.store(:unsent, "charts", save_with_13_winds)
   tab.reload()
   expect (contents(tab, "C1"), contents(tab, "D1")) == ("blank", "southeast")
   expect text_of(tab, ".tally") == "13 of 17 winds" and text_of(tab, ".seas .count") == "1/100"
@@ -117,13 +104,13 @@ test "two tabs on one chart share its winds, and neither undoes the other's" {
 
 test "winds still come from a tab that has an earlier release open" {
   tab = open_tab("/")
-  tab.store(:local, "logbook", old_logbook)
+  tab.store(:local, "logbook", first_release_logbook)
   expect text_of(tab, ".tally") == "2 of 17 winds"
 }
 
 test "a move keeps the winds of another tab that this one hasn't heard from" {
   tab = open_tab("/")
-  tab.store(:unsent, "charts", saved_charts, is_heard: false)
+  tab.store(:unsent, "charts", save_with_13_winds, is_heard: false)
   tab.press("w")
   tab.reload()
   expect text_of(tab, ".tally") == "13 of 17 winds" and contents(tab, "E1") == "north"
@@ -134,7 +121,7 @@ test "every kind of move is made on the newest winds, and saves what it shows" {
 
   // This leaves a step to undo, one to redo, and a hint to rub out E1.
   press_each(tab, "w x ctrl+z h")
-  tab.store(:unsent, "charts", saved_charts, is_heard: false)
+  tab.store(:unsent, "charts", save_with_13_winds, is_heard: false)
 
   // The other tab's work takes away the steps and the hint, as it would if it had been heard.
   (buttons, tally, wind) = each(
@@ -243,10 +230,9 @@ test "new winds go round from the last chart, and skip those that are finished" 
 }
 
 test "a sea whose charts are all finished has its tick, and offers no new winds" {
-  entries = List.filled_by(99, i => `"hauraki-` + "{i + 2}" + `":{"was_finished":true}`)
-  nearly_won = `"hauraki-1":{"winds":".3243334444555556"}`
+  finished = List.filled_by(99, i => entry(:hauraki, i + 2, was_finished: true))
   tab = open_blank_tab()
-  tab.store(:local, "logbook", `{"entries":{` + (entries + [nearly_won]).join(",") + "}}")
+  tab.store(:local, "logbook", save_of(finished + [entry(:hauraki, 1, winds: all_but_c1)]))
   tab.visit("/")
   expect tab.count(css(".seas .done")) == 0
   blow(tab, "south", "C1")

@@ -5,6 +5,9 @@ import ./flight { Fix, Flight }
 import ./puzzle { Puzzle }
 import ./square { Square }
 
+// The first chart's true winds as they're written down, but for C1, which blows south.
+pub const all_but_c1 = ".3243334444555556"
+
 // The square with a name such as "C4".
 pub fn named(name: Str) -> Square {
   Square.all().first_where(square => square.name() == name) else panic("no square is {name}")

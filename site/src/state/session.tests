@@ -1,5 +1,5 @@
 import random
-import ../rules/helpers { named }
+import ../rules/helpers { all_but_c1, named }
 
 // A given, some land and three blanks of the first chart, so that steps often meet in one square.
 type Place = g2 | a1 | c1 | e1 | f4
@@ -43,7 +43,7 @@ test "Undo and Redo agree with a plain list of worksheets" (
   is_nearly_won: Bool,
 ) {
   // With only C1 left, a mark or a hint can finish the chart.
-  saved = Work { winds: if is_nearly_won { ".3243334444555556" } else { "" } }
+  saved = Work { winds: if is_nearly_won { all_but_c1 } else { "" } }
   var session = Session(:hauraki, 1, saved)
   opened = copy session.sheet
   var sheets: List<Worksheet> = [opened], at = 0
@@ -77,7 +77,7 @@ test "a trial wind stays behind when the selection moves, and isn't shown on lan
 }
 
 test "the last hint finishes the chart, which then takes no trial wind" {
-  var session = Session(:hauraki, 1, Work { winds: ".3243334444555556" })
+  var session = Session(:hauraki, 1, Work { winds: all_but_c1 })
   session.ask_for_hint()
   session.take_hint()
   session.try_out(:north)
