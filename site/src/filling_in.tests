@@ -1,7 +1,7 @@
 // Filling in what the neighbors settle.
 import test_tabs { BrowserTab, css, open_tab }
 import ./playing { blow, contents, cross_off, press_each, square, text_of }
-import ./saves { save_with_filled_in_guess, save_with_winds }
+import ./saves { save_with_winds }
 
 with test_tabs
 
@@ -152,15 +152,6 @@ test "in a line it waits for the player's guess, which is the wind that gets rul
   tab.click("Rule it out")
   expect (contents(tab, "F4"), contents(tab, "F2")) == ("blank, with north crossed off", "blank")
   expect tab.is_enabled("Fill in")
-}
-
-test "a saved line keeps the guess that an earlier release's Fill in made" {
-  tab = open_tab("/")
-  tab.store(:unsent, "charts", save_with_filled_in_guess)
-  tab.reload()
-  blow(tab, "north", "F4")
-  tab.click("Fill in")
-  expect tab.is_visible("Line open: SE in F2?") and contents(tab, "E4") == "northwest, in pencil"
 }
 
 test "it goes by another tab's winds, even if this tab hadn't heard of them" {

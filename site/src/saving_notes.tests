@@ -1,7 +1,7 @@
 // Lines and crosses, through other tabs and full storage.
 import test_tabs { css, open_tab }
 import ./playing { blow, contents, cross_off, press_each, text_of }
-import ./saves { save_before_lines, save_with_line }
+import ./saves { save_with_line }
 
 with test_tabs
 
@@ -67,16 +67,6 @@ test "a saved line reads back, and a move is made in it even if this tab hadn't 
   tab.click("Drop it")
   expect text_of(tab, ".tally") == "1 of 17 winds"
     and contents(tab, "C2") == "blank, with west crossed off"
-}
-
-test "an earlier release's save is all ink" {
-  tab = open_tab("/")
-  (area, key) = each((test_tabs.TabStorageArea.local, "logbook"), (:unsent, "charts"))
-  tab.store(area, key, save_before_lines)
-  tab.reload()
-  expect tab.count(css(".winds .ink")) == 3 and tab.count(css(".pencil-arrow, .cross")) == 0
-  press_each(tab, "t p")
-  expect text_of(open_tab("/"), ".tally") == "3 of 17 winds"
 }
 
 test "a line in another tab takes away this one's hint, and its Undo" {

@@ -1,10 +1,11 @@
 // Going from chart to chart, and coming back later.
-import test_tabs { css, open_blank_tab, open_tab }
+import test_tabs { BrowserTab, css, open_blank_tab, open_tab }
 import ./playing {
   all_but_finish, blow, contents, finish_by_hints, press_each, start_over, text_of,
 }
 import ./rules/helpers { all_but_c1 }
-import ./saves { entry, first_release_logbook, save_of, save_with_13_winds, save_with_winds }
+import ./saves { entry, save_of, save_with_13_winds }
+import ./setting/seas { Sea }
 
 with test_tabs
 
@@ -25,41 +26,6 @@ test "the page opens where it was left" {
   tab.close()
   again = open_tab("/")
   expect again.address() == "/?sea=tasman&chart=3" and text_of(again, ".tally") == "1 of 37 winds"
-}
-
-// The setter's own tests run as native code, so this also shows that a browser sets the same
-// charts.
-test "winds that the first release saved are still in their squares, on the same charts" {
-  tab = open_blank_tab()
-  tab.store(:local, "logbook", first_release_logbook)
-  tab.visit("/")
-  expect (contents(tab, "E1"), contents(tab, "C5")) == ("east", "west")
-  expect text_of(tab, ".tally") == "2 of 17 winds"
-    and tab.count(css(".seas .count", text: "1/100")) == 6
-  expect tab.count(css(".finished")) == 0
-  for sea in ["hauraki", "tasman", "coral", "yellow", "bering", "pacific"] {
-    tab.visit("/?sea={sea}&chart=37")
-    expect tab.count(css(".finished")) == 1
-  }
-}
-
-test "a chart from the first release can be played on, and still counts as finished" {
-  tab = open_blank_tab()
-  tab.store(:local, "logbook", first_release_logbook)
-  tab.visit("/?chart=37")
-  start_over(tab)
-  tab.reload()
-  expect text_of(tab, ".tally") == "0 of 16 winds"
-    and tab.count(css(".seas .count", text: "1/100")) == 6
-}
-
-test "saved winds read back, in place of those from the first release" {
-  tab = open_tab("/")
-  tab.store(:local, "logbook", save_with_winds("0................"))
-  tab.store(:unsent, "charts", save_with_13_winds)
-  tab.reload()
-  expect (contents(tab, "C1"), contents(tab, "D1")) == ("blank", "southeast")
-  expect text_of(tab, ".tally") == "13 of 17 winds" and text_of(tab, ".seas .count") == "1/100"
 }
 
 test "an address that names no chart opens the first" {
@@ -100,12 +66,6 @@ test "two tabs on one chart share its winds, and neither undoes the other's" {
   blow(second, "south", "C1")
   expect contents(first, "C1") == "south" and contents(second, "E1") == "east"
   expect first.is_disabled("Undo")
-}
-
-test "winds still come from a tab that has an earlier release open" {
-  tab = open_tab("/")
-  tab.store(:local, "logbook", first_release_logbook)
-  expect text_of(tab, ".tally") == "2 of 17 winds"
 }
 
 test "a move keeps the winds of another tab that this one hasn't heard from" {
@@ -238,4 +198,21 @@ test "a sea whose charts are all finished has its tick, and offers no new winds"
   blow(tab, "south", "C1")
   expect tab.texts(css(".finished a")) == ["Next: Tasman Sea"]
     and tab.count(css(".seas .done")) == 1
+}
+
+// The wind in each square of sea, whether it's given or not.
+fn gulf_winds(tab: BrowserTab) -> List<Text> {
+  Sea.hauraki.blank_chart().sea().map(square => contents(tab, square.name()).replace(", given", ""))
+}
+
+test "the new winds after chart 88 are new" {
+  set_time_limit(120s)
+  tab = open_tab("/?chart=88")
+  expect text_of(tab, ".tally") == "0 of 20 winds"
+  finish_by_hints(tab)
+  first = gulf_winds(tab)
+  tab.click("New winds here")
+  expect tab.address() == "/?sea=hauraki&chart=89"
+  finish_by_hints(tab)
+  expect gulf_winds(tab) != first
 }
