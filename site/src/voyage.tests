@@ -157,21 +157,6 @@ test "play goes on when nothing can be saved, or what was saved is damaged" {
   expect text_of(tab, ".tally") == "2 of 17 winds"
 }
 
-test "winds that couldn't be saved stay on the chart, and are saved once there's room" {
-  tab = open_tab("/")
-  blow(tab, "east", "E1")
-  tab.set_storage_full(true)
-  blow(tab, "south", "C1 C2")
-  tab.click("Next chart")
-  tab.back()
-  blow(tab, "south", "C3")
-  expect text_of(tab, ".tally") == "4 of 17 winds" and not tab.is_disabled("Undo")
-  tab.set_storage_full(false)
-  blow(tab, "south", "D3")
-  tab.reload()
-  expect text_of(tab, ".tally") == "5 of 17 winds"
-}
-
 test "a sea's link goes back to the chart that was open there" {
   tab = open_tab("/?sea=coral&chart=7")
   tab.click("Hauraki Gulf")

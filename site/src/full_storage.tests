@@ -1,11 +1,38 @@
-// Saving again after storage has been full.
+// Playing on while storage is full, and saving again once there's room.
 import random
-import test_tabs { BrowserTab, open_tab }
-import ./playing { all_but_finish, blow, contents, press_each, square, text_of }
+import test_tabs { BrowserTab, css, open_tab }
+import ./playing { all_but_finish, blow, contents, cross_off, press_each, square, text_of }
 import ./rules/compass { Direction }
 import ./saves { save_with_winds }
 
 with test_tabs
+
+test "winds that couldn't be saved stay on the chart, and are saved once there's room" {
+  tab = open_tab("/")
+  blow(tab, "east", "E1")
+  tab.set_storage_full(true)
+  blow(tab, "south", "C1 C2")
+  tab.click("Next chart")
+  tab.back()
+  blow(tab, "south", "C3")
+  expect text_of(tab, ".tally") == "4 of 17 winds" and not tab.is_disabled("Undo")
+  tab.set_storage_full(false)
+  blow(tab, "south", "D3")
+  tab.reload()
+  expect text_of(tab, ".tally") == "5 of 17 winds"
+}
+
+test "a line stays with its own chart, even while it can't be saved" {
+  tab = open_tab("/")
+  tab.set_storage_full(each(false, true))
+  press_each(tab, "k w k t d k")
+  tab.click("Next chart")
+  expect tab.is_visible("No line is open.") and tab.count(css(".cross, .rose.crossing")) == 0
+  tab.back()
+  expect tab.is_visible("Line open: E in E1?")
+  tab.click("Drop it")
+  expect contents(tab, "E1") == "blank, with north crossed off"
+}
 
 test "saving recovers after another tab has saved, and keeps that tab's work" {
   (first, second) = (open_tab("/?sea=hauraki"), open_tab("/?sea=tasman"))
@@ -98,6 +125,43 @@ test "a finish that couldn't be saved still counts when another tab's winds win"
   expect contents(first, "C1") == "north" and text_of(second, ".seas .count") == ""
   blow(first, "east", "C1")
   expect text_of(second, ".seas .count") == "1/100"
+}
+
+test "two tabs share a line and its crosses, even after storage has been full" {
+  (first, second) = (open_tab("/"), open_tab("/"))
+  first.click("Try a line")
+  blow(first, "south", "F2")
+  expect second.is_visible("Line open: S in F2?")
+  first.set_storage_full(true)
+  blow(first, "southeast", "E3")
+  expect text_of(second, ".tally") == "0 of 17 winds, 1 in pencil"
+  first.set_storage_full(false)
+  cross_off(first, "north", "D3")
+  for tab in [first, second] {
+    tab.reload()
+    expect text_of(tab, ".tally") == "0 of 17 winds, 2 in pencil"
+    expect contents(tab, "D3") == "blank, with north crossed off"
+  }
+
+  second.click("Drop it")
+  for tab in [first, second] {
+    expect tab.count(css(".winds .blank")) == 17 and tab.count(css(".cross")) == 0
+    expect tab.is_visible("No line is open.")
+  }
+}
+
+test "notes that got saved win over those that didn't, though the ink is the same" {
+  (first, second) = (open_tab("/"), open_tab("/"))
+  first.press("d")
+  first.set_storage_full(true)
+  press_each(first, "t down x")
+  first.set_storage_full(false)
+  press_each(second, "down k w")
+  first.press("s")
+  for tab in [first, second, open_tab("/")] {
+    expect (contents(tab, "E1"), contents(tab, "E2")) == ("east", "blank, with north crossed off")
+    expect tab.is_visible("No line is open.")
+  }
 }
 
 type Step = draw | turn_page | fill_or_make_room | reload
