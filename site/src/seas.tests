@@ -1,6 +1,7 @@
 // How many charts of each sea are shown as finished.
-import test_tabs { BrowserTab, css, open_tab }
+import test_tabs { BrowserTab, css, open_blank_tab, open_tab }
 import ./playing { all_but_finish, blow, start_over, text_of }
+import ./rules/helpers { all_but_c1 }
 import ./saves { entry, save_of }
 import ./setting/seas { Sea }
 
@@ -61,4 +62,15 @@ test "each sea counts its own finished charts, whichever release saved them" {
       expect text_of(tab, "{link} .count") == if count == 0 { "" } else { "{count}/100" }
     }
   }
+}
+
+test "a sea whose charts are all finished has its tick, and offers no new winds" {
+  finished = List.filled_by(99, i => entry(:hauraki, i + 2, was_finished: true))
+  tab = open_blank_tab()
+  tab.store(:local, "logbook", save_of(finished + [entry(:hauraki, 1, winds: all_but_c1)]))
+  tab.visit("/")
+  expect tab.count(css(".seas .done")) == 0
+  blow(tab, "south", "C1")
+  expect tab.texts(css(".finished a")) == ["Next: Tasman Sea"]
+    and tab.count(css(".seas .done")) == 1
 }

@@ -1,0 +1,46 @@
+// What's saved, and where. Other tabs, full storage and earlier releases have files of their own.
+import test_tabs { open_tab }
+import ./playing { blow, text_of }
+
+with test_tabs
+
+test "every kind of change is saved, where a crash can't take it" {
+  tab = open_tab("/")
+  blow(tab, "east", "E1")
+  (buttons, tally) = each(
+    ("Start over, Rub them out", "0 of 17 winds"),
+    ("Undo", "0 of 17 winds"),
+    ("Undo, Redo", "1 of 17 winds"),
+    ("Rub out", "0 of 17 winds"),
+    ("Hint, Draw it", "2 of 17 winds"),
+  )
+
+  for button in buttons.split_text(", ") { tab.click(button) }
+  tab.reload()
+  expect text_of(tab, ".tally") == tally
+
+  // A crash may take anything that's in :local.
+  for key in tab.stored_keys(:local) { tab.store(:local, key, none, is_heard: false) }
+  tab.reload()
+  expect text_of(tab, ".tally") == tally
+}
+
+// Winds come back a moment after a crash, and by then the page has opened a chart.
+test "going from chart to chart writes nothing where the winds are kept" {
+  tab = open_tab("/")
+  for link in ["Next chart", "Tasman Sea"] { tab.click(link) }
+  tab.back()
+  expect tab.stored_keys(:unsent).is_empty()
+  tab.press("w")
+  expect not tab.stored_keys(:unsent).is_empty()
+}
+
+test "play goes on when nothing can be saved, or what was saved is damaged" {
+  tab = open_tab("/")
+  tab.store(:local, "logbook", "\{oops")
+  tab.store(:unsent, "charts", "\{oops")
+  tab.reload()
+  tab.set_storage_full(true)
+  blow(tab, "south", "C1 C2")
+  expect text_of(tab, ".tally") == "2 of 17 winds"
+}
