@@ -61,6 +61,19 @@ test "the rose says what it will do, and the keys do the same" {
   expect text_of(tab, pressed) == "Draw" and contents(tab, "E1") == "north"
 }
 
+test "the rose's setting outlasts Undo, and only the cross outlasts a look at another chart" {
+  tab = open_tab("/")
+  pressed = ".rose-setting [aria-pressed='true']"
+  for target in ["Cross off", square("C2"), "Cross off north", "Undo"] { tab.click(target) }
+  expect contents(tab, "C2") == "blank" and text_of(tab, pressed) == "Cross off"
+  tab.click("Redo")
+  expect contents(tab, "C2") == "blank, with north crossed off"
+  for link in ["Next chart", "Previous chart"] { tab.click(link) }
+  expect contents(tab, "C2") == "blank, with north crossed off"
+  expect text_of(tab, ".square-note h3") == "Square E1" and text_of(tab, pressed) == "Draw"
+  expect tab.is_disabled("Undo") and tab.is_disabled("Redo")
+}
+
 test "while the rose crosses off, neither pointing nor dragging draws a wind" {
   tab = open_tab("/")
   tab.click("Cross off")

@@ -29,6 +29,16 @@ test "a hint finds a mistake, and goes away when the chart changes under it" {
   expect contents(tab, "D1") == "blank" and tab.count(css(".hint")) == 0
 }
 
+test "of two wrong winds, a hint names the one that's nearer the selected square" {
+  tab = open_tab("/")
+  blow(tab, "north", "C1 F4")
+  for (selected, wrong) in [("E4", "F4"), ("D1", "C1")] {
+    tab.click(square(selected))
+    tab.click("Hint")
+    expect text_of(tab, ".hint p") == "The wind in {wrong} isn't right."
+  }
+}
+
 test "a hint uses the neighbors when they're enough" {
   tab = open_tab("/")
   blow(tab, "southwest", "F4")

@@ -31,3 +31,13 @@ test "a chart with no blank square opens as it does when it's empty" {
   tab.click("Hint")
   expect text_of(tab, ".hint p") == "The wind in C1 isn't right."
 }
+
+test "a chart opens with the same bird, wherever its winds have sent the birds" {
+  tab = open_tab("/")
+  blow(tab, "south", "C1 C2")
+  blow(tab, "southeast", "D1 D2 E2")
+  for wind in ["east", "north"] {
+    blow(tab, wind, "E1")
+    expect after_reload(tab) == "Square F2, Aroha"
+  }
+}

@@ -1,6 +1,6 @@
 // What one tab does when another saves, whether or not it has heard of that yet.
 import test_tabs { css, open_tab }
-import ./playing { blow, contents, press_each, text_of }
+import ./playing { blow, contents, press_each, square, text_of }
 import ./saves { save_with_13_winds, save_with_line }
 
 with test_tabs
@@ -11,6 +11,17 @@ test "two tabs on one chart share its winds, and neither undoes the other's" {
   blow(second, "south", "C1")
   expect contents(first, "C1") == "south" and contents(second, "E1") == "east"
   expect first.is_disabled("Undo")
+}
+
+test "another tab's wind leaves the selection, the followed bird and the rose's setting alone" {
+  first = open_tab("/")
+  first.click(square("F4"))
+  first.click("Cross off")
+  expect text_of(first, ".flight-log h3") == "Bering heads north"
+  blow(open_tab("/"), "east", "E1")
+  expect contents(first, "E1") == "east" and text_of(first, ".square-note h3") == "Square F4"
+  expect text_of(first, ".flight-log h3") == "Bering heads north"
+  expect text_of(first, ".rose-setting [aria-pressed='true']") == "Cross off"
 }
 
 test "a tab on another chart leaves this one's Undo alone" {

@@ -45,6 +45,10 @@ pub const save_with_line = `{"entries":{"hauraki-1":{"winds":"..2.............."
   + `"crosses":"aaaaaaabaaaaaaaaaaaaaaaaaaaaaaaaaa","line":{"winds":"432..............",`
   + `"guess":0,"crosses_before":"aaaaaaeaaaaaaaaaaaaaaaaaaaaaaaaaaa"}}}}`
 
+// Hauraki Gulf 89 is under its new puzzle's seed, with north in D3.
+pub const save_on_new_puzzle =
+  `{"entries":{"hauraki-136":{"winds":"........0........","was_finished":false}}}`
+
 // Saves that a test makes up.
 
 // One puzzle's entry, with just the fields that are named.

@@ -1,6 +1,7 @@
 // What's saved, and where. Other tabs, full storage and earlier releases have files of their own.
 import test_tabs { open_tab }
-import ./playing { blow, text_of }
+import ./playing { blow, contents, finish_by_hints, start_over, text_of }
+import ./saves { save_on_new_puzzle }
 
 with test_tabs
 
@@ -43,4 +44,27 @@ test "play goes on when nothing can be saved, or what was saved is damaged" {
   tab.set_storage_full(true)
   blow(tab, "south", "C1 C2")
   expect text_of(tab, ".tally") == "2 of 17 winds"
+}
+
+test "work is stored under its puzzle's seed, and that text opens its chart" {
+  tab = open_tab("/?chart=89")
+  blow(tab, "north", "D3")
+  expect tab.stored(:unsent, "charts") == save_on_new_puzzle
+
+  elsewhere = open_tab("/", browser: "another")
+  elsewhere.store(:unsent, "charts", save_on_new_puzzle)
+  elsewhere.visit("/?chart=89")
+  expect contents(elsewhere, "D3") == "north" and text_of(elsewhere, ".tally") == "1 of 17 winds"
+}
+
+test "a finish that's stored under a puzzle's seed outlasts starting over" {
+  set_time_limit(120s)
+  tab = open_tab("/?chart=89")
+  blow(tab, "north", "D3")
+  tab.click("Rub out")
+  finish_by_hints(tab)
+  expect text_of(tab, ".seas .count") == "1/100"
+  start_over(tab)
+  tab.reload()
+  expect text_of(tab, ".tally") == "0 of 17 winds" and text_of(tab, ".seas .count") == "1/100"
 }

@@ -29,6 +29,16 @@ test "an address that names no chart opens the first" {
   expect tab.address() == "/?sea=hauraki&chart=1"
 }
 
+test "what an address gets wrong is filled in from last time" {
+  tab = open_tab("/?sea=coral&chart=7")
+  tab.visit("/?sea=tasman&chart=3")
+  for (asked_for, number) in [("sea=coral&chart=101", 7), ("sea=atlantic&chart=9", 9)] {
+    tab.visit("/?{asked_for}")
+    expect tab.address() == "/?sea=coral&chart={number}"
+    expect text_of(tab, ".heading h2, .stepper span") == "Coral Sea | Chart {number}"
+  }
+}
+
 test "the first and last charts have no way past them" {
   tab = open_tab("/?chart=100")
   expect tab.is_visible("Previous chart") and not tab.is_visible("Next chart")
@@ -71,6 +81,15 @@ test "new winds go round from the last chart, and skip those that are finished" 
   tab.visit("/?chart=100")
   finish_by_hints(tab)
   expect tab.attribute("New winds here", "href") == "?sea=hauraki&chart=2"
+}
+
+test "the last chart of the last sea leads only to new winds, on that sea's first chart" {
+  set_time_limit(180s)
+  tab = open_tab("/?sea=pacific&chart=100")
+  finish_by_hints(tab)
+  expect tab.texts(css(".finished a")) == ["New winds here"]
+  tab.click("New winds here")
+  expect tab.address() == "/?sea=pacific&chart=1"
 }
 
 // The wind in each square of sea, whether it's given or not.
