@@ -1,61 +1,38 @@
 #!/usr/bin/env python3
-"""Kills Chromium in the middle of play, and looks for the player's winds when it starts again."""
+"""Kills Chromium in the middle of play, and looks for the player's work when it starts again."""
 from probing import expect, new_browser
 
-# It finishes the first chart, and draws three winds on the second.
-PLAY = """
-await open("hauraki", 1);
-await take_hints(17);
-(await find("[aria-label='Next chart']")).click();
-await find("[aria-label='Previous chart']");
-await take_hints(3);
 
-// Chromium holds localStorage's writes back for five seconds or more, so this doesn't wait for them.
-await pause(2000);
-return await tally();
-"""
+def work_outlasts_a_crash(run):
+    played = "3 of 20 winds, 1/100 finished"
+    expect("before the crash", run("finish_one_chart_and_begin_another"), played)
+    expect("after the crash", run("come_back_to", 2, played), played)
 
-PLAYED = "3 of 20 winds, 1/100 finished"
 
-# What a crash took comes back a moment after the page opens.
-COME_BACK = """
-await open("hauraki", 2);
-return await settled(tally, "%s");
-""" % PLAYED
+def a_quick_key_on_another_chart_loses_nothing(run):
+    finished = "17 of 17 winds, 1/100 finished"
+    run("finish_first_chart")
+    expect("after a quick key on another chart", run("press_early_on_another_chart", finished), finished)
 
-with new_browser() as run:
-    expect("before the crash", run(PLAY), PLAYED)
-    expect("after the crash", run(COME_BACK), PLAYED)
 
-FINISHED = "17 of 17 winds, 1/100 finished"
+def a_quick_key_with_no_crash_is_saved(run):
+    """A move can't tell that there's nothing to rescue, so it waits, and is then saved without another."""
+    expect("a quick key with no crash", run("press_early_with_nothing_to_rescue"), "E1: east")
 
-with new_browser() as run:
-    run('await open("hauraki", 1); await take_hints(17); await pause(1000); return await tally();')
-    expect("after a quick key on another chart", run("""
-    await before_rescue("pacific", 2, "d");
-    await open("hauraki", 1);
-    return await settled(tally, "%s");
-    """ % FINISHED), FINISHED)
 
-# A move can't tell that there's nothing to rescue, so it waits, and is then saved without another.
-with new_browser() as run:
-    expect("a quick key with no crash", run("""
-    await open("hauraki", 2);
-    await pause(1000);
-    await before_rescue("hauraki", 1, "d");
-    await pause(2000);
-    await open("hauraki", 1);
-    return labels("#square-E1");
-    """), "E1: east")
+def rescued_work_replaces_a_quick_key_on_its_chart(run):
+    marks = "C2: blank, with north crossed off; F4: southwest; C5: west, in pencil, the line's guess"
+    run("leave_ink_a_cross_and_a_line")
+    expect("after a quick key on the same chart", run("press_early_on_the_same_chart", marks),
+           {"rescued": marks, "selected": "C1: blank", "reloaded": marks})
 
-NOTES = "C2: blank, with north crossed off; F4: southwest; C5: west, in pencil, the line's guess"
 
-with new_browser() as run:
-    run('await open("hauraki", 1); await play("F4 z C2 k w k t C5 a"); await pause(1000); return await tally();')
-    expect("after a quick key on the same chart, and a reload", run("""
-    const notes = () => settled(() => labels("#square-C2, #square-F4, #square-C5"), "%s");
-    await before_rescue("hauraki", 1, "d");
-    const rescued = await notes(), selected = labels(".squares [aria-current]");
-    await open("hauraki", 1);
-    return [rescued, selected, await notes()];
-    """ % NOTES), [NOTES, "C1: blank", NOTES])
+# Each trial has a browser of its own, which crashes at the end of each run.
+for trial in [
+    work_outlasts_a_crash,
+    a_quick_key_on_another_chart_loses_nothing,
+    a_quick_key_with_no_crash_is_saved,
+    rescued_work_replaces_a_quick_key_on_its_chart,
+]:
+    with new_browser("crash.js") as run:
+        trial(run)

@@ -1,7 +1,5 @@
 #!/usr/bin/env python3
 """Types on keyboards of other layouts, since a page test's keyboard is always QWERTY."""
-import json
-
 from probing import expect, new_browser
 
 # The nine keys with S in the middle, in reading order, and what each leaves in a square.
@@ -18,19 +16,6 @@ LAYOUTS = {
     "Russian": "йцуфывячс",
 }
 
-# It returns what's in E1 after each press.
-PROBE = """
-frame.src = "./";
-const square = await find("#square-E1"), seen = [];
-for (const press of %s) {
-  square.dispatchEvent(new frame.contentWindow.KeyboardEvent("keydown", { ...press, bubbles: true }));
-  await new Promise(done => frame.contentWindow.requestAnimationFrame(() => setTimeout(done)));
-  seen.push(square.ariaLabel.replace("E1: ", ""));
-}
-
-return seen;
-"""
-
 # Each case is a press, and what it should leave in the square.
 CASES = [
     (f"{key} on {layout}", {"code": code, "key": key}, wind)
@@ -45,7 +30,7 @@ CASES = [
     ("Command+A", {"code": "KeyA", "key": "a", "metaKey": True}, "south"),
 ]
 
-with new_browser() as run:
-    seen = run(PROBE % json.dumps([press for _, press, _ in CASES]))
+with new_browser("keyboards.js") as run:
+    seen = run("contents_after", [press for _, press, _ in CASES])
 
 expect("wrong presses", [name for (name, _, wind), found in zip(CASES, seen, strict=True) if found != wind], [])

@@ -1,4 +1,4 @@
-"""What the scripts share. A probe is JavaScript that works the built site in a frame, in Chromium."""
+"""What the scripts share. A probe is a function in probes/, which works the built site in Chromium."""
 import contextlib
 import functools
 import http.server
@@ -11,101 +11,31 @@ import sys
 import tempfile
 import threading
 
-# A probe is the body of a function, and what it returns goes back to the script.
-PAGE = """<!doctype html><body><script type="module">
-const pause = ms => new Promise(done => setTimeout(done, ms));
-const frame = document.body.appendChild(document.createElement("iframe"));
-Object.assign(frame, { width: 1100, height: 800 });
-
-async function find(selector) {
-  while (!frame.contentDocument.querySelector(selector)) await pause(10);
-  return frame.contentDocument.querySelector(selector);
-}
-
-// Sends a command of Chromium's DevTools protocol to this tab.
-async function devtools(method, params) {
-  return await (await fetch("devtools", { method: "POST", body: JSON.stringify({ method, params }) })).json();
-}
-
-async function open(sea, number) {
-  const address = `?sea=${sea}&chart=${number}`;
-  await new Promise(done => Object.assign(frame, { onload: done, src: `./${address}` }));
-  await find(`.seas [aria-current][href="${address}"]`);
-}
-
-// Each step is a key, or a selector to click, or the name of a square to select.
-async function play(steps) {
-  for (const step of steps.split(" ")) {
-    const press = { key: step, code: `Key${step.toUpperCase()}`, bubbles: true };
-    if (step.length > 1) (await find(step.startsWith(".") ? step : `#square-${step}`)).click();
-    else (await find(".squares")).dispatchEvent(new frame.contentWindow.KeyboardEvent("keydown", press));
-    await pause(20);
-  }
-}
-
-async function take_hints(count) {
-  for (let i = 0; i < count; i++) {
-    await play("h .hint>button");
-    while (frame.contentDocument.querySelector(".hint")) await pause(10);
-  }
-}
-
-async function tally() {
-  const counts = [...(await find(".seas")).querySelectorAll(".count")].map(it => it.textContent);
-  return `${(await find(".tally")).textContent}, ${counts} finished`;
-}
-
-const labels = selector => [...frame.contentDocument.querySelectorAll(selector)].map(it => it.ariaLabel).join("; ");
-
-// What `read` gives once that's what's wanted, or else after ten seconds.
-async function settled(read, wanted) {
-  const deadline = performance.now() + 10000;
-  while (await read() != wanted && performance.now() < deadline) await pause(50);
-  return await read();
-}
-
-// Plays on a chart before the work that a crash took is back, by keeping every database busy.
-async function before_rescue(sea, number, steps) {
-  let is_over = false;
-  for (const { name } of await indexedDB.databases()) {
-    const database = await new Promise(done => indexedDB.open(name).onsuccess = it => done(it.target.result));
-    const stores = [...database.objectStoreNames];
-    const store = database.transaction(stores, "readwrite").objectStore(stores[0]);
-    const keep_busy = () => is_over ? database.close() : store.count().onsuccess = keep_busy;
-    keep_busy();
-  }
-
-  await open(sea, number);
-  await play(steps);
-  is_over = true;
-  await pause(400);
-}
-
-async function probe() { %s }
-await fetch("seen", { method: "POST", body: JSON.stringify(await probe()) });
-</script>"""
+PROBES = os.path.join(os.path.dirname(os.path.abspath(__file__)), "probes")
 
 
 class Handler(http.server.SimpleHTTPRequestHandler):
+    """Serves the site and the probes from one origin, so that a probe can reach into its frame."""
+
     def do_GET(self):
-        if self.path != "/probe":
-            return super().do_GET()
-        self.send_response(200)
-        self.send_header("Content-Type", "text/html; charset=utf-8")
-        self.end_headers()
-        self.wfile.write((PAGE % self.server.probe).encode())
+        if self.path == "/call":
+            return self.send_json(self.server.call)
+        if self.path.startswith("/probes/"):
+            self.directory, self.path = PROBES, self.path.removeprefix("/probes")
+        super().do_GET()
 
     def do_POST(self):
         body = json.loads(self.rfile.read(int(self.headers["Content-Length"])))
         if self.path == "/devtools":
-            self.send_response(200)
-            self.end_headers()
-            self.wfile.write(json.dumps(self.server.devtools.ask_tab(body)).encode())
-            return
-        self.server.seen = body
-        self.send_response(204)
+            return self.send_json(self.server.devtools.ask_tab(body))
+        self.server.outcome = body
+        self.send_json(None)
+        self.server.has_outcome.set()
+
+    def send_json(self, value):
+        self.send_response(200)
         self.end_headers()
-        self.server.has_seen.set()
+        self.wfile.write(json.dumps(value).encode())
 
     def log_message(self, *_):
         pass
@@ -128,15 +58,18 @@ class DevTools:
     def ask_tab(self, command):
         if not self.session:
             tabs = self.ask({"method": "Target.getTargets"})["targetInfos"]
-            tab = next(it["targetId"] for it in tabs if it["url"].endswith("/probe"))
+            tab = next(it["targetId"] for it in tabs if it["url"].endswith("/probes/"))
             attach = {"method": "Target.attachToTarget", "params": {"targetId": tab, "flatten": True}}
             self.session = self.ask(attach)["sessionId"]
         return self.ask({**command, "sessionId": self.session})
 
 
 @contextlib.contextmanager
-def new_browser(*flags):
-    """Gives a function that runs a probe. Each run starts Chromium on the same profile, and kills it."""
+def new_browser(file, *flags):
+    """Gives `run(name, *args)`, which calls that probe of this file and returns its result.
+
+    Each run starts Chromium on the same profile, and kills it.
+    """
     chromium = os.environ.get("CHROME_PATH") or os.environ.get("CHROME") or shutil.which("chromium")
     if not chromium:
         sys.exit("Chromium isn't on the PATH, and CHROME_PATH doesn't name it")
@@ -147,21 +80,23 @@ def new_browser(*flags):
     server = http.server.ThreadingHTTPServer(("127.0.0.1", 0), handler)
     threading.Thread(target=server.serve_forever, daemon=True).start()
 
-    def run(probe):
-        server.probe, server.has_seen = probe, threading.Event()
+    def run(name, *args):
+        server.call, server.has_outcome = {"file": file, "name": name, "args": args}, threading.Event()
         browser = subprocess.Popen(
             ["sh", "-c", 'exec "$@" 3<&0 4>&1 </dev/null >/dev/null', "sh",
              chromium, "--headless", "--disable-background-networking", f"--user-data-dir={profile}",
-             "--remote-debugging-pipe", *unsandboxed, *flags, f"http://127.0.0.1:{server.server_port}/probe"],
+             "--remote-debugging-pipe", *unsandboxed, *flags, f"http://127.0.0.1:{server.server_port}/probes/"],
             stdin=subprocess.PIPE, stdout=subprocess.PIPE, stderr=subprocess.DEVNULL, start_new_session=True)
         server.devtools = DevTools(browser)
         try:
-            if not server.has_seen.wait(90):
-                sys.exit("the probe never finished")
+            if not server.has_outcome.wait(90):
+                sys.exit(f"{name} never finished")
         finally:
             os.killpg(browser.pid, signal.SIGKILL)
             browser.wait()
-        return server.seen
+        if "error" in server.outcome:
+            sys.exit(f"{name} failed: {server.outcome['error']}")
+        return server.outcome.get("result")
 
     with tempfile.TemporaryDirectory(ignore_cleanup_errors=True) as profile:
         try:
