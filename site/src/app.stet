@@ -34,9 +34,9 @@ claim never uses session.Session.start_over except [play.start_over]
 task follow_address {
   restart on router.url
 
-  sea = Sea.from_name(router.query("sea") else "") else logbook.last_sea()
+  sea = Sea.from_name(router.query("sea") else "") else logbook.visits.last_sea()
   asked_for = (router.query("chart") else "").to_int() else 0
-  number = ChartNumber.of(asked_for) else logbook.last_number(sea)
+  number = ChartNumber.of(asked_for) else logbook.visits.last_number(sea)
   play.open(sea, number)
   router.replace(address(sea, number))
 }

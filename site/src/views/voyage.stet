@@ -2,6 +2,7 @@
 import icons { Icon }
 import ../setting/seas { Sea }
 import ../setting/setter { ChartNumber, charts_in_a_sea }
+import ../state/finishes
 import ../state/logbook
 import ../state/play
 
@@ -12,11 +13,11 @@ pub view Seas() {
     for sea in Sea.all {
       is_open = sea == play.sea
       <a
-        href={address(sea, if is_open { play.number } else { logbook.last_number(sea) })}
+        href={address(sea, if is_open { play.number } else { logbook.visits.last_number(sea) })}
         aria-current={if is_open { "page" }}
       >
         {sea.title}
-        <ChartsFinished count={logbook.charts_finished(sea)}/>
+        <ChartsFinished count={finishes.count_in(sea)}/>
       </a>
     }
   </nav>
@@ -52,11 +53,11 @@ pub view ChartStepper() {
 pub view Onward() {
   <div class="row">
     if Sea.all.get(Int(play.sea) + 1) is some(next) {
-      <a class="button primary" href={address(next, logbook.last_number(next))}>
+      <a class="button primary" href={address(next, logbook.visits.last_number(next))}>
         "Next: {next.title}"
       </a>
     }
-    if logbook.next_unfinished(play.sea, play.number) is some(number) {
+    if finishes.next_unfinished(play.sea, play.number) is some(number) {
       <a class="button" href={address(play.sea, number)}>"New winds here"</a>
     }
   </div>
