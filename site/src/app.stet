@@ -5,7 +5,9 @@ import ./setting/seas { Sea }
 import ./setting/setter { ChartNumber }
 import ./state/keys
 import ./state/logbook
+import ./state/moves
 import ./state/play
+import ./state/rescue
 import ./state/session
 import ./views/board { Board }
 import ./views/help { Help }
@@ -18,17 +20,22 @@ const config = site.Config { base: "./" }
 claim never uses session.Session.new except [play.open, play.current]
 claim never uses play.open except [follow_address]
 
-// Only a move saves work, since it's made on the newest.
-claim never uses logbook.note_work except [play.make_move]
-claim never uses logbook.save_work except [play.make_move]
+// Besides the player's own, the only work that comes onto the open chart is the logbook's.
+claim never uses play.take_up except [logbook.hear_of_change]
+
+// Only a move makes work to save, since it's made on the newest. It's saved by a move, or as the
+// rescue ends.
+claim never uses play.change except [moves.make_move]
+claim never uses logbook.note_work except [moves.make_move]
+claim never uses logbook.save_work except [moves.make_move, logbook.save_after_rescue]
 
 // No work is saved until what a crash took is back.
-claim before logbook.save_work() { logbook.is_rescue_over returned true }
+claim before logbook.save_work() { rescue.is_over returned true }
 claim never uses Storage.set except [logbook.save_work, logbook.save_visits]
 
 // No handler starts a chart over until the player has said so.
-claim before play.start_over() { dialog.confirm returned true }
-claim never uses session.Session.start_over except [play.start_over]
+claim before moves.start_over() { dialog.confirm returned true }
+claim never uses session.Session.start_over except [moves.start_over]
 
 // The address names the chart. Whatever it leaves out or gets wrong is filled in from last time.
 task follow_address {
@@ -37,7 +44,9 @@ task follow_address {
   sea = Sea.from_name(router.query("sea") else "") else logbook.visits.last_sea()
   asked_for = (router.query("chart") else "").to_int() else 0
   number = ChartNumber.of(asked_for) else logbook.visits.last_number(sea)
-  play.open(sea, number)
+  moves.stop_asking()
+  play.open(sea, number, logbook.work_on(sea, number))
+  logbook.note_visit(sea, number)
   router.replace(address(sea, number))
 }
 

@@ -2,6 +2,7 @@
 import widgets/shortcuts { Command, Keys }
 import ../rules/compass { Direction }
 import ../rules/line { Ending }
+import ./moves
 import ./play
 import ./stroke
 
@@ -92,17 +93,17 @@ fn action_for(event: KeyEvent) -> Action? {
 pub fn press(event: KeyEvent) {
   action = action_for(event) else return
   match action {
-    :blow(wind) => play.pick(wind)
+    :blow(wind) => moves.pick(wind)
     :go(way) => play.move_selection(way)
-    :rub_out => play.rub_out()
-    :fill_in => play.fill_in()
+    :rub_out => moves.rub_out()
+    :fill_in => moves.fill_in()
     :switch_rose => play.set_crossing(not play.is_crossing)
-    :open_line => play.open_line()
-    :end_line(ending) => play.end_line(ending)
+    :open_line => moves.open_line()
+    :end_line(ending) => moves.end_line(ending)
     :next_bird => play.follow((play.followed + 1) % play.birds.size)
     :hint => play.ask_for_hint()
-    :undo => play.undo_step()
-    :redo => play.redo_step()
+    :undo => moves.undo_step()
+    :redo => moves.redo_step()
     :cancel => stroke.cancel()
   }
 

@@ -1,4 +1,5 @@
-// What the browser remembers: the work on each chart, and which charts were open last.
+// Keeps each chart's work in the browser. A move is noted as a draft, and drafts are saved once
+// there's room and a crash's rescue is over. Work that's saved elsewhere goes to the open chart.
 import json { Json }
 import storage
 import ../rules/work { Work }
@@ -6,6 +7,7 @@ import ../setting/seas { Sea }
 import ../setting/setter { ChartNumber, seed_of }
 import ./drafts { Draft, Entry, merged }
 import ./play
+import ./rescue
 import ./visiting
 
 data StoredWork { entries: Map<Text, Entry> = Map() }
@@ -14,25 +16,14 @@ StoredWork is Json
 
 // A slot stops hearing other tabs once a save has failed. So one only reads, and one only writes.
 // What's in `:unsent` outlasts a crash.
-live reader = storage.slot("charts", StoredWork {}, area: :unsent, on.outside_change: catch_up())
+live reader =
+  storage.slot("charts", StoredWork {}, area: :unsent, on.outside_change: hear_of_change())
+
 live writer = storage.slot("charts", StoredWork {}, area: :unsent)
 
-pub live visits = visiting.visits(on.outside_change: catch_up())
+pub live visits = visiting.visits(on.outside_change: hear_of_change())
 
 var unsaved_work = Map<Text, Draft>()
-
-// Until what a crash took is back, saving any winds would erase it. So they wait as drafts.
-var is_rescuing = true
-
-pub fn is_rescue_over() -> Bool { not @is_rescuing }
-
-// Nothing is heard if there's nothing to rescue. But Storage's calls that wait are made in order,
-// and the rescue is the first, so it's over once any other is. test/early_moves.py checks that.
-pub fn wait_for_rescue() {
-  _ = await Storage.get_file("none")
-  @reader.read_again()
-  @is_rescuing = false
-}
 
 // Work is kept under its puzzle's seed, so a chart that gets a new puzzle leaves its work behind.
 fn key_of(sea: Sea, number: ChartNumber) -> Text { key_of_seed(sea, seed_of(sea, number)) }
@@ -58,15 +49,17 @@ pub fn is_finished(sea: Sea, number: ChartNumber) -> Bool {
 
 pub fn work_on(sea: Sea, number: ChartNumber) -> Work { entry(sea, number).work() }
 
-// If another tab has saved meanwhile, the open chart catches up before this returns.
+// If another tab has saved meanwhile, the open chart has its work before this returns.
 pub fn read_again() { @reader.read_again() }
 
-fn catch_up() {
+// What's stored has changed, by another tab's save, this tab's or the rescue.
+fn hear_of_change() {
   for key in @unsaved_work.keys() {
     @unsaved_work[key] = @unsaved_work[key].reconciled_with(saved_entry(key))
   }
 
-  play.catch_up()
+  work = work_on(play.sea, play.number)
+  if rescue.is_over() { _ = play.take_up(work) } else { play.reopen_with(work) }
 }
 
 pub fn note_visit(sea: Sea, number: ChartNumber) {
@@ -85,8 +78,14 @@ pub fn note_work(sea: Sea, number: ChartNumber, work: Work, is_won: Bool) {
 
 // Saves all that this tab has noted. Whatever there's no room for waits for the next time.
 pub fn save() {
-  if is_rescue_over() { save_work() }
+  if rescue.is_over() { save_work() }
   save_visits()
+}
+
+// Moves that were made before the rescue was over have waited as drafts.
+task save_after_rescue {
+  await rescue.wait(() => read_again())
+  save()
 }
 
 fn save_work() {

@@ -1,6 +1,7 @@
 // Drawing a wind by dragging from its square, the way that it blows.
 import ../rules/compass { Direction }
 import ../rules/square { Square }
+import ./moves
 import ./play
 
 // A pointer that has moved fewer pixels than this is only selecting a square.
@@ -35,7 +36,7 @@ pub fn extend(event: PointerEvent) {
 }
 
 pub fn finish(event: PointerEvent) {
-  if wind_drawn(event) is some(wind) { play.pick(wind) }
+  if wind_drawn(event) is some(wind) { moves.pick(wind) }
   cancel()
 }
 

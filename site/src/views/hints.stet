@@ -1,4 +1,5 @@
 // The card that shows a hint.
+import ../state/moves
 import ../state/play
 import ../words
 
@@ -14,7 +15,7 @@ pub view HintCard() {
     if play.hint is some(hint) {
       <div id="hint" class="hint">
         <p>{words.explain(hint, play.birds)}</p>
-        <button class="small" on.click={play.take_hint()}>
+        <button class="small" on.click={moves.take_hint()}>
           match hint {
             :mistake(_) => "Rub it out"
             :crossed_off(_, _) => "Bring it back"

@@ -1,6 +1,7 @@
 // Everything beside the chart.
 import icons { Icon }
 import ../state/keys
+import ../state/moves
 import ../state/play
 import ./finale { Congratulations }
 import ./flock { FlightLog, Flock }
@@ -53,19 +54,19 @@ view Tools() {
     <button
       disabled={not play.can_fill_in}
       on.click={
-        play.fill_in()
+        moves.fill_in()
         keys.focus_selection()
       }
     >
       <Icon name={icons.paint_bucket}/>"Fill in"
     </button>
-    <button class="ghost" disabled={not play.can_undo} on.click={play.undo_step()}>
+    <button class="ghost" disabled={not play.can_undo} on.click={moves.undo_step()}>
       <Icon name={icons.undo_2}/>"Undo"
     </button>
-    <button class="ghost" disabled={not play.can_redo} on.click={play.redo_step()}>
+    <button class="ghost" disabled={not play.can_redo} on.click={moves.redo_step()}>
       <Icon name={icons.redo_2}/>"Redo"
     </button>
-    <button class="ghost" disabled={not play.can_start_over} on.click={play.ask_to_start_over()}>
+    <button class="ghost" disabled={not play.can_start_over} on.click={moves.ask_to_start_over()}>
       <Icon name={icons.rotate_ccw}/>"Start over"
     </button>
   </div>

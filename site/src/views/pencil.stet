@@ -2,6 +2,7 @@
 import icons { Icon }
 import ../rules/line { Ending }
 import ../state/keys
+import ../state/moves
 import ../state/play
 import ../words
 
@@ -33,7 +34,7 @@ view LineTools() {
           <button
             disabled={not play.sheet.can_end_line(ending)}
             on.click={
-              play.end_line(ending)
+              moves.end_line(ending)
               keys.focus_selection()
             }
           >
@@ -43,7 +44,7 @@ view LineTools() {
       } else {
         <button
           on.click={
-            play.open_line()
+            moves.open_line()
             keys.focus_selection()
           }
         >

@@ -1,6 +1,7 @@
 // The compass rose, which sets the wind of the selected square.
 import icons { Icon }
 import ../rules/compass { Direction }
+import ../state/moves
 import ../state/play
 import ../words
 import ./layers { Arrow, Cross, PencilArrow }
@@ -17,7 +18,7 @@ pub view Rose() {
       class="plain eraser"
       aria-label="Rub out"
       disabled={not play.can_mark}
-      on.click={play.rub_out()}
+      on.click={moves.rub_out()}
     >
       <Icon name={icons.eraser}/>
     </button>
@@ -43,7 +44,7 @@ view Petal(wind: Direction) {
     disabled={not if play.is_crossing { play.can_cross } else { play.can_mark }}
     on.pointerenter={play.try_out(wind)}
     on.pointerleave={play.try_out(none)}
-    on.click={play.pick(wind)}
+    on.click={moves.pick(wind)}
   >
     <svg viewBox="-40 -40 80 80" aria-hidden="true">
       if play.is_line_open { <PencilArrow/> } else { <Arrow/> }
