@@ -56,7 +56,7 @@ test "a move keeps the winds of another tab that this one hasn't heard from" {
   expect text_of(tab, ".tally") == "13 of 17 winds" and contents(tab, "E1") == "north"
 }
 
-test "every kind of move is made on the newest winds, and saves what it shows" {
+test "every kind of move is made on the newest work, and saves what it shows" {
   tab = open_tab("/")
 
   // This leaves a step to undo, one to redo, and a hint to rub out E1.

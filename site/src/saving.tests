@@ -26,8 +26,8 @@ test "every kind of change is saved, where a crash can't take it" {
   expect text_of(tab, ".tally") == tally
 }
 
-// Winds come back a moment after a crash, and by then the page has opened a chart.
-test "going from chart to chart writes nothing where the winds are kept" {
+// Work comes back a moment after a crash, and by then the page has opened a chart.
+test "going from chart to chart writes nothing where the work is kept" {
   tab = open_tab("/")
   for link in ["Next chart", "Tasman Sea"] { tab.click(link) }
   tab.back()

@@ -9,6 +9,9 @@ import ./worksheet { Worksheet, are_at_sea, is_on }
 // `winds` is just the ink, as every release has written it.
 pub data Work { winds: Text = "", crosses: Text? = none, line: WrittenLine? = none }
 
+// Even an empty chart has a letter for each blank, so work with no letters was never written.
+pub fn Work.is_missing(self) -> Bool { @winds.is_empty() }
+
 // `winds` has the pencil and the ink. `guess` is the position of the guess's letter in it.
 pub data WrittenLine { winds: Text = "", guess: Int? = none, crosses_before: Text? = none }
 

@@ -1,7 +1,9 @@
-// What a tab has drawn and not yet saved, and how that joins what other tabs have saved meanwhile.
+// The work that a tab hasn't saved yet, and how that joins what other tabs have saved meanwhile.
 import ../rules/work { Work, WrittenLine }
 
-// A chart's Work, as it's saved. A chart stays finished even if it's started over.
+// A chart's Work and its finish, as they're stored. A chart stays finished even if it's started
+// over, so the finish isn't part of Work, which Undo brings back. This repeats Work's fields, in
+// place of holding one, because every release stores them flat, beside `was_finished`.
 pub data Entry {
   winds: Text = "",
   was_finished: Bool = false,
@@ -20,9 +22,10 @@ pub fn Entry.work(self) -> Work { Work { winds: @winds, crosses: @crosses, line:
 // An entry that's waiting to be saved, with the saved work that it's to replace.
 pub data Draft { entry: Entry, replaces: Work }
 
-// Whether another tab has saved this chart since. If there are no winds, storage has been cleared.
+// Whether another tab has saved this chart since. If its work is missing, storage has been cleared.
 fn Draft.is_overtaken_by(self, saved: Entry) -> Bool {
-  not saved.winds.is_empty() and saved.work() != @replaces
+  theirs = saved.work()
+  not theirs.is_missing() and theirs != @replaces
 }
 
 // Work that got saved wins over work that didn't, but a finish counts whichever tab made it.
@@ -36,7 +39,8 @@ pub fn Draft.reconciled_with(self, saved: Entry) -> Draft {
 
 // What to save, given the newest saved entries and this tab's drafts.
 pub fn merged(saved: Map<Text, Entry>, drafts: Map<Text, Draft>) -> Map<Text, Entry> {
-  // The only saved work that's replaced is what this tab drew over, and no finish is lost.
+  // The only saved work that's replaced is what this tab's draft was made on, and no finish is
+  // lost.
   claim every key, theirs in saved {
     result.get(key) is some(kept)
       and (kept.was_finished or not theirs.was_finished)
@@ -55,7 +59,7 @@ pub fn merged(saved: Map<Text, Entry>, drafts: Map<Text, Draft>) -> Map<Text, En
           and theirs.work() != draft.replaces)
   }
 
-  // A chart that this tab hasn't drawn on is left just as it is.
+  // A chart that this tab has no draft of is left just as it is.
   claim every key: Text { drafts.has(key) or result.get(key) == saved.get(key) }
 
   var entries = copy saved

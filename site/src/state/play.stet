@@ -42,7 +42,7 @@ pub fn open(new_sea: Sea, new_number: ChartNumber, saved: Work) {
 
 // Shows work that was saved elsewhere. Returns false if there's none, or it's on the chart already.
 pub fn take_up(saved: Work) -> Bool {
-  if saved.winds.is_empty() or saved == work() { return false }
+  if saved.is_missing() or saved == work() { return false }
   @current.load(saved)
   true
 }
