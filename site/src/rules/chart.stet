@@ -38,6 +38,19 @@ pub fn Chart.blanks(self) -> List<Square> {
   Square.all().filter(square => @at(square) == :blank)
 }
 
+// The first blank square in reading order.
+pub fn Chart.first_blank(self) -> Square? {
+  claim every square: Square {
+    if @at(square) == :blank {
+      result is some(first)
+        and @at(first) == :blank
+        and (first.row, first.column) <= (square.row, square.column)
+    }
+  }
+
+  Square.all().first_where(square => @at(square) == :blank)
+}
+
 // The smoothness rule, as the brief gives it.
 pub spec fn is_smooth(chart: Chart) -> Bool {
   every a: Square {

@@ -1,7 +1,7 @@
 // One chart while it's open, and everything that the player can do to it. It has no vars, so that
 // its claims can be proved, and they hold whichever handler calls it.
 import extra/undo
-import ../rules/bird { Bird, birds_on, flier }
+import ../rules/bird { Bird, birds_on }
 import ../rules/chart { Chart, extends }
 import ../rules/compass { Direction }
 import ../rules/crosses { Crosses, is_one_change }
@@ -15,6 +15,7 @@ import ../rules/work { Work }
 import ../rules/worksheet { Worksheet, does_no_harm, ends_line, keeps_line_open }
 import ../setting/seas { Sea }
 import ../setting/setter { ChartNumber, set_puzzle }
+import ./selection { Selection }
 
 pub type Session {
   pub readonly sea: Sea,
@@ -80,23 +81,22 @@ spec fn is_at_first_blank(session: Session) -> Bool {
   }
 }
 
-// Selects the square and the bird that a chart opens with. They're chosen on an empty copy, so that
-// they can't give away a wrong wind or cross.
+// Selects the square and the bird that a chart opens with. Its first blank square counts only if it
+// has some ink or pencil.
 pub fn Session.go_to_start(edit self) {
   claim @sheet == old @sheet and is_at_first_blank(self)
 
-  var empty = Session { sea: @sea, number: @number, sheet: copy @sheet }
-  empty.load(Work {})
-  empty.follow(0)
+  (chart, puzzle) = (@sheet.drawn().chart, @sheet.game.puzzle)
+  first_blank = if chart != puzzle.givens { chart.first_blank() } else { none }
+  @set_selection(Selection.opening(puzzle, first_blank))
+}
 
-  // An empty chart starts where the first step is easiest.
-  if next_hint(empty.sheet.game, Crosses(), empty.selected) is some(first) { empty.look_at(first) }
-  drawn = @sheet.drawn()
-  if drawn.chart != drawn.puzzle.givens and drawn.chart.blanks().first() is some(blank) {
-    empty.select(blank)
-  }
+fn Session.selection(self) -> Selection { Selection { square: @selected, bird: @followed } }
 
-  (@selected, @followed, @trial) = (empty.selected, empty.followed, none)
+fn Session.set_selection(edit self, selection: Selection) {
+  proved require 0 <= selection.bird < @sheet.game.puzzle.flights.size
+
+  (@selected, @followed, @trial) = (selection.square, selection.bird, none)
 }
 
 pub fn Session.can_mark(self) -> Bool { @sheet.can_mark(@selected) }
@@ -125,23 +125,13 @@ pub fn Session.follow(edit self, number: Int) {
   require 0 <= number < @sheet.game.puzzle.flights.size
   claim @followed == number and @sheet == old @sheet
 
-  bird = @birds()[number]
-  @trial = none
-  @followed = number
-  @selected = bird.waits().first() else bird.flight.departure().square
+  @set_selection(Selection.of_bird(@birds()[number]))
 }
 
-// Selects a square. If it's another bird's business and not this one's, that bird is followed.
 pub fn Session.select(edit self, square: Square) {
   claim @selected == square and @trial is none and @sheet == old @sheet
 
-  @trial = none
-  @selected = square
-  birds = @birds()
-  if birds[@followed].begins_a_day_in(square) or birds[@followed].has_fix_in(square) { return }
-  if birds.find_where(bird => bird.waits().has(square) or bird.has_fix_in(square)) is some(other) {
-    @followed = other
-  }
+  @set_selection(@selection().moved_to(square, @birds()))
 }
 
 pub fn Session.try_out(edit self, wind: Direction?) {
@@ -319,8 +309,5 @@ pub fn Session.take_hint(edit self) {
 }
 
 fn Session.look_at(edit self, found: Hint) {
-  @select(found.square())
-  if found is :step(step) and step.legs.first() is some(leg) {
-    @followed = flier(@birds(), leg).number
-  }
+  @set_selection(@selection().moved_to_hint(found, @birds()))
 }
