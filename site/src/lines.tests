@@ -8,7 +8,7 @@ const guessed_south = "south, in pencil, the line's guess"
 
 fn status(tab: BrowserTab) -> Text { text_of(tab, ".line-tools [role=status]") }
 
-test "pencil counts as drawn but for the tally, and ruling out its guess crosses that off" {
+test "pencil counts as ink does but for the tally, and ruling out its guess crosses that off" {
   tab = open_tab("/")
   tab.click("Try a line")
   blow(tab, "south", "F2")

@@ -26,7 +26,7 @@ pub fn any_of(winds: [Direction]) -> Text { listed(initials_of(winds), "or") }
 
 // What's in a square, for someone who can't see it.
 pub fn contents(sea: Sea, sheet: Worksheet, square: Square) -> Text {
-  match sheet.drawn().chart.at(square) {
+  match sheet.ink_and_pencil().chart.at(square) {
     :land => sea.place_at(square) else "land"
     :blank => {
       crossed = sheet.crosses_shown(square).map(wind => "{wind.label}")
@@ -49,7 +49,7 @@ pub fn line_status(sheet: Worksheet) -> Text {
 
 // What an open line means for a square's wind, and why it can't be changed, if it can't.
 pub fn line_report(sheet: Worksheet, square: Square) -> Str {
-  if sheet.line is none or sheet.drawn().chart.wind_at(square) is none { return "" }
+  if sheet.line is none or sheet.ink_and_pencil().chart.wind_at(square) is none { return "" }
   match sheet.medium_at(square) {
     :given => ""
     :ink => "This wind is in ink, so it can't change while a line is open."

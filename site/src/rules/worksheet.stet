@@ -47,8 +47,8 @@ pub fn Worksheet.new(
   Worksheet { game, crosses, line: if fits { line } else { none } }
 }
 
-// The game with its pencil as well as its ink.
-pub fn Worksheet.drawn(self) -> read Game {
+// The game as it would be if any pencil were ink. `game` has the ink alone.
+pub fn Worksheet.ink_and_pencil(self) -> read Game {
   if @line is some(line) { line.game } else { @game }
 }
 
@@ -92,13 +92,13 @@ pub fn Worksheet.can_mark(self, square: Square) -> Bool {
 pub fn Worksheet.mark(edit self, square: Square, wind: Direction?) {
   claim @crosses == old @crosses and (@line is none) == (old @line is none)
   claim if old @can_mark(square) {
-    @drawn().chart.wind_at(square) == wind
+    @ink_and_pencil().chart.wind_at(square) == wind
   } else {
     self == old self
   }
 
   claim every other: Square {
-    other == square or @drawn().chart.at(other) == old @drawn().chart.at(other)
+    other == square or @ink_and_pencil().chart.at(other) == old @ink_and_pencil().chart.at(other)
   }
 
   // The first pencil wind is the guess, for as long as there's any pencil.
@@ -117,9 +117,10 @@ pub fn Worksheet.mark(edit self, square: Square, wind: Direction?) {
 pub fn Worksheet.awaits_guess(self) -> Bool { @line is some(line) and line.guess is none }
 
 pub fn Worksheet.can_fill_in(self) -> Bool {
-  claim result == (has_settled_square(@drawn().chart) and (@line is none or @guess() is not none))
+  claim result
+    == (has_settled_square(@ink_and_pencil().chart) and (@line is none or @guess() is not none))
 
-  not @awaits_guess() and first_settled(@drawn().chart) is not none
+  not @awaits_guess() and first_settled(@ink_and_pencil().chart) is not none
 }
 
 // What filling in may do to a chart. It changes no wind that's there, and adds no clash. If all the
@@ -143,29 +144,40 @@ spec fn draws_only_choices(before: Chart, after: Chart) -> Bool {
 
 // Draws the winds that the neighbors settle, one at a time, just as the player would.
 pub fn Worksheet.fill_in(edit self) {
-  claim does_no_harm(old @drawn().chart, @drawn().chart, @game.puzzle.answer)
-  claim draws_only_choices(old @drawn().chart, @drawn().chart)
-  claim if old @awaits_guess() { self == old self } else { not has_settled_square(@drawn().chart) }
+  claim does_no_harm(old @ink_and_pencil().chart, @ink_and_pencil().chart, @game.puzzle.answer)
+  claim draws_only_choices(old @ink_and_pencil().chart, @ink_and_pencil().chart)
+  claim if old @awaits_guess() {
+    self == old self
+  } else {
+    not has_settled_square(@ink_and_pencil().chart)
+  }
+
   claim @crosses == old @crosses and (@line is none) == (old @line is none)
 
   if @awaits_guess() { return }
   loop {
-    invariant does_no_harm(old @drawn().chart, @drawn().chart, @game.puzzle.answer)
+    invariant does_no_harm(
+      old @ink_and_pencil().chart,
+      @ink_and_pencil().chart,
+      @game.puzzle.answer,
+    )
 
-    (square, wind) = first_settled(@drawn().chart) else return
-    proof a_settled_wind_is_true(@game.puzzle.answer, @drawn().chart, square, wind)
-    spec before = @drawn().chart
+    (square, wind) = first_settled(@ink_and_pencil().chart) else return
+    proof a_settled_wind_is_true(@game.puzzle.answer, @ink_and_pencil().chart, square, wind)
+    spec before = @ink_and_pencil().chart
     @mark(square, wind)
-    proof more_winds_allow_no_more(@drawn().chart, before)
+    proof more_winds_allow_no_more(@ink_and_pencil().chart, before)
   }
 }
 
-pub fn Worksheet.can_cross(self, square: Square) -> Bool { @drawn().chart.at(square) == :blank }
+pub fn Worksheet.can_cross(self, square: Square) -> Bool {
+  @ink_and_pencil().chart.at(square) == :blank
+}
 
 // Crosses a wind off in a blank square, or brings it back.
 pub fn Worksheet.set_cross(edit self, square: Square, wind: Direction, is_crossed: Bool) {
   claim @game == old @game and @line == old @line
-  claim if @drawn().chart.at(square) == :blank {
+  claim if @ink_and_pencil().chart.at(square) == :blank {
     is_one_change(old @crosses, @crosses, square, wind, is_crossed)
   } else {
     @crosses == old @crosses
@@ -177,7 +189,8 @@ pub fn Worksheet.set_cross(edit self, square: Square, wind: Direction, is_crosse
 // A wind hides its square's crosses.
 pub fn Worksheet.crosses_shown(self, square: Square) -> List<Direction> {
   claim every wind: Direction {
-    result.has(wind) == (@crosses.has(square, wind) and @drawn().chart.at(square) == :blank)
+    result.has(wind)
+      == (@crosses.has(square, wind) and @ink_and_pencil().chart.at(square) == :blank)
   }
 
   if @can_cross(square) { @crosses.at(square) } else { [] }
@@ -186,11 +199,12 @@ pub fn Worksheet.crosses_shown(self, square: Square) -> List<Direction> {
 // The winds that aren't crossed off in a square, and suit its neighbors.
 pub fn Worksheet.winds_left(self, square: Square) -> List<Direction> {
   claim every wind: Direction {
-    result.has(wind) == (not @crosses.has(square, wind) and @drawn().chart.allows(square, wind))
+    result.has(wind)
+      == (not @crosses.has(square, wind) and @ink_and_pencil().chart.allows(square, wind))
   }
 
   Direction.all.filter(
-    wind => not @crosses.has(square, wind) and @drawn().chart.allows(square, wind)
+    wind => not @crosses.has(square, wind) and @ink_and_pencil().chart.allows(square, wind)
   )
 }
 

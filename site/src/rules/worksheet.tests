@@ -73,7 +73,7 @@ test "filling in does nothing to a line with no guess, and keeps the guess once 
   expect sheet.pencil().has(named("F2")) and sheet.guess() == (named("C1"), Direction.south)
 }
 
-// Fill in, from the ticket's words. It returns the winds in the order that they're drawn.
+// Fill in, as README.md gives it. It returns the winds in the order that they're drawn.
 fn plainly_filled(take chart: Chart) -> List<(Square, Direction)> {
   var drawn = List<(Square, Direction)>()
   loop {
@@ -118,7 +118,9 @@ test "filling in agrees with a plain model, among right and wrong winds, crosses
 
   var by_hand = copy sheet
   if not is_in_line or has_guess {
-    for (square, wind) in plainly_filled(sheet.drawn().chart) { by_hand.mark(square, wind) }
+    for (square, wind) in plainly_filled(sheet.ink_and_pencil().chart) {
+      by_hand.mark(square, wind)
+    }
   }
 
   expect sheet.can_fill_in() == (by_hand != sheet)
@@ -126,7 +128,7 @@ test "filling in agrees with a plain model, among right and wrong winds, crosses
   expect sheet == by_hand
 }
 
-// The ticket's rules, with lists. The first pencil wind is the guess.
+// README.md's rules for lines and crosses, with lists. The first pencil wind is the guess.
 data Model {
   ink: List<(Square, Direction)> = [],
   pencil: List<(Square, Direction)>? = none,
@@ -211,7 +213,7 @@ test "lines and crosses agree with a plain model" (seed: u32) {
     expect sheet.crosses.count() == Set.of(model.crosses).size
     for at in squares {
       expect sheet.game.chart.wind_at(at) == model.ink.first_where(it => it.0 == at)?.1
-      expect sheet.drawn().chart.wind_at(at) == model.wind_at(at)
+      expect sheet.ink_and_pencil().chart.wind_at(at) == model.wind_at(at)
       expect sheet.crosses.at(at) == Direction.all.filter(way => model.crosses.has((at, way)))
     }
   }

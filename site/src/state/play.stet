@@ -23,7 +23,7 @@ pub live can_mark = @current.can_mark()
 pub live is_crossing = @current.is_crossing
 pub live shown = @current.shown()
 
-pub live drawn = @sheet.drawn()
+pub live ink_and_pencil = @sheet.ink_and_pencil()
 pub live is_line_open = @sheet.line is not none
 pub live is_won = @game.is_won()
 pub live can_cross = @sheet.can_cross(@selected)

@@ -26,7 +26,7 @@ pub type Session {
   pub readonly selected: Square = Square { column: 0, row: 0 },
   // The number of the bird whose flight is picked out.
   pub readonly followed: Int = 0,
-  // A wind that's being tried in the selected square. It's drawn, but isn't part of the game yet.
+  // A wind that's being tried in the selected square. It's shown, but isn't part of the game yet.
   pub readonly trial: Direction? = none,
   // Whether the rose crosses winds off, in place of drawing them.
   pub readonly is_crossing: Bool = false,
@@ -73,10 +73,10 @@ pub fn Session.new(sea: Sea, number: ChartNumber, saved: Work) -> Session {
 // If there's any ink or pencil, no blank square comes before the selected one in reading order, and
 // it's blank itself unless none is.
 spec fn is_at_first_blank(session: Session) -> Bool {
-  (drawn, at) = (session.sheet.drawn(), session.selected)
-  drawn.chart == drawn.puzzle.givens or every square: Square {
-    if drawn.chart.at(square) == :blank {
-      drawn.chart.at(at) == :blank and (at.row, at.column) <= (square.row, square.column)
+  (game, at) = (session.sheet.ink_and_pencil(), session.selected)
+  game.chart == game.puzzle.givens or every square: Square {
+    if game.chart.at(square) == :blank {
+      game.chart.at(at) == :blank and (at.row, at.column) <= (square.row, square.column)
     }
   }
 }
@@ -86,7 +86,7 @@ spec fn is_at_first_blank(session: Session) -> Bool {
 pub fn Session.go_to_start(edit self) {
   claim @sheet == old @sheet and is_at_first_blank(self)
 
-  (chart, puzzle) = (@sheet.drawn().chart, @sheet.game.puzzle)
+  (chart, puzzle) = (@sheet.ink_and_pencil().chart, @sheet.game.puzzle)
   first_blank = if chart != puzzle.givens { chart.first_blank() } else { none }
   @set_selection(Selection.opening(puzzle, first_blank))
 }
@@ -101,7 +101,7 @@ fn Session.set_selection(edit self, selection: Selection) {
 
 pub fn Session.can_mark(self) -> Bool { @sheet.can_mark(@selected) }
 
-// The chart that's drawn.
+// The chart as the page shows it: the ink, the pencil and the trial wind.
 pub fn Session.shown(self) -> Chart {
   // It has all the land and the givens, and differs from the ink and pencil only by the trial wind.
   claim extends(result, @sheet.game.puzzle.givens)
@@ -110,15 +110,17 @@ pub fn Session.shown(self) -> Chart {
       == if square == @selected and @trial is some(wind) {
         :wind(wind)
       } else {
-        @sheet.drawn().chart.at(square)
+        @sheet.ink_and_pencil().chart.at(square)
       }
   }
 
-  chart = @sheet.drawn().chart
+  chart = @sheet.ink_and_pencil().chart
   if @trial is some(wind) { chart.with_wind(@selected, wind) } else { chart }
 }
 
-fn Session.birds(self) -> List<Bird> { birds_on(@sheet.drawn().chart, @sheet.game.puzzle.flights) }
+fn Session.birds(self) -> List<Bird> {
+  birds_on(@sheet.ink_and_pencil().chart, @sheet.game.puzzle.flights)
+}
 
 // Picks out a bird, and goes to where it needs a wind.
 pub fn Session.follow(edit self, number: Int) {
@@ -150,13 +152,14 @@ pub fn Session.set_crossing(edit self, is_crossing: Bool) {
 // Draws a wind in the selected square, or rubs it out. In a line, it's in pencil.
 pub fn Session.mark(edit self, wind: Direction?) {
   claim if old @can_mark() {
-    @sheet.drawn().chart.wind_at(old @selected) == wind
+    @sheet.ink_and_pencil().chart.wind_at(old @selected) == wind
   } else {
     @sheet == old @sheet
   }
 
   claim every other: Square {
-    other == old @selected or @sheet.drawn().chart.at(other) == old @sheet.drawn().chart.at(other)
+    other == old @selected
+      or @sheet.ink_and_pencil().chart.at(other) == old @sheet.ink_and_pencil().chart.at(other)
   }
 
   claim @sheet.crosses == old @sheet.crosses and (@sheet.line is none) == (old @sheet.line is none)
@@ -169,8 +172,12 @@ pub fn Session.mark(edit self, wind: Direction?) {
 
 // Draws all that the neighbors settle, as one step. In a line, it's in pencil.
 pub fn Session.fill_in(edit self) {
-  claim does_no_harm(old @sheet.drawn().chart, @sheet.drawn().chart, @sheet.game.puzzle.answer)
-  claim @sheet.awaits_guess() or not has_settled_square(@sheet.drawn().chart)
+  claim does_no_harm(
+    old @sheet.ink_and_pencil().chart,
+    @sheet.ink_and_pencil().chart,
+    @sheet.game.puzzle.answer,
+  )
+  claim @sheet.awaits_guess() or not has_settled_square(@sheet.ink_and_pencil().chart)
   claim @sheet.crosses == old @sheet.crosses and (@sheet.line is none) == (old @sheet.line is none)
   claim @selected == old @selected and @is_crossing == old @is_crossing
   claim if old @sheet.can_fill_in() { @hint is none } else { identical(self, old self) }
@@ -178,16 +185,20 @@ pub fn Session.fill_in(edit self) {
   if not @sheet.can_fill_in() { return }
   var filled = copy @sheet
   filled.fill_in()
-  prove does_no_harm(@sheet.drawn().chart, filled.drawn().chart, @sheet.game.puzzle.answer)
-  spec after = filled.drawn().chart
+  prove does_no_harm(
+    @sheet.ink_and_pencil().chart,
+    filled.ink_and_pencil().chart,
+    @sheet.game.puzzle.answer,
+  )
+  spec after = filled.ink_and_pencil().chart
   @take_step(filled)
-  prove @sheet.drawn().chart == after
+  prove @sheet.ink_and_pencil().chart == after
 }
 
 // Crosses a wind off in the selected square, or brings it back.
 pub fn Session.set_cross(edit self, wind: Direction, is_crossed: Bool) {
   claim @sheet.game == old @sheet.game and @sheet.line == old @sheet.line
-  claim if @sheet.drawn().chart.at(@selected) == :blank {
+  claim if @sheet.ink_and_pencil().chart.at(@selected) == :blank {
     is_one_change(old @sheet.crosses, @sheet.crosses, @selected, wind, is_crossed)
   } else {
     @sheet.crosses == old @sheet.crosses
@@ -249,12 +260,12 @@ pub fn Session.work(self) -> Work {
 
 pub fn Session.undo_step(edit self) {
   var written = @work()
-  if @history.undo(edit written) { @redraw(written) }
+  if @history.undo(edit written) { @restore(written) }
 }
 
 pub fn Session.redo_step(edit self) {
   var written = @work()
-  if @history.redo(edit written) { @redraw(written) }
+  if @history.redo(edit written) { @restore(written) }
 }
 
 // Takes up saved work. It may be another tab's, so it can't be undone.
@@ -262,10 +273,10 @@ pub fn Session.load(edit self, saved: Work) {
   claim if saved.winds.size == @sheet.game.winds_to_find() { records(saved.winds, @sheet.game) }
 
   @history.clear()
-  @redraw(saved)
+  @restore(saved)
 }
 
-fn Session.redraw(edit self, written: Work) {
+fn Session.restore(edit self, written: Work) {
   (@trial, @hint) = (none, none)
   @sheet = work.restore(@sheet.game, written)
 }

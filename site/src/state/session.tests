@@ -116,7 +116,7 @@ test "a trial wind isn't shown over ink in a line, or over a guess that's fixed"
 
   session.select(named(each("E1", "F2")))
   session.try_out(:north)
-  expect session.shown() == session.sheet.drawn().chart
+  expect session.shown() == session.sheet.ink_and_pencil().chart
 }
 
 test "Fill in pays no heed to a trial wind" {

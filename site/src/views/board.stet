@@ -24,7 +24,7 @@ pub view Board() {
       <Winds sea={@sea} chart={play.shown} sheet={play.sheet}/>
       if play.is_won { <Migration/> } else { <Tracks/> }
       <CrossedOff sea={@sea} sheet={play.sheet} shown={play.shown}/>
-      <Clashes sea={@sea} clashes={play.drawn.clashes()}/>
+      <Clashes sea={@sea} clashes={play.ink_and_pencil.clashes()}/>
       <Squares/>
     </div>
   </div>

@@ -109,7 +109,7 @@ pub view GuessArrow() {
 }
 
 // Each cross lies the way that its wind blows from the middle of its square, as on the rose.
-// `shown` may have a trial wind, which hides them as a drawn one does.
+// `shown` may have a trial wind, which hides them as ink or pencil does.
 pub view CrossedOff(sea: Sea, sheet: Worksheet, shown: Chart) {
   <Layer sea={sea} class="crosses">
     for square in shown.blanks() key square.name() {

@@ -30,16 +30,16 @@ pub view Panel() {
 }
 
 view Heading() {
-  live drawn = play.game.winds_drawn()
+  live inked = play.counts.ink
   live total = play.game.winds_to_find()
 
   <header class="heading">
     <h2>{play.sea.title}</h2>
     <ChartStepper/>
     <p class="season">{play.sea.season}</p>
-    <progress aria-label="Winds drawn" value={@drawn} max={@total}></progress>
+    <progress aria-label="Winds drawn" value={@inked} max={@total}></progress>
     <span class="tally">
-      "{@drawn} of {@total} winds"
+      "{@inked} of {@total} winds"
       if play.counts.pencil > 0 { ", {play.counts.pencil} in pencil" }
     </span>
   </header>

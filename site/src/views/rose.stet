@@ -37,10 +37,12 @@ view Petal(wind: Direction) {
 
   <button
     class="plain petal"
-    class.unlikely={not play.drawn.chart.allows(play.selected, wind)}
+    class.unlikely={not play.ink_and_pencil.chart.allows(play.selected, wind)}
     style.--turn="{Int(wind) * 45}deg"
     aria-label={petal_label(wind.label, play.is_crossing, @is_crossed)}
-    aria-pressed={if not play.is_crossing { play.drawn.chart.wind_at(play.selected) == wind }}
+    aria-pressed={
+      if not play.is_crossing { play.ink_and_pencil.chart.wind_at(play.selected) == wind }
+    }
     disabled={not if play.is_crossing { play.can_cross } else { play.can_mark }}
     on.pointerenter={play.try_out(wind)}
     on.pointerleave={play.try_out(none)}
@@ -67,11 +69,11 @@ pub view SquareNote() {
           "Only a blank square takes crosses."
         }
       </p>
-    } else if play.can_mark and play.drawn.winds_drawn() == 0 {
+    } else if play.can_mark and play.ink_and_pencil.winds_drawn() == 0 {
       <p class="prompt">"Pick its wind on the rose, or drag one out of the square."</p>
     }
     <p class="line-report">{words.line_report(play.sheet, play.selected)}</p>
-    <p class="advice">{words.advice(play.sea, play.drawn, play.selected)}</p>
+    <p class="advice">{words.advice(play.sea, play.ink_and_pencil, play.selected)}</p>
     <p class="crossed-off">{words.cross_report(play.sheet, play.selected)}</p>
     <div class="pinned">
       for report in words.pin_reports(play.birds, play.selected) { <p>{report}</p> }
