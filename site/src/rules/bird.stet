@@ -92,7 +92,7 @@ fn fly(chart: Chart, leg: Leg) -> FlownLeg {
   claim result.leg == leg and is_logged_truly(result, chart)
 
   flown = track.follow(chart, leg)
-  :waiting(square) = flown.ending else return FlownLeg { leg, track: flown, reckoning: none }
+  :waiting(square) = flown.outcome else return FlownLeg { leg, track: flown, reckoning: none }
   days_left = leg.days() - flown.hops.size
   prove every full: Chart {
     if completes(full, chart) {
@@ -109,7 +109,7 @@ fn fly(chart: Chart, leg: Leg) -> FlownLeg {
 }
 
 pub fn FlownLeg.standing(self) -> Standing {
-  match @track.ending {
+  match @track.outcome {
     :arrived => :home
     :waiting(_) => :flying
     :missed(_) | :lost => :astray
@@ -123,7 +123,7 @@ pub fn Bird.standing(self) -> Standing {
 
 // The blank squares that hold this bird up, earliest first.
 pub fn Bird.waits(self) -> List<Square> {
-  @legs.filter_map(it => if it.track.ending is :waiting(square) { square } else { none })
+  @legs.filter_map(it => if it.track.outcome is :waiting(square) { square } else { none })
 }
 
 pub fn Bird.has_fix_in(self, square: Square) -> Bool {

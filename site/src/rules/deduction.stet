@@ -7,7 +7,7 @@ import ./reasoning {
   waits_in,
 }
 import ./square { Square }
-import ./track { Ending }
+import ./track { Outcome }
 
 // A blank square that only one wind fits, given its neighbors and the legs that wait in it.
 pub data Deduction { square: Square, wind: Direction, legs: List<Leg> }
@@ -127,7 +127,7 @@ pub fn deductions(chart: Chart, legs: [Leg]) -> List<Deduction> {
     if finishes(full, chart, legs) and result.is_empty() { is_stuck(chart, legs) }
   }
 
-  endings = legs.map(leg => track.follow(chart, leg).ending)
+  outcomes = legs.map(leg => track.follow(chart, leg).outcome)
   var found = List<Deduction>()
   blanks = chart.blanks()
   for at, square in blanks {
@@ -137,7 +137,7 @@ pub fn deductions(chart: Chart, legs: [Leg]) -> List<Deduction> {
       }
     }
 
-    waiting = waiting_in(square, legs, endings)
+    waiting = waiting_in(square, legs, outcomes)
 
     // Only the legs that wait here can rule a wind out, so the rest can be left out.
     prove every leg in legs { waiting.has(leg) == waits_in(square, chart, leg) }
@@ -153,18 +153,18 @@ pub fn deductions(chart: Chart, legs: [Leg]) -> List<Deduction> {
   found
 }
 
-fn waiting_in(square: Square, legs: [Leg], endings: [Ending]) -> List<Leg> {
+fn waiting_in(square: Square, legs: [Leg], outcomes: [Outcome]) -> List<Leg> {
   claim every i, leg in legs {
-    if endings[i] == :waiting(square) { result.has(leg) }
+    if outcomes[i] == :waiting(square) { result.has(leg) }
   }
 
   claim every leg in result {
-    any i, other in legs { other == leg and endings[i] == :waiting(square) }
+    any i, other in legs { other == leg and outcomes[i] == :waiting(square) }
   }
 
   var waiting = List<Leg>()
   for i, leg in legs {
-    if endings[i] == :waiting(square) { waiting.push(leg) }
+    if outcomes[i] == :waiting(square) { waiting.push(leg) }
   }
 
   waiting

@@ -10,7 +10,7 @@ import ./square { Square }
 // One day of a track: the square that the bird began in, and the wind there.
 pub data Hop { from: Square, wind: Direction }
 
-pub type Ending =
+pub type Outcome =
   // The bird is at its fix, on the right day.
   | arrived
   // It has days left, and begins the next in a square that's still blank.
@@ -20,7 +20,7 @@ pub type Ending =
   // It has left the sea before that day.
   | lost
 
-pub data Track { hops: List<Hop>, ending: Ending }
+pub data Track { hops: List<Hop>, outcome: Outcome }
 
 // Each hop starts where the rules put the bird on that day, and has the wind of that square. The
 // hops go on to the end of the leg, unless the bird comes to where there's no wind.
@@ -39,22 +39,22 @@ pub spec fn traces(hops: [Hop], chart: Chart, leg: Leg) -> Bool {
 
 // Flies a leg for as long as there are winds to fly on.
 pub fn follow(chart: Chart, leg: Leg) -> Track {
-  claim (result.ending == :arrived) == explains_leg(chart, leg)
-  claim if result.ending == :arrived { result.hops.size == leg.days() }
-  claim if result.ending is :waiting(square) {
+  claim (result.outcome == :arrived) == explains_leg(chart, leg)
+  claim if result.outcome == :arrived { result.hops.size == leg.days() }
+  claim if result.outcome is :waiting(square) {
     chart.at(square) == :blank
       and result.hops.size < leg.days()
       and carries(chart, leg.heading, leg.from.square, result.hops.size, square)
   }
 
   claim every square: Square {
-    (result.ending == :waiting(square)) == waits_in(square, chart, leg)
+    (result.outcome == :waiting(square)) == waits_in(square, chart, leg)
   }
 
   // A bird is only called off course if no way of filling the blanks could bring it in.
   claim every full: Chart {
     if completes(full, chart) and explains_leg(full, leg) {
-      result.ending is :arrived | :waiting(_)
+      result.outcome is :arrived | :waiting(_)
     }
   }
 
@@ -80,8 +80,8 @@ pub fn follow(chart: Chart, leg: Leg) -> Track {
     proof waits_no_earlier(chart, leg, hops.size, square)
     wind = match chart.at(square) {
       :wind(wind) => wind
-      :blank => return Track { hops, ending: :waiting(square) }
-      :land => return Track { hops, ending: :lost }
+      :blank => return Track { hops, outcome: :waiting(square) }
+      :land => return Track { hops, outcome: :lost }
     }
 
     prove every other: Square {
@@ -92,11 +92,11 @@ pub fn follow(chart: Chart, leg: Leg) -> Track {
     }
 
     hops.push(Hop { from: square, wind })
-    next = days_move(square, leg.heading, wind) else return Track { hops, ending: :lost }
+    next = days_move(square, leg.heading, wind) else return Track { hops, outcome: :lost }
     square = next
   }
 
-  Track { hops, ending: if square == leg.to.square { :arrived } else { :missed(square) } }
+  Track { hops, outcome: if square == leg.to.square { :arrived } else { :missed(square) } }
 }
 
 // Whether the chart's winds fly this bird past all its sightings to its landfall.
@@ -104,5 +104,5 @@ pub fn is_recovered(chart: Chart, flight: Flight) -> Bool {
   claim result == explains(chart, flight)
 
   proof legs_explain_flight(chart, flight)
-  flight.legs().all(leg => follow(chart, leg).ending == :arrived)
+  flight.legs().all(leg => follow(chart, leg).outcome == :arrived)
 }

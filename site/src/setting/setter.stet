@@ -14,12 +14,12 @@ pub const charts_in_a_sea = 100
 pub type ChartNumber = Int where 1 <= it <= charts_in_a_sea
 
 // A flock is cheap to choose, so the setter looks at several and keeps the liveliest.
-const drafts_to_compare = 8
+const candidates_to_compare = 8
 
 // A chart that's mostly given would be dull.
 const least_percent_blank = 60
 
-data Draft { winds: Chart, flock: List<Passage> }
+data Candidate { winds: Chart, flock: List<Passage> }
 
 // A chart's seed is its number, unless that gives an earlier chart's answer. Then it's the next
 // seed past the last chart that gives a new one.
@@ -58,8 +58,8 @@ pub fn set_puzzle(sea: Sea, number: ChartNumber) -> Puzzle {
 fn puzzle_from(sea: Sea, seed: Int) -> Puzzle {
   var rng = random.stream(seed, Int(sea))
   loop {
-    drafts = List.filled_by(drafts_to_compare, _ => draft(sea, edit rng))
-    best = drafts.max_by(it => it.liveliness()) else panic("there's always a draft")
+    candidates = List.filled_by(candidates_to_compare, _ => new_candidate(sea, edit rng))
+    best = candidates.max_by(it => it.liveliness()) else panic("there's always a candidate")
     flights = best.flock.map(passage => passage.report(sea.longest_leg))
     givens = hide_winds(best.winds, legs_of(flights), hiding_order(best, edit rng))
     if givens.blanks().size * 100 < givens.sea().size * least_percent_blank { continue }
@@ -67,25 +67,28 @@ fn puzzle_from(sea: Sea, seed: Int) -> Puzzle {
   }
 }
 
-fn draft(sea: Sea, edit rng: Rng) -> Draft {
+fn new_candidate(sea: Sea, edit rng: Rng) -> Candidate {
   loop {
     winds = weather.blow(sea.blank_chart(), edit rng)
-    if flock.choose(sea, winds, edit rng) is some(birds) { return Draft { winds, flock: birds } }
+    if flock.choose(sea, winds, edit rng) is some(birds) {
+      return Candidate { winds, flock: birds }
+    }
   }
 }
 
-// A good draft has many squares that are flown over, flights that bend, and winds of every kind.
-fn Draft.liveliness(self) -> Int {
+// A good candidate has many squares that are flown over, flights that bend, and winds of every
+// kind.
+fn Candidate.liveliness(self) -> Int {
   flown = Set.of(@flock.flat_map(passage => passage.starts))
   kinds_of_wind = Set.of(@winds.sea().filter_map(square => @winds.wind_at(square)))
   flown.size + @flock.sum(passage => passage.turns) + 2 * kinds_of_wind.size
 }
 
 // The busiest squares are hidden first, so that the flights cross where the wind is unknown.
-fn hiding_order(draft: Draft, edit rng: Rng) -> List<Square> {
-  var squares = draft.winds.sea()
+fn hiding_order(candidate: Candidate, edit rng: Rng) -> List<Square> {
+  var squares = candidate.winds.sea()
   rng.shuffle(edit squares)
-  squares.sorted_by(square => -draft.flock.count(passage => passage.starts.has(square)))
+  squares.sorted_by(square => -candidate.flock.count(passage => passage.starts.has(square)))
 }
 
 // Blanks each square in turn, unless its wind could then no longer be worked out.
