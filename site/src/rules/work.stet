@@ -1,9 +1,9 @@
 // A worksheet written as short text, for saving and for Undo.
 import json { Json }
+import ./compass { Direction }
 import ./crosses { Crosses }
 import ./game { Game }
 import ./line { Line }
-import ./notation { records }
 import ./worksheet { Worksheet, are_at_sea, is_on }
 
 // `winds` is just the ink, as every release has written it.
@@ -21,7 +21,7 @@ pub fn write(sheet: Worksheet) -> Work {
   claim records(result.winds, sheet.game)
 
   Work {
-    winds: notation.write(sheet.game),
+    winds: write_winds(sheet.game),
     crosses: write_crosses(sheet.crosses, sheet.game),
     line: sheet.line.map(line => write_line(line)),
   }
@@ -32,14 +32,14 @@ pub fn restore(take game: Game, work: Work) -> Worksheet {
   claim result.game.puzzle == game.puzzle
   claim if work.winds.size == game.winds_to_find() { records(work.winds, result.game) }
 
-  notation.restore(edit game, work.winds)
+  restore_winds(edit game, work.winds)
   line = work.line.map(written => read_line(written, game))
   Worksheet(game, crosses: read_crosses(work.crosses, game), line: line)
 }
 
 fn write_line(line: Line) -> WrittenLine {
   WrittenLine {
-    winds: notation.write(line.game),
+    winds: write_winds(line.game),
     guess: if line.guess is some(square) {
       line.game.puzzle.givens.blanks().find(square)
     } else {
@@ -52,9 +52,54 @@ fn write_line(line: Line) -> WrittenLine {
 fn read_line(written: WrittenLine, take game: Game) -> Line {
   claim is_on(result, game)
 
-  notation.restore(edit game, written.winds)
+  restore_winds(edit game, written.winds)
   guess = if written.guess is some(at) { game.puzzle.givens.blanks().get(at) } else { none }
   Line { game, guess, crosses_before: read_crosses(written.crosses_before, game) }
+}
+
+// A wind is its number of eighths from north, and a square that's still blank is a dot.
+fn letter_of(wind: Direction?) -> u8 {
+  claim result < 128 and wind_of(result) == wind
+
+  if wind is some(blowing) { u8('0') + u8(Int(blowing)) } else { '.' }
+}
+
+fn wind_of(letter: u8) -> Direction? {
+  letter.to_digit(8).map(eighths => Direction.of_eighths(Int(eighths)))
+}
+
+// Each square that began blank gets a letter, for the game's wind there or its lack of one.
+pub spec fn records(text: Str, game: Game) -> Bool {
+  squares = game.puzzle.givens.blanks()
+  text.size == squares.size
+    and every i, square in squares { wind_of(text[i]) == game.chart.wind_at(square) }
+}
+
+fn write_winds(game: Game) -> Text {
+  claim records(result, game)
+
+  var text = ""
+  for square in game.puzzle.givens.blanks() { text.push(letter_of(game.chart.wind_at(square))) }
+  text
+}
+
+// Puts saved winds in place of the game's own. Text of the wrong length isn't about this chart.
+fn restore_winds(edit game: Game, text: Str) {
+  claim game.puzzle == old game.puzzle
+  claim if text.size == game.puzzle.givens.blanks().size {
+    records(text, game)
+  } else {
+    game.chart == game.puzzle.givens
+  }
+
+  game.start_over()
+  squares = game.puzzle.givens.blanks()
+  if text.size != squares.size { return }
+  for i, square in squares {
+    invariant every done in 0..i { wind_of(text[done]) == game.chart.wind_at(squares[done]) }
+
+    game.mark(square, wind_of(text[i]))
+  }
 }
 
 // Each square that began blank gets two letters from a to p, which hold four of its bits each.

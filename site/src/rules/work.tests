@@ -1,7 +1,6 @@
 import random
 import ../setting/seas { Sea }
 import ../setting/setter { ChartNumber, set_puzzle }
-import ./compass { Direction }
 import ./helpers { named, small_puzzle }
 
 test "a worksheet reads back as it was written" (sea: Sea, number: ChartNumber, seed: u32) {
@@ -16,6 +15,38 @@ test "a worksheet reads back as it was written" (sea: Sea, number: ChartNumber, 
   }
 
   expect restore(game, write(sheet)) == sheet
+}
+
+test "winds read back as they were written, over whatever was there" (
+  sea: Sea,
+  number: ChartNumber,
+  seed: u32,
+) {
+  set_time_limit(120s)
+  var game = Game(set_puzzle(sea, number)), rng = random.new(seed)
+  var other = copy game
+  for square in game.chart.blanks() {
+    game.mark(square, Direction.all.get(rng.below(10)))
+    other.mark(square, Direction.all.get(rng.below(10)))
+  }
+
+  restore_winds(edit other, write_winds(game))
+  expect other.chart == game.chart
+}
+
+test "a wind is written as its eighths from north, in reading order" {
+  var game = Game(set_puzzle(:hauraki, 1))
+  for i, name in "D1 E1 C2 D2 E2 F2 C3 C5".words().list() {
+    game.mark(named(name), Direction.all[i])
+  }
+
+  expect write_winds(game) == ".0123456........7"
+}
+
+test "text that doesn't fit leaves the chart blank" {
+  var game = Game(small_puzzle())
+  restore_winds(edit game, each("", "3", "344", "9x", "é"))
+  expect write_winds(game) == ".."
 }
 
 test "crosses are two letters to a square, and aren't written when there are none" {

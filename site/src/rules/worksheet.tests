@@ -2,7 +2,7 @@ import random
 import ../setting/seas { Sea }
 import ../setting/setter { set_puzzle }
 import ./helpers { named, small_puzzle }
-import ./notation
+import ./work { Work }
 
 fn first_chart() -> Worksheet { Worksheet(Game(set_puzzle(:hauraki, 1))) }
 
@@ -175,9 +175,8 @@ test "lines and crosses agree with a plain model" (seed: u32) {
   // With three blanks and three winds, moves often meet in a square, and finish the chart.
   squares = [named("C1"), named("D1"), named("E1")]
   winds = [Direction.south, :southeast, :east]
-  var game = first_chart().game, model = Model {}, rng = random.new(seed)
-  notation.restore(edit game, "...43334444555556")
-  var sheet = Worksheet(game)
+  var sheet = work.restore(first_chart().game, Work { winds: "...43334444555556" })
+  var model = Model {}, rng = random.new(seed)
   for _ in 0..60 {
     (square, wind) = (squares[rng.below(3)], winds[rng.below(3)])
     match rng.below(10) {

@@ -8,10 +8,9 @@ import ../rules/crosses { Crosses, is_one_change }
 import ../rules/game { Game }
 import ../rules/hint { Hint, is_true_of, next_hint }
 import ../rules/line { Ending }
-import ../rules/notation { records }
 import ../rules/settled { has_settled_square }
 import ../rules/square { Square }
-import ../rules/work { Work }
+import ../rules/work { Work, records }
 import ../rules/worksheet { Worksheet, does_no_harm, ends_line, keeps_line_open }
 import ../setting/seas { Sea }
 import ../setting/setter { ChartNumber, set_puzzle }
