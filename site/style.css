@@ -1,5 +1,6 @@
 @import "stet/look";
 @import "./styles/page.css";
+@import "./styles/shapes.css";
 @import "./styles/chart.css";
 @import "./styles/birds.css";
 @import "./styles/panel.css";

@@ -13,8 +13,6 @@
 .bird-10 { --flag: #d2a679 }
 .bird-11 { --flag: #e879f9 }
 
-.godwit { fill: var(--flag) }
-
 .tracks { stroke-linecap: round; stroke-linejoin: round }
 .hop { fill: none; stroke: var(--flag); stroke-width: 3; stroke-dasharray: 0.1 8; opacity: 0.6 }
 .followed .hop { stroke-width: 5.5; stroke-dasharray: none; opacity: 1 }
@@ -25,10 +23,6 @@
 .ring { fill: color-mix(in srgb, var(--flag) 14%, transparent); stroke: var(--flag); stroke-width: 3.5 }
 .waiting .godwit { stroke: var(--night); stroke-width: 4; paint-order: stroke }
 .waiting.later { opacity: 0.5 }
-.by-heading,
-.by-wind { stroke: var(--flag); stroke-width: 4; stroke-dasharray: 0.1 9 }
-.by-wind { stroke: #fff }
-.elbow { fill: var(--flag) }
 
 .pin-face { fill: var(--flag); scale: 0.85; transition: scale 0.15s }
 .pin-face > :first-child { stroke: var(--night); stroke-width: 2.5 }

@@ -88,17 +88,7 @@
   text-transform: uppercase;
 }
 
-.arrow { fill: #fff }
-.given-arrow { fill: none; stroke: #b5d3e6; stroke-width: 4; stroke-linejoin: round }
-.pencil-arrow { fill: none; stroke: var(--graphite); stroke-width: 5; stroke-linecap: round; stroke-linejoin: round }
-.guess-disk { fill: var(--graphite) }
-.guess-disk + .pencil-arrow { stroke: var(--night); stroke-width: 6 }
 .blank { fill: #55758f }
-
-.cross,
-.cross-edge { fill: none; stroke-linecap: round }
-.cross { stroke: #ffd9d0; stroke-width: 4 }
-.cross-edge { stroke: var(--night); stroke-width: 9 }
 
 .clash circle { fill: #e5484d; stroke: var(--night); stroke-width: 2 }
 .clash path { stroke: #fff; stroke-width: 3; stroke-linecap: round }

@@ -32,5 +32,5 @@ pub fn line_through(points: [Point]) -> Text { "M" + points.map(it => it.written
 
 // The transform that puts a shape, drawn facing north, at a point and facing in a direction.
 pub fn placed(at: Point, facing: Direction = :north) -> Text {
-  "translate({at.written()}) rotate({Int(facing) * 45})"
+  "translate({at.written()}) rotate({facing.degrees()})"
 }

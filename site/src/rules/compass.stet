@@ -18,6 +18,9 @@ pub table Direction | across: Step | down: Step | label: Str  | initials: Str {
 // The point that's this many eighths of a turn clockwise from north.
 pub fn Direction.of_eighths(eighths: Int) -> Direction { Direction.all[eighths.floor_mod(8)] }
 
+// How far round it is, clockwise from north.
+pub fn Direction.degrees(self) -> Int { Int(self) * 45 }
+
 // Whether two directions differ by at most an eighth of a turn.
 pub fn Direction.is_near(self, other: Direction) -> Bool {
   // Said another way, their steps end in the same square or in two that share a side.

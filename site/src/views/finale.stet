@@ -5,7 +5,7 @@ import ../drawing/marks { course, position_on }
 import ../rules/bird { Bird }
 import ../state/play
 import ./layers { Layer }
-import ./tracks { Godwit }
+import ./shapes { Godwit }
 import ./voyage { Onward }
 
 const ms_a_day = 1100.0

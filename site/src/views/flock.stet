@@ -4,7 +4,7 @@ import ../rules/bird { Bird, Standing }
 import ../rules/compass { Direction }
 import ../state/play
 import ../words
-import ./tracks { Godwit }
+import ./shapes { Godwit }
 
 pub view Flock() {
   <div class="flock" role="group" aria-label="Birds">
@@ -41,7 +41,7 @@ pub view FlightLog(bird: Bird) {
 
 view Portrait(heading: Direction) {
   <svg class="portrait" viewBox="-36 -36 72 72" aria-hidden="true">
-    <g transform="rotate({Int(heading) * 45})"><Godwit/></g>
+    <g transform="rotate({heading.degrees()})"><Godwit/></g>
   </svg>
 }
 

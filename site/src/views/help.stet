@@ -5,8 +5,7 @@ import widgets/shortcuts
 import ../drawing/marks { arrow_between }
 import ../drawing/point { Point, placed }
 import ../state/keys
-import ./layers { Arrow, Cross, GivenArrow, GuessArrow, PencilArrow }
-import ./tracks { Godwit, Working }
+import ./shapes { Arrow, Cross, GivenArrow, Godwit, GuessArrow, PencilArrow, Working }
 
 // The first sea keeps the rules in sight.
 pub view Primer() {

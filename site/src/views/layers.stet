@@ -9,6 +9,7 @@ import ../rules/game { Clash }
 import ../rules/square { Square }
 import ../rules/worksheet { Worksheet }
 import ../setting/seas { Sea }
+import ./shapes { Arrow, Cross, GivenArrow, GuessArrow, PencilArrow }
 
 pub view Layer(sea: Sea, children: view(), ...svg) {
   <svg viewBox="0 0 {F64(sea.columns()) * side} {F64(sea.rows()) * side}" aria-hidden="true" ...>
@@ -87,47 +88,18 @@ pub view Winds(sea: Sea, chart: Chart, sheet: Worksheet) {
   </Layer>
 }
 
-// A wind that blows north, around the origin.
-pub view Arrow() {
-  <path class="arrow" d="M0-27L14-5L4-9L1.5 26H-1.5L-4-9L-14-5Z"/>
-}
-
-// A given wind is broad and hollow, which shows without color, and in the smallest squares.
-pub view GivenArrow() {
-  <path class="given-arrow" d="M0-27L21-3H9.5V25H-9.5V-3H-21Z"/>
-}
-
-// A wind in pencil is only sketched, with an open head and a broken shaft.
-pub view PencilArrow() {
-  <path class="pencil-arrow" d="M-15-9L0-25L15-9M0-25V-9M0 2V7M0 18V25"/>
-}
-
-// A line's guess is in pencil on a pale disk, which nothing else on the sea has at that size.
-pub view GuessArrow() {
-  <circle class="guess-disk" r="33"/>
-  <PencilArrow/>
-}
-
 // Each cross lies the way that its wind blows from the middle of its square, as on the rose.
 // `shown` may have a trial wind, which hides them as ink or pencil does.
 pub view CrossedOff(sea: Sea, sheet: Worksheet, shown: Chart) {
   <Layer sea={sea} class="crosses">
     for square in shown.blanks() key square.name() {
       for wind in sheet.crosses_shown(square) {
-        <g transform="{placed(center(square), wind)} translate(0 -24) rotate({Int(wind) * -45})">
+        <g transform="{placed(center(square), wind)} translate(0 -24) rotate({-wind.degrees()})">
           <Cross reach={6.0}/>
         </g>
       }
     }
   </Layer>
-}
-
-// A cross around the origin. Its dark edge lifts it off a bird or an arrow.
-pub view Cross(reach: F64) {
-  strokes = "M{-reach} {-reach}L{reach} {reach}M{reach} {-reach}L{-reach} {reach}"
-
-  <path class="cross-edge" d={strokes}/>
-  <path class="cross" d={strokes}/>
 }
 
 pub view Clashes(sea: Sea, clashes: [Clash]) {

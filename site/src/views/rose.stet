@@ -4,7 +4,7 @@ import ../rules/compass { Direction }
 import ../state/moves
 import ../state/play
 import ../words
-import ./layers { Arrow, Cross, PencilArrow }
+import ./shapes { Arrow, Cross, PencilArrow }
 
 pub view Rose() {
   <div
@@ -38,7 +38,7 @@ view Petal(wind: Direction) {
   <button
     class="plain petal"
     class.unlikely={not play.ink_and_pencil.chart.allows(play.selected, wind)}
-    style.--turn="{Int(wind) * 45}deg"
+    style.--turn="{wind.degrees()}deg"
     aria-label={petal_label(wind.label, play.is_crossing, @is_crossed)}
     aria-pressed={
       if not play.is_crossing { play.ink_and_pencil.chart.wind_at(play.selected) == wind }
@@ -52,7 +52,7 @@ view Petal(wind: Direction) {
       if play.is_line_open { <PencilArrow/> } else { <Arrow/> }
       // The petal is turned, so its cross is turned back to stay an X.
       if @is_crossed {
-        <g transform="rotate({Int(wind) * -45})"><Cross reach={19.0}/></g>
+        <g transform="rotate({-wind.degrees()})"><Cross reach={19.0}/></g>
       }
     </svg>
   </button>

@@ -1,10 +1,10 @@
 // The birds on the chart: what's known of them, and where the player's winds take them.
-import ../drawing/point { Point, center, placed }
+import ../drawing/point { center, placed }
 import ../drawing/marks { Pin, arrow_between, end_of, pins }
 import ../rules/bird { Bird, FlownLeg }
-import ../rules/compass { Direction }
 import ../state/play
 import ./layers { Layer }
+import ./shapes { Godwit, Working }
 
 pub view Tracks() {
   <Layer sea={play.sea} class="tracks">
@@ -60,17 +60,6 @@ view Followed(bird: Bird) {
   </g>
 }
 
-// One day's sum, drawn out: a square on the heading, and then a square with the wind.
-pub view Working(from: Point, heading: Direction, wind: Direction?) {
-  unblown = from.step(heading)
-
-  <path class="by-heading" d="M{from.toward(unblown, 0.3).written()}L{unblown.written()}"/>
-  if wind is some(blowing) {
-    <path class="by-wind" d="M{unblown.written()}L{unblown.step(blowing).written()}"/>
-  }
-  <circle class="elbow" r="5" transform={placed(unblown)}/>
-}
-
 view FixPin(pin: Pin) {
   <g
     class="pin bird-{pin.bird}"
@@ -84,18 +73,10 @@ view FixPin(pin: Pin) {
         <circle r="15"/>
       }
       if pin.fix.day == 0 {
-        <g transform="rotate({Int(pin.heading) * 45}) scale(0.42)"><Godwit/></g>
+        <g transform="rotate({pin.heading.degrees()}) scale(0.42)"><Godwit/></g>
       } else {
         <text y="7">"{pin.fix.day}"</text>
       }
     </g>
   </g>
-}
-
-// A godwit that flies north, around the origin, with its long bill and swept wings.
-pub view Godwit() {
-  <path
-    class="godwit"
-    d="M0-33L1.2-19Q4.5-16 3.6-9Q9-12 15-10Q25-4 32 11Q22 3 14 1Q8 2 4.6 5Q4 12 5.5 21L0 24L-5.5 21Q-4 12-4.6 5Q-8 2-14 1Q-22 3-32 11Q-25-4-15-10Q-9-12-3.6-9Q-4.5-16-1.2-19Z"
-  />
 }
