@@ -3,6 +3,7 @@
 @import "./styles/shapes.css";
 @import "./styles/chart.css";
 @import "./styles/birds.css";
+@import "./styles/rose.css";
 @import "./styles/panel.css";
 @import "./styles/pencil.css";
 @import "./styles/help.css";

@@ -56,7 +56,7 @@
 .portrait { flex: none; width: 1.4rem; height: 1.4rem }
 .flock :is(.home, .astray) { flex: none; width: 0.8rem; stroke-width: 3.5 }
 .flock .home,
-.flight-log .home small { color: var(--calm) }
+.flight-log .home small { color: var(--home) }
 .flock .astray,
 .flight-log .astray small { color: var(--alarm) }
 

@@ -1,6 +1,7 @@
 /* High-contrast themes. The browser recolors words, borders and backgrounds, and drops shadows. But it
    leaves drawings alone, and the look has it leave whatever is pressed or current. So each thing here
-   gets both its color and its ground from the page, or else both from the theme. */
+   gets both its color and its ground from the page, or else both from the theme. The rose's
+   rules are in rose.css, beside its usual colors. */
 
 @media (forced-colors: active) {
   /* The chart keeps its own colors, with nothing faint. So do the bits of it that are shown elsewhere. */
@@ -32,18 +33,4 @@
   .heading progress { forced-color-adjust: none; outline: 1px solid CanvasText; background: Canvas }
   .heading progress::-webkit-progress-value { background: CanvasText }
   .heading progress::-moz-progress-bar { background: CanvasText }
-
-  /* A wind that suits the square has a solid disk, and the one that's drawn has a ring as well. */
-  .petal { --ink: ButtonText; --face: var(--ink); --mark: ButtonFace; forced-color-adjust: none }
-  .petal:disabled { --ink: GrayText }
-  .petal.unlikely { --face: ButtonFace; --mark: var(--ink) }
-  .petal[aria-pressed="true"] { --face: Highlight; --mark: HighlightText }
-  .rose .petal { --gold: Highlight; outline-color: Highlight }
-  .petal[aria-pressed="true"] { box-shadow: inset 0 0 0 2px var(--face), inset 0 0 0 4px var(--mark) !important }
-  .rose .petal { border: 1px solid var(--ink) !important; background: var(--face) !important }
-  .petal .arrow { fill: var(--mark) !important }
-  .petal :is(.pencil-arrow, .cross) { stroke: var(--mark) !important }
-  .petal .cross { stroke-width: 6 }
-  .petal .cross-edge { stroke: var(--face); stroke-width: 11 }
-  .rose.crossing { outline: 2px dashed }
 }

@@ -9,7 +9,8 @@
   --mist: #a3b8c9;
   --graphite: #d5dbe0;
   --gold: #f0c36d;
-  --calm: #8ce0b0;
+  --cross: #ffd9d0;
+  --home: #8ce0b0;
   --alarm: #ff7078;
 }
 
@@ -66,7 +67,7 @@ body {
 
 .seas a:hover { color: var(--cream) }
 .seas a[aria-current] { background: var(--panel); color: var(--gold) }
-.seas .count { display: flex; align-items: center; gap: 0.1rem; color: var(--calm); font-size: 0.75rem }
+.seas .count { display: flex; align-items: center; gap: 0.1rem; color: var(--home); font-size: 0.75rem }
 
 main {
   display: grid;

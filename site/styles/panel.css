@@ -49,50 +49,6 @@
 .square-note :is(.pinned p, .crossed-off, .line-report) { color: var(--cream) }
 .square-note > :empty { display: none }
 
-.rose {
-  position: relative;
-  flex: none;
-  align-self: start;
-  width: 10rem;
-  height: 10rem;
-  border-radius: 50%;
-  background: var(--night);
-  box-shadow: inset 0 0 0 1px var(--rule);
-}
-
-.rose button {
-  position: absolute;
-  inset: 0;
-  display: grid;
-  place-items: center;
-  width: 2.6rem;
-  height: 2.6rem;
-  min-height: 0;
-  margin: auto;
-  padding: 0;
-  border-radius: 50%;
-}
-
-.rose .petal { transform: rotate(var(--turn)) translateY(-3.45rem); background: #1d3d58 }
-.rose .petal svg { width: 100%; height: 100% }
-.rose .petal.unlikely { background: none }
-.rose .petal.unlikely .arrow { fill: #587389 }
-.rose .petal.unlikely .pencil-arrow { stroke: #587389 }
-.rose .petal[aria-pressed="true"] { background: var(--gold) }
-.rose .petal[aria-pressed="true"] .arrow { fill: var(--night) }
-.rose .petal[aria-pressed="true"] .pencil-arrow { stroke: var(--night) }
-.rose .eraser { color: var(--mist) }
-.rose .petal:has(.cross) :is(.arrow, .pencil-arrow) { opacity: 0.7 }
-
-/* A rose that crosses off is hatched, and its petals are only outlined. */
-.rose.crossing { background: repeating-linear-gradient(45deg, var(--night) 0 5px, #4a2c33 5px 8px) }
-.rose.crossing .petal { border: 1.5px solid #ffd9d0; background: var(--night) }
-.rose.crossing .petal.unlikely { border-color: var(--rule) }
-
-@media (hover: hover) {
-  .rose button:enabled:hover { box-shadow: 0 0 0 2px var(--gold) }
-}
-
 .tools {
   display: flex;
   flex-wrap: wrap;
