@@ -14,6 +14,18 @@ test "the first chart opens with its given winds, and the rest of the sea blank"
   expect text_of(tab, ".square-note h3") == "Square E1"
 }
 
+test "README.md's first wind can be found as it says" {
+  tab = open_tab("/?sea=hauraki&chart=1")
+  expect text_of(tab, ".square-note h3, .flight-log h3") == "Square E1 | Comet heads southwest"
+  expect text_of(tab, ".flight-log b").starts_with("Day 0 | Day 1 |")
+  expect text_of(tab, ".flight-log span").starts_with("Sets out from E1 | Seen at E2 |")
+  if each(true, false) { tab.press("d") } else { tab.click("Blow east") }
+  expect contents(tab, "E1") == "east" and text_of(tab, ".tally") == "1 of 17 winds"
+  expect tab.texts(css(".flight-log small"))[0] == "Your winds bring it here on time."
+  tab.click(square("F2"))
+  expect text_of(tab, ".advice") == "Its neighbors allow only SE."
+}
+
 test "a wind is drawn in its own square, pointing the way that it blows" {
   tab = open_tab("/")
   blow(tab, "southeast", "D2")
