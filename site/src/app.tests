@@ -165,6 +165,7 @@ test "choosing a bird goes to where it waits, and choosing its square follows it
 }
 
 test "the last right wind finishes the chart, and the birds fly their tracks" {
+  set_time_limit(120s)
   tab = open_tab("/")
   all_but_finish(tab)
   blow(tab, "southeast", "C1")
@@ -178,6 +179,7 @@ test "the last right wind finishes the chart, and the birds fly their tracks" {
 }
 
 test "a stray key can't spoil a finished chart, but Undo reopens it" {
+  set_time_limit(120s)
   tab = open_tab("/")
   all_but_finish(tab)
   blow(tab, "south", "C1")

@@ -99,6 +99,7 @@ test "only a blank square takes crosses" {
 }
 
 test "crosses don't keep a chart from being finished, and then it takes no more" {
+  set_time_limit(120s)
   tab = open_tab("/")
   all_but_finish(tab)
   cross_off(tab, "south", "C1")

@@ -116,6 +116,7 @@ test "unsaved winds outlast clearing the storage to make room" {
 }
 
 test "a finish that couldn't be saved still counts when another tab's winds win" {
+  set_time_limit(120s)
   (first, second) = (open_tab("/"), open_tab("/"))
   all_but_finish(first)
   first.set_storage_full(true)

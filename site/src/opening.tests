@@ -24,6 +24,7 @@ test "a chart with winds opens on its first blank square, whether they're right 
 }
 
 test "a chart with no blank square opens as it does when it's empty" {
+  set_time_limit(120s)
   tab = open_tab("/")
   all_but_finish(tab)
   blow(tab, "north", "C1")

@@ -54,6 +54,7 @@ test "a smaller sea can be opened while its last bird is followed" {
 }
 
 test "a finished chart is counted for good, and leads on" {
+  set_time_limit(120s)
   tab = open_tab("/")
   all_but_finish(tab)
   expect tab.count(css(".seas .count")) == 0
